@@ -1,0 +1,36 @@
+// A small book, and helpers, that many tests share.
+import ./edit_syntax
+import ./edits
+import ./layout { Layout }
+
+// The story `season` runs through boxes 2, 3 and 4, on pages 1, 2 and 3. Only page 2 uses
+// `caption`.
+pub const sample_script = """
+  add-style body font=Georgia size=10
+  add-style heading from body size=24 weight=bold
+  add-style caption from body size=8
+  add-page 1 Welcome
+  add-page 2 Soccer
+  add-page 3 Results
+  add-story hello "Hello, Tigers"
+  add-story season "We won the cup in the rain."
+  add-story team "The team"
+  add-box hello 1 20 heading
+  add-box season 1 7 body
+  add-box season 2 11 body
+  add-box season 3 12 body
+  add-box team 2 10 caption
+  add-picture 2 team.jpg
+  add-picture 3 cup.jpg
+  """
+
+pub fn edited(take layout: Layout, script: Str) -> Layout {
+  edit_syntax.each_edit(script, change => edits.apply(edit layout, change))
+  layout
+}
+
+pub fn sample() -> Layout { edited(Layout {}, sample_script) }
+
+pub fn chain_numbers(layout: Layout, story: Str) -> List<Int> {
+  layout.stories[story].chain.map(box => box.number)
+}
