@@ -1,0 +1,55 @@
+// The binary file: a signature, a CRC-32 of the rest, and then the document.
+import bytes { Bytes }
+import crc
+import uuid { Uuid }
+import ./layout { Layout }
+
+pub data Master { book_id: Uuid, layout: Layout }
+
+pub type Document = master(Master)
+
+pub Document is Bytes { is_saved = true }
+
+pub type BadFile = not_a_yearbook | damaged | unknown_format | inconsistent(Text)
+
+const signature = "YEARBOOK"
+
+pub fn Document.layout(self) -> edit Layout {
+  match edit self {
+    :master(master) => master.layout
+  }
+}
+
+fn Document.check(self) {
+  flaw = match self {
+    :master(master) => master.layout.flaw(is_whole_book: true)
+  }
+
+  if flaw is some(reason) { fail BadFile.inconsistent(reason) }
+}
+
+// Fails if the document doesn't hold together, so that no such file is ever written.
+pub fn encode(document: Document) -> List<u8> {
+  document.check()
+  with_header(bytes.encode(document))
+}
+
+fn with_header(body: [u8]) -> List<u8> { concat([signature, crc.crc32(0, body).be_bytes(), body]) }
+
+pub fn decode(file: [u8]) -> Document {
+  rest = file.strip_prefix(signature) else fail BadFile.not_a_yearbook
+  checksum = rest.be32(0) else fail BadFile.damaged
+  if checksum != crc.crc32(0, rest[4..]) { fail BadFile.damaged }
+  document = bytes.try_decode<Document>(rest[4..]) else fail BadFile.unknown_format
+  document.check()
+  document
+}
+
+pub fn BadFile.message(self) -> Text {
+  match self {
+    :not_a_yearbook => "it isn't a yearbook file"
+    :damaged => "it's damaged"
+    :unknown_format => "this version of yearbook can't read it"
+    :inconsistent(reason) => "it doesn't hold together: {reason}"
+  }
+}
