@@ -5,12 +5,22 @@ import ./layout { Capacity }
 import ./script { word }
 import ./styles { Property }
 
-table Verb    | operands: Str {
-  add_page    | "PAGE TITLE"
-  add_style   | "STYLE [from PARENT] [PROPERTY=VALUE]..."
-  add_story   | "STORY TEXT"
-  add_box     | "STORY PAGE CHARACTERS STYLE [before BOX | after BOX]"
-  add_picture | "PAGE FILE"
+table Verb       | operands: Str {
+  add_page       | "PAGE TITLE"
+  add_style      | "STYLE [from PARENT] [PROPERTY=VALUE]..."
+  add_story      | "STORY TEXT"
+  add_box        | "STORY PAGE CHARACTERS STYLE [before BOX | after BOX]"
+  add_picture    | "PAGE FILE"
+  set_title      | "PAGE TITLE"
+  set_style      | "STYLE PROPERTY=VALUE..."
+  set_text       | "STORY TEXT"
+  append_text    | "STORY TEXT"
+  resize_box     | "BOX CHARACTERS"
+  restyle_box    | "BOX STYLE"
+  set_picture    | "PICTURE FILE"
+  remove_story   | "STORY"
+  remove_box     | "BOX"
+  remove_picture | "PICTURE"
 }
 
 fn Verb.spelling(self) -> Text { @name.replace("_", "-") }
@@ -33,6 +43,16 @@ pub fn parse(words: [Text]) -> Edit {
       :add_box(story, number(page), capacity(size), style, place(words[5..]))
     }
     (:add_picture, [page, file]) => :add_picture(number(page), file)
+    (:set_title, [page, title]) => :set_title(number(page), title)
+    (:set_style, [name, _, ..]) => :set_style(name, settings(words[2..]))
+    (:set_text, [story, text]) => :set_text(story, text)
+    (:append_text, [story, text]) => :append_text(story, text)
+    (:resize_box, [box, size]) => :resize_box(number(box), capacity(size))
+    (:restyle_box, [box, style]) => :restyle_box(number(box), style)
+    (:set_picture, [picture, file]) => :set_picture(number(picture), file)
+    (:remove_story, [name]) => :remove_story(name)
+    (:remove_box, [box]) => :remove_box(number(box))
+    (:remove_picture, [picture]) => :remove_picture(number(picture))
     else => fail BadEdit { message: "expected {verb.usage()}" }
   }
 }

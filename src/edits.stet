@@ -9,6 +9,16 @@ pub type Edit =
   | add_story(name: Text, text: Text)
   | add_box(story: Text, page: Int, capacity: Capacity, style: Text, place: Place)
   | add_picture(page: Int, file: Text)
+  | set_title(page: Int, title: Text)
+  | set_style(name: Text, changes: List<SettingChange>)
+  | set_text(story: Text, text: Text)
+  | append_text(story: Text, text: Text)
+  | resize_box(number: Int, capacity: Capacity)
+  | restyle_box(number: Int, style: Text)
+  | set_picture(number: Int, file: Text)
+  | remove_story(name: Text)
+  | remove_box(number: Int)
+  | remove_picture(number: Int)
 
 // With no value, the style goes back to inheriting the property.
 pub data SettingChange { property: Property, value: Text? }
@@ -52,7 +62,61 @@ pub fn apply(edit layout: Layout, change: Edit) {
       layout.pictures[layout.next_number] = Picture { page, file }
       layout.next_number += 1
     }
+    :set_title(page, title) => {
+      check_page(layout, page)
+      layout.pages[page] = title
+    }
+    :set_style(name, changes) => {
+      check_style(layout, name)
+      layout.styles[name].settings = changed(layout.styles[name].settings, changes)
+    }
+    :set_text(story, text) => {
+      check_story(layout, story)
+      layout.stories[story].text = text
+    }
+    :append_text(story, text) => {
+      check_story(layout, story)
+      layout.stories[story].text.add(text)
+    }
+    :resize_box(number, capacity) => {
+      (story, at) = find_box(layout, number)
+      layout.stories[story].chain[at].capacity = capacity
+    }
+    :restyle_box(number, style) => {
+      check_style(layout, style)
+      (story, at) = find_box(layout, number)
+      layout.stories[story].chain[at].style = style
+    }
+    :set_picture(number, file) => {
+      check_picture(layout, number)
+      check_file(file)
+      layout.pictures[number].file = file
+    }
+    :remove_story(name) => {
+      check_story(layout, name)
+      for box in layout.stories[name].chain { check_is_here(layout, box) }
+      layout.stories.retain((other, _) => other != name)
+    }
+    :remove_box(number) => {
+      (story, at) = find_box(layout, number)
+      _ = layout.stories[story].chain.remove(at)
+    }
+    :remove_picture(number) => {
+      check_picture(layout, number)
+      layout.pictures.retain((other, _) => other != number)
+    }
   }
+}
+
+// Returns the name of the box's story, and the box's position in that chain.
+fn find_box(layout: Layout, number: Int) -> (Text, Size) {
+  for name, story in layout.stories {
+    at = story.chain.find_where(box => box.number == number) else continue
+    check_is_here(layout, story.chain[at])
+    return (name, at)
+  }
+
+  fail BadEdit { message: "there's no box {number}" }
 }
 
 fn changed(take settings: Settings, changes: [SettingChange]) -> Settings {
@@ -93,6 +157,17 @@ fn check_new_name(kind: Str, name: Str, is_taken: Bool) {
 
 fn check_page(layout: Layout, page: Int) {
   if not layout.pages.has(page) { fail BadEdit { message: "page {page} isn't in this file" } }
+}
+
+// Lifted pages know of the boxes that their stories pass through elsewhere, but can't change them.
+fn check_is_here(layout: Layout, box: TextBox) {
+  if not layout.pages.has(box.page) {
+    fail BadEdit { message: "box {box.number} is on page {box.page}, which stayed in the master" }
+  }
+}
+
+fn check_picture(layout: Layout, number: Int) {
+  if not layout.pictures.has(number) { fail BadEdit { message: "there's no picture {number}" } }
 }
 
 fn check_style(layout: Layout, name: Str) {

@@ -46,3 +46,52 @@ test "a mistake in writing an edit says what was expected" {
   expect refusal("paint 1").starts_with("line 1: paint isn't one of these edits:\n  add-page")
   expect refusal(`add-story a "b`) == "line 1: this quote is never closed"
 }
+
+test "each change touches only what it names" {
+  var expected = sample()
+  expected.pages[1] = "Hello"
+  expected.styles["heading"].settings = Map.of_pairs([(:weight, "bold"), (:font, "Gill Sans")])
+  expected.stories["team"].text = "Our team!"
+  expected.stories["season"].chain[1] = TextBox {
+    number: 3,
+    page: 2,
+    capacity: 4,
+    style: "heading",
+  }
+
+  expected.pictures[7].file = "medal.jpg"
+  expect edited(sample(), """
+    set-title 1 Hello
+    set-style heading size= font="Gill Sans"
+    set-text team "Our team"
+    append-text team !
+    resize-box 3 4
+    restyle-box 3 heading
+    set-picture 7 medal.jpg
+    """)
+    == expected
+}
+
+test "removing a box closes up its chain, and its number isn't used again" {
+  layout = edited(sample(), "remove-box 3\nremove-picture 7\nremove-story hello\nadd-picture 1 a")
+  expect chain_numbers(layout, "season") == [2, 4]
+  expect layout.stories.keys() == ["season", "team"] and layout.pictures.keys() == [6, 8]
+}
+
+test "a change has to name what's there" {
+  expect refusal("set-title 4 x") == "line 1: page 4 isn't in this file"
+  expect refusal(each("set-style x size=9", "restyle-box 1 x")) == "line 1: there's no style x"
+  expect refusal(each("set-text x y", "append-text x y", "remove-story x"))
+    == "line 1: there's no story x"
+  expect refusal(each("resize-box 6 1", "restyle-box 6 body", "remove-box 6"))
+    == "line 1: there's no box 6"
+  expect refusal(each("set-picture 1 a", "remove-picture 1")) == "line 1: there's no picture 1"
+}
+
+test "no edit leaves a book that doesn't hold together" (changes: List<Edit>) {
+  var layout = sample()
+  for change in changes {
+    apply(edit layout, change) catch _ {}
+    expect layout.flaw(is_whole_book: true) is none
+  }
+}

@@ -42,6 +42,14 @@ pub fn pages(layout: Layout, chosen: [Int]) -> List<Text> {
   })
 }
 
+// Gives the number of each object from `first_number` on.
+pub fn additions(layout: Layout, first_number: Int) -> List<Text> {
+  var added = layout.boxes().map(box => (box.number, "box", box.page))
+  for number, picture in layout.pictures { added.push((number, "picture", picture.page)) }
+  added.retain(object => object.0 >= first_number)
+  added.sorted().map(((number, kind, page)) => "added {kind} {number} to page {page}")
+}
+
 pub fn overflows(layout: Layout) -> List<Text> {
   layout.stories.filter_map((name, story) => {
     count = flow.overflow(story)

@@ -1,6 +1,7 @@
 // The command line. This is the only module that reads or writes files.
 import cli
 import io
+import system
 import uuid { Uuid }
 import ./document { BadFile, Document, Master }
 import ./edit_syntax
@@ -14,8 +15,11 @@ import ./script { word }
 type Command =
   | build(script: cli.FileOrDash, master: cli.File)  // make a master from a script of edits
   | show(file: cli.File, pages: Text?)               // list a file, or pages such as 2-3,7
+  | story(file: cli.File, name: Text)                // print a story's whole text
+  | change(file: cli.File, words: cli.Rest)          // make one edit. With no words, list the edits
+  | apply(file: cli.File, script: cli.FileOrDash)    // make all of a script's edits, or none
 
-Command is cli.Cli
+Command is cli.Cli { change as "edit" }
 
 data Failure { message: Text }
 
@@ -30,6 +34,21 @@ fn load(file: cli.File) -> Document {
 // Never replaces a file, since that may hold somebody's work.
 fn create(file: cli.File, contents: Document) {
   io.save_new(file.path(), document.encode(contents)) catch BadFile(e) { fail bad_file(file, e) }
+}
+
+// Changes a file in place, while other runs that would change it wait, and then prints the lines
+// that `change` returned. If it fails, the file stays as it was.
+fn update<E>(file: cli.File, change: readonly fn(edit Document) -> List<Text> fails E) {
+  var report = List<Text>()
+  io.update(file.path(), saved => {
+    var contents = document.decode(saved else fail io.error(file.path(), :missing))
+    report = change(edit contents)
+    document.encode(contents)
+  }) catch BadFile(e) {
+    fail bad_file(file, e)
+  }
+
+  print(report)
 }
 
 fn read_script(file: cli.FileOrDash) -> Text {
@@ -62,10 +81,44 @@ fn show(file: cli.File, pages: Str?) {
   print(listing.whole(layout))
 }
 
+fn print_story(file: cli.File, name: Str) {
+  contents = load(file)
+  story = contents.layout().stories.get(name)
+    else fail Failure { message: "there's no story {word(name)}" }
+  Console.print(story.text)
+}
+
+fn edit_file(file: cli.File, make_edits: readonly fn(edit Document) fails BadEdit) {
+  update(file, (edit contents) => {
+    first_new = contents.layout().next_number
+    make_edits(edit contents)
+    listing.additions(contents.layout(), first_new) + listing.overflows(contents.layout())
+  })
+}
+
+fn edit_once(file: cli.File, words: [Text]) {
+  if words.any(text => system.raw_name_bytes(text).utf8() is none) {
+    fail Failure { message: "the edit isn't UTF-8 text" }
+  }
+
+  change = edit_syntax.parse(words)
+  edit_file(file, (edit contents) => edits.apply(edit contents.layout(), change))
+}
+
+fn apply_script(file: cli.File, script_file: cli.FileOrDash) {
+  source = read_script(script_file)
+  edit_file(file, (edit contents) => {
+    edit_syntax.each_edit(source, change => edits.apply(edit contents.layout(), change))
+  })
+}
+
 fn run(command: Command) {
   match command {
     :build(script_file, master) => build(script_file, master)
     :show(file, pages) => show(file, pages)
+    :story(file, name) => print_story(file, name)
+    :change(file, words) => edit_once(file, words.texts())
+    :apply(file, script_file) => apply_script(file, script_file)
   }
 }
 

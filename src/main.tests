@@ -76,3 +76,26 @@ test "a wrong file is refused, and none is replaced" with scenarios {
     expect run_command("show book 4") == mistake("page 4 isn't in this file")
   })
 }
+
+test "edit makes one change, and reports new numbers and overflow" with scenarios {
+  with_book(() => {
+    expect output_of("edit book append-text team '-- all of us'")
+      == "overflow: story team has 10 characters too many"
+    expect output_of("edit book add-box team 3 10 body") == "added box 8 to page 3"
+    expect output_of("story book team") == "The team-- all of us"
+    expect run_command("story book x") == mistake("there's no story x")
+    expect run_command("edit none remove-box 1") == mistake("none: no such file or folder")
+    expect run_command("edit book").stderr.contains("\n  resize-box BOX CHARACTERS\n")
+  })
+}
+
+test "apply makes all of a script's edits or none" with scenarios {
+  with_book(() => {
+    before = read_file_bytes("book")
+    expect run_command("apply book -", input: "remove-box 1\nremove-box 1")
+      == mistake("line 2: there's no box 1")
+    expect read_file_bytes("book") == before
+    expect output_of("apply book -", "add-picture 1 a.jpg\nadd-box team 1 5 body")
+      == "added picture 8 to page 1\nadded box 9 to page 1"
+  })
+}
