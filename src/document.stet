@@ -2,11 +2,13 @@
 import bytes { Bytes }
 import crc
 import uuid { Uuid }
+import ./checkout { Checkout }
+import ./edits { BadEdit, Edit }
 import ./layout { Layout }
 
 pub data Master { book_id: Uuid, layout: Layout }
 
-pub type Document = master(Master)
+pub type Document = master(Master) | checkout(Checkout)
 
 pub Document is Bytes { is_saved = true }
 
@@ -14,15 +16,26 @@ pub type BadFile = not_a_yearbook | damaged | unknown_format | inconsistent(Text
 
 const signature = "YEARBOOK"
 
+// Returns the layout that's shown and edited.
 pub fn Document.layout(self) -> edit Layout {
   match edit self {
     :master(master) => master.layout
+    :checkout(checkout) => checkout.work
   }
+}
+
+pub fn Document.apply(edit self, change: Edit) {
+  if self is :checkout(_) and change is :add_page(_, _) {
+    fail BadEdit { message: "pages can only be added to the master" }
+  }
+
+  edits.apply(edit @layout(), change)
 }
 
 fn Document.check(self) {
   flaw = match self {
     :master(master) => master.layout.flaw(is_whole_book: true)
+    :checkout(checkout) => checkout.flaw()
   }
 
   if flaw is some(reason) { fail BadFile.inconsistent(reason) }

@@ -3,6 +3,7 @@ import cli
 import io
 import system
 import uuid { Uuid }
+import ./checkout { Checkout }
 import ./document { BadFile, Document, Master }
 import ./edit_syntax
 import ./edits { BadEdit }
@@ -14,10 +15,11 @@ import ./script { word }
 // Lifts pages out of a yearbook's layout, and fits them back in.
 type Command =
   | build(script: cli.FileOrDash, master: cli.File)  // make a master from a script of edits
-  | show(file: cli.File, pages: Text?)               // list a file, or pages such as 2-3,7
-  | story(file: cli.File, name: Text)                // print a story's whole text
-  | change(file: cli.File, words: cli.Rest)          // make one edit. With no words, list the edits
-  | apply(file: cli.File, script: cli.FileOrDash)    // make all of a script's edits, or none
+  | show(file: cli.File, pages: Text?)  // list a file, or pages such as 2-3,7
+  | story(file: cli.File, name: Text)  // print a story's whole text
+  | change(file: cli.File, words: cli.Rest)  // make one edit. With no words, list the edits
+  | apply(file: cli.File, script: cli.FileOrDash)  // make all of a script's edits, or none
+  | checkout(master: cli.File, pages: Text, out: cli.File)  // copy pages to a file to take home
 
 Command is cli.Cli { change as "edit" }
 
@@ -77,7 +79,8 @@ fn show(file: cli.File, pages: Str?) {
     return print(listing.pages(layout, page_list.parse(chosen, layout)))
   }
 
-  Console.print("master with {page_list.describe(layout.pages.keys())}")
+  kind = if contents is :master(_) { "master" } else { "checkout" }
+  Console.print("{kind} with {page_list.describe(layout.pages.keys())}")
   print(listing.whole(layout))
 }
 
@@ -102,14 +105,25 @@ fn edit_once(file: cli.File, words: [Text]) {
   }
 
   change = edit_syntax.parse(words)
-  edit_file(file, (edit contents) => edits.apply(edit contents.layout(), change))
+  edit_file(file, (edit contents) => contents.apply(change))
 }
 
 fn apply_script(file: cli.File, script_file: cli.FileOrDash) {
   source = read_script(script_file)
   edit_file(file, (edit contents) => {
-    edit_syntax.each_edit(source, change => edits.apply(edit contents.layout(), change))
+    edit_syntax.each_edit(source, change => contents.apply(change))
   })
+}
+
+fn wrong_kind(file: cli.File, expected: Str) -> Failure {
+  Failure { message: "{word(file.text())}: it isn't a {expected}" }
+}
+
+fn check_out(master_file: cli.File, chosen: Str, out: cli.File) {
+  :master(master) = load(master_file) else fail wrong_kind(master_file, "master")
+  pages = page_list.parse(chosen, master.layout)
+  create(out, :checkout(Checkout.new(new_id(), master.book_id, master.layout, pages)))
+  Console.print("checked out {page_list.describe(pages)} to {word(out.text())}")
 }
 
 fn run(command: Command) {
@@ -119,6 +133,7 @@ fn run(command: Command) {
     :story(file, name) => print_story(file, name)
     :change(file, words) => edit_once(file, words.texts())
     :apply(file, script_file) => apply_script(file, script_file)
+    :checkout(master, pages, out) => check_out(master, pages, out)
   }
 }
 
