@@ -19,6 +19,8 @@ pub data Layout {
   next_number: Int = 1,
 }
 
+pub fn by_number(boxes: [TextBox]) -> Map<Int, TextBox> { Map.of(boxes, box => (box.number, box)) }
+
 pub fn Layout.boxes(self) -> List<TextBox> { @stories.values().flat_map(story => story.chain) }
 
 // Says what's wrong with a layout that doesn't hold together. Only in lifted pages may a chain pass

@@ -1,0 +1,105 @@
+// The changes that were made both in the master and at home, and that can't both be kept.
+import ./layout { Layout, Picture, Story, TextBox }
+import ./script { quote, word }
+import ./three_way { clashes }
+
+// Each case has the master's version and then home's. One that was removed is none.
+pub type Conflict =
+  | story(name: Text, master: Text?, home: Text?)
+  | box(number: Int, master: TextBox?, home: TextBox?)
+  | picture(number: Int, master: Picture?, home: Picture?)
+  | title(page: Int, master: Text?, home: Text?)
+
+pub fn find(base: Layout, master: Layout, home: Layout) -> List<Conflict> {
+  var found = in_stories(base.stories, master.stories, home.stories)
+  for name, story in base.stories {
+    if master.stories.get(name) is some(theirs) and home.stories.get(name) is some(mine) {
+      found.append(in_chain(story, theirs, mine))
+    }
+  }
+
+  for number, picture in base.pictures {
+    theirs = master.pictures.get(number)
+    mine = home.pictures.get(number)
+    if clashes(some(picture), theirs, mine) { found.push(:picture(number, theirs, mine)) }
+  }
+
+  for page, title in base.pages {
+    theirs = master.pages.get(page)
+    mine = home.pages.get(page)
+    if clashes(some(title), theirs, mine) { found.push(:title(page, theirs, mine)) }
+  }
+
+  found
+}
+
+fn in_stories(
+  base: Map<Text, Story>,
+  master: Map<Text, Story>,
+  home: Map<Text, Story>,
+) -> List<Conflict> {
+  var found = List<Conflict>()
+  for name, story in base {
+    theirs = master.get(name)
+    mine = home.get(name)
+    if story_clashes(story, theirs, mine) { found.push(:story(name, theirs?.text, mine?.text)) }
+  }
+
+  found
+}
+
+// Removing a story removes its boxes, so that clashes with a change to them too.
+fn story_clashes(base: Story, master: read Story?, home: read Story?) -> Bool {
+  match (master, home) {
+    (some(theirs), some(mine)) => clashes(base.text, theirs.text, mine.text)
+    (some(kept), none) | (none, some(kept)) => kept != base
+    (none, none) => false
+  }
+}
+
+fn in_chain(base: Story, master: Story, home: Story) -> List<Conflict> {
+  master_boxes = layout.by_number(master.chain)
+  home_boxes = layout.by_number(home.chain)
+  base.chain.filter_map(box => {
+    theirs = master_boxes.get(box.number)
+    mine = home_boxes.get(box.number)
+    if box_clashes(box, theirs, mine) { Conflict.box(box.number, theirs, mine) } else { none }
+  })
+}
+
+fn box_clashes(base: TextBox, master: read TextBox?, home: read TextBox?) -> Bool {
+  match (master, home) {
+    (some(theirs), some(mine)) => {
+      clashes(base.capacity, theirs.capacity, mine.capacity)
+        or clashes(base.style, theirs.style, mine.style)
+    }
+    (some(kept), none) | (none, some(kept)) => kept != base
+    (none, none) => false
+  }
+}
+
+// Says what changed, and shows both versions in full.
+pub fn Conflict.text(self) -> Text {
+  match self {
+    :story(name, master, home) => both("story {word(name)}", master.map(quote), home.map(quote))
+    :box(number, master, home) => both("box {number}", master.map(box_text), home.map(box_text))
+    :picture(number, master, home) => {
+      both("picture {number}", master.map(file_text), home.map(file_text))
+    }
+    :title(page, master, home) => both("page {page}'s title", master.map(quote), home.map(quote))
+  }
+}
+
+fn both(subject: Str, master: Str?, home: Str?) -> Text {
+  """
+    conflict: {subject} changed in both places
+      master: {master else "removed"}
+      home:   {home else "removed"}
+    """
+}
+
+fn box_text(box: TextBox) -> Text {
+  "{box.capacity.with_noun("character", "characters")}, style {word(box.style)}"
+}
+
+fn file_text(picture: Picture) -> Text { quote(picture.file) }
