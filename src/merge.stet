@@ -1,0 +1,87 @@
+// Fits pages that were edited at home back into the book.
+import ./chains
+import ./conflicts { Conflict }
+import ./layout { Layout, Picture, Story }
+import ./renumber
+import ./restyle
+import ./side_effects
+import ./three_way { pick }
+
+// `notes` tells the user what had to be renumbered, renamed or copied.
+pub data Merged { book: Layout, notes: List<Text> }
+
+pub data Conflicts { found: List<Conflict> }
+
+// `base` is the pages as they were checked out, and `work` is what they've become at home.
+pub fn fit(master: Layout, base: Layout, work: Layout) -> Merged {
+  if work == base { return Merged { book: master, notes: [] } }
+
+  renumbered = renumber.for_return(base, master, work)
+  home = renumbered.home
+  found = conflicts.find(base, master, home)
+  if not found.is_empty() { fail Conflicts { found } }
+
+  var book = Layout {
+    pages: merge_titles(base.pages, master.pages, home.pages),
+    styles: master.styles,
+    stories: merge_stories(base.stories, master.stories, home.stories),
+    pictures: merge_pictures(base.pictures, master.pictures, home.pictures),
+    next_number: home.next_number,
+  }
+
+  for name, style in home.styles {
+    if not book.styles.has(name) { book.styles[name] = style }
+  }
+
+  style_notes = restyle.reconcile(edit book, base, home.styles)
+  notes = renumbered.notes + style_notes + side_effects.find(master, home, book)
+  Merged { book, notes }
+}
+
+fn merge_titles(
+  base: Map<Int, Text>,
+  master: Map<Int, Text>,
+  home: Map<Int, Text>,
+) -> Map<Int, Text> {
+  var merged = copy master
+  for page, title in home {
+    if base.get(page) != title { merged[page] = title }
+  }
+
+  merged
+}
+
+fn merge_pictures(
+  base: Map<Int, Picture>,
+  master: Map<Int, Picture>,
+  home: Map<Int, Picture>,
+) -> Map<Int, Picture> {
+  var merged = master.filter((number, _) => home.has(number) or not base.has(number))
+  for number, picture in home {
+    if base.get(number) != picture { merged[number] = picture }
+  }
+
+  merged
+}
+
+fn merge_stories(
+  base: Map<Text, Story>,
+  master: Map<Text, Story>,
+  home: Map<Text, Story>,
+) -> Map<Text, Story> {
+  var merged = master.filter((name, _) => home.has(name) or not base.has(name))
+  for name, mine in home {
+    was = base.get(name) else {
+      merged[name] = mine
+      continue
+    }
+
+    theirs = master.get(name) else continue
+    merged[name] = Story {
+      text: pick(was.text, theirs.text, mine.text),
+      chain: chains.reconnect(was.chain, theirs.chain, mine.chain),
+    }
+  }
+
+  merged
+}
