@@ -35,12 +35,41 @@ pub fn Checkout.flaw(self) -> Text? {
   if @work.pages.keys() != @base.pages.keys() { return "its pages aren't those that were taken" }
   if @work.next_number < @base.next_number { return "its numbers went backward" }
   if boxes_elsewhere(@work) != boxes_elsewhere(@base) { return "it changes a box that stayed" }
+  were = anchors(@base)
+  if anchors(@work)
+      .any((number, anchor) => number < @base.next_number and were.get(number) != anchor) {
+    return "it moves an object"
+  }
+
   for name, style in @base.styles {
     now = @work.styles.get(name) else return "it has lost a style"
     if now.parent != style.parent { return "it changes a style's parent" }
   }
 
   none
+}
+
+// Returns false for a book that can't be a later state of the one that these pages left, such as an
+// earlier backup. Its numbers may stand for other objects.
+pub fn Checkout.could_be_from(self, book: Layout) -> Bool {
+  now = anchors(book)
+  book.next_number >= @base.next_number
+    and @base.pages.all((page, _) => book.pages.has(page))
+    and @base.styles.all((name, _) => book.styles.has(name))
+    and anchors(@base).all((number, anchor) => not now.has(number) or now[number] == anchor)
+}
+
+// What no edit can change about an object.
+type Anchor = box(story: Text, page: Int) | picture(page: Int)
+
+fn anchors(layout: Layout) -> Map<Int, Anchor> {
+  var found = Map<Int, Anchor>()
+  for name, story in layout.stories {
+    for box in story.chain { found[box.number] = :box(name, box.page) }
+  }
+
+  for number, picture in layout.pictures { found[number] = :picture(picture.page) }
+  found
 }
 
 fn boxes_elsewhere(layout: Layout) -> List<TextBox> {

@@ -35,7 +35,21 @@ test "a checkout that no edits could have made is noticed" {
   expect flaw_after(work => work.next_number = 7) == "its numbers went backward"
   expect flaw_after(work => work.stories["season"].chain[0].capacity = 1)
     == "it changes a box that stayed"
+  expect flaw_after(work => work.stories["team"].chain[0].number = 1) == "it moves an object"
   expect flaw_after(work => work.styles.retain((name, _) => name != "heading"))
     == "it has lost a style"
   expect flaw_after(work => work.styles["caption"].parent = none) == "it changes a style's parent"
+}
+
+test "pages can't be from an earlier state of the book, or one that went its own way" {
+  (addition, other) = each(
+    ("add-page 4 Four", ""),
+    ("add-style new", ""),
+    ("add-picture 1 a", ""),
+    ("add-box season 2 1 body", "add-box season 3 1 body"),
+  )
+  book = edited(sample(), addition)
+  checkout = Checkout.new(uuid.nil, uuid.nil, book, book.pages.keys())
+  expect checkout.could_be_from(book) and checkout.could_be_from(edited(book, "remove-box 3"))
+  expect not checkout.could_be_from(edited(sample(), other))
 }

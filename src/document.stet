@@ -1,12 +1,10 @@
 // The binary file: a signature, a CRC-32 of the rest, and then the document.
 import bytes { Bytes }
 import crc
-import uuid { Uuid }
 import ./checkout { Checkout }
 import ./edits { BadEdit, Edit }
 import ./layout { Layout }
-
-pub data Master { book_id: Uuid, layout: Layout }
+import ./master { Master }
 
 pub type Document = master(Master) | checkout(Checkout)
 

@@ -1,3 +1,4 @@
+import uuid
 import ./samples { sample }
 
 fn sample_master() -> Document { :master(Master { book_id: uuid.nil, layout: sample() }) }

@@ -1,4 +1,5 @@
 // The contents of a book, or of the pages that were lifted out of one.
+import bytes { Bytes }
 import ./styles { Styles }
 
 pub type Capacity = Int where it >= 1
@@ -18,6 +19,8 @@ pub data Layout {
   // A number is never used again, so it means the same object to every checkout.
   next_number: Int = 1,
 }
+
+pub Layout is Bytes
 
 pub fn by_number(boxes: [TextBox]) -> Map<Int, TextBox> { Map.of(boxes, box => (box.number, box)) }
 

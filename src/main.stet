@@ -4,11 +4,13 @@ import io
 import system
 import uuid { Uuid }
 import ./checkout { Checkout }
-import ./document { BadFile, Document, Master }
+import ./document { BadFile, Document }
 import ./edit_syntax
 import ./edits { BadEdit }
 import ./layout { Layout }
 import ./listing
+import ./master { Master, Refusal }
+import ./merge { Conflicts }
 import ./page_list { BadPages }
 import ./script { word }
 
@@ -20,8 +22,12 @@ type Command =
   | change(file: cli.File, words: cli.Rest)  // make one edit. With no words, list the edits
   | apply(file: cli.File, script: cli.FileOrDash)  // make all of a script's edits, or none
   | checkout(master: cli.File, pages: Text, out: cli.File)  // copy pages to a file to take home
+  | give_back(master: cli.File, checkout: cli.File)  // fit checked-out pages back into the master
 
-Command is cli.Cli { change as "edit" }
+Command is cli.Cli {
+  change as "edit"
+  give_back as "return"
+}
 
 data Failure { message: Text }
 
@@ -126,6 +132,21 @@ fn check_out(master_file: cli.File, chosen: Str, out: cli.File) {
   Console.print("checked out {page_list.describe(pages)} to {word(out.text())}")
 }
 
+fn give_back(master_file: cli.File, file: cli.File) {
+  :checkout(checkout) = load(file) else fail wrong_kind(file, "checkout")
+  pages = page_list.describe(checkout.base.pages.keys())
+  update(master_file, (edit contents) => {
+    if edit contents is not :master(master) { fail wrong_kind(master_file, "master") }
+    report: List<Text> = match master.take_back(checkout) {
+      :changed(notes) => ["returned {pages}"] + notes
+      :unchanged => ["returned {pages}, which changed nothing"]
+      :repeated => ["already returned {pages}, so nothing was done"]
+    }
+
+    report + listing.overflows(master.layout)
+  })
+}
+
 fn run(command: Command) {
   match command {
     :build(script_file, master) => build(script_file, master)
@@ -134,21 +155,30 @@ fn run(command: Command) {
     :change(file, words) => edit_once(file, words.texts())
     :apply(file, script_file) => apply_script(file, script_file)
     :checkout(master, pages, out) => check_out(master, pages, out)
+    :give_back(master, checkout) => give_back(master, checkout)
   }
 }
 
+fn stop(exit_code: u8, message: Str) -> u8 {
+  io.print_error("yearbook: {message}")
+  exit_code
+}
+
+// Exits with 1 if a return is refused, and with 2 for any other failure.
 fn main() -> u8 {
   command = cli.read<Command>("yearbook") catch e { return cli.report(e) }
   run(command) catch e {
-    message = match e {
-      Failure(failure) => failure.message
-      BadEdit(failure) => failure.message
-      BadPages(failure) => failure.message
-      io.Error(failure) => "{failure.unquoted()}"
+    return match e {
+      Conflicts(conflicts) => {
+        print(conflicts.found.map(conflict => conflict.text()))
+        stop(1, "the return is refused. Edit either file so that they agree, and try again")
+      }
+      Refusal(refusal) => stop(1, "the return is refused: {refusal.reason}")
+      Failure(failure) => stop(2, failure.message)
+      BadEdit(failure) => stop(2, failure.message)
+      BadPages(failure) => stop(2, failure.message)
+      io.Error(failure) => stop(2, "{failure.unquoted()}")
     }
-
-    io.print_error("yearbook: {message}")
-    return 2
   }
 
   0

@@ -129,3 +129,103 @@ test "checkout takes pages that exist from a master, and replaces no file" with 
       == mistake("pages can only be added to the master")
   })
 }
+
+// Runs a test's commands once page 2 has been checked out to `home`.
+fn with_checkout(scene: fn()) {
+  with_book(() => {
+    _ = output_of("checkout book 2 home")
+    scene()
+  })
+}
+
+fn refused(reason: Str) -> CommandResult {
+  CommandResult { exit_code: 1, stderr: "yearbook: the return is refused: {reason}\n" }
+}
+
+test "returning untouched pages leaves every byte of the master as it was" with scenarios {
+  with_checkout(() => {
+    _ = output_of(
+      "apply book -",
+      each("", "set-text season x\nset-style body size=9\nremove-box 3"),
+    )
+    before = read_file_bytes("book")
+    expect output_of("return book home") == "returned page 2, which changed nothing"
+    expect read_file_bytes("book") == before
+  })
+}
+
+test "a return renumbers, reconnects, and reports overflow" with scenarios {
+  with_checkout(() => {
+    _ = output_of("edit book add-picture 1 crest.png")
+    _ = output_of("edit home add-box season 2 4 body after 3")
+    _ = output_of("edit home append-text season ' What a day!'")
+    expect output_of("return book home") == """
+      returned page 2
+      box 8 is now box 9
+      story season also reflows on page 3
+      overflow: story season has 5 characters too many
+      """
+    expect output_of("show book")
+      .contains("story season: box 2 (page 1) > box 3 (page 2) > box 9 (page 2) > box 4 (page 3)\n")
+  })
+}
+
+test "a style changed at home changes the returned page, and no other" with scenarios {
+  with_checkout(() => {
+    before = output_of("show book 1,3")
+    _ = output_of("edit home set-style body font=Futura")
+    _ = output_of("return book home")
+    expect output_of("show book 1,3") == before
+    expect output_of("show book 2") == output_of("show home 2").replace("body", "body-2")
+  })
+}
+
+test "a story that changed in both places is refused, until they agree" with scenarios {
+  with_checkout(() => {
+    _ = output_of("edit book set-text team 'Our team'")
+    _ = output_of("apply home -", "set-text team Champions\nset-title 2 Football")
+    before = read_file_bytes("book")
+    expect run_command("return book home") == CommandResult {
+      exit_code: 1,
+      stdout: """
+        conflict: story team changed in both places
+          master: "Our team"
+          home:   "Champions"\n
+        """,
+      stderr: "yearbook: the return is refused. Edit either file so that they agree, and try again\n",
+    }
+
+    expect read_file_bytes("book") == before
+
+    _ = output_of("edit home set-text team 'Our team'")
+    expect output_of("return book home") == "returned page 2"
+  })
+}
+
+test "a checkout changes the book only once" with scenarios {
+  with_checkout(() => {
+    _ = output_of("edit home add-picture 2 goal.jpg")
+    expect output_of("return book home") == "returned page 2"
+    before = read_file_bytes("book")
+    expect output_of("return book home") == "already returned page 2, so nothing was done"
+    _ = output_of("edit home set-title 2 Football")
+    expect run_command("return book home")
+      == refused("these pages were returned before, and edited since. Check them out again")
+    expect read_file_bytes("book") == before
+  })
+}
+
+test "pages only go back to the master that they came from" with scenarios {
+  with_checkout(() => {
+    _ = output_of("build script other")
+    expect run_command("return other home") == refused("these pages are from another book")
+    expect run_command("return home book") == mistake("book: it isn't a checkout")
+    expect run_command("return home home") == mistake("home: it isn't a master")
+
+    write_file("backup", read_file_bytes("book") else panic("it was built"))
+    _ = output_of("edit book add-picture 2 a.jpg")
+    _ = output_of("checkout book 2 later")
+    expect run_command("return backup later")
+      == refused("this master is an older or separate copy of the one that these pages came from")
+  })
+}

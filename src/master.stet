@@ -1,0 +1,40 @@
+// The master book, and which checkouts it will take back.
+import bytes { Bytes }
+import crc
+import uuid { Uuid }
+import ./checkout { Checkout }
+import ./layout { Layout }
+import ./merge
+
+pub data Master {
+  book_id: Uuid,
+  layout: Layout,
+  // The checksum of each checkout that has changed the book, by its id. Without this, a second
+  // return would add its new boxes again.
+  returned: Map<Uuid, u32> = Map(),
+}
+
+pub type Returned = changed(notes: List<Text>) | unchanged | repeated
+
+pub table Refusal | reason: Str {
+  other_book      | "these pages are from another book"
+  older_copy      | "this master is an older or separate copy of the one that these pages came from"
+  spent           | "these pages were returned before, and edited since. Check them out again"
+}
+
+pub fn Master.take_back(edit self, checkout: Checkout) -> Returned {
+  if checkout.book_id != @book_id { fail Refusal.other_book }
+  if not checkout.could_be_from(@layout) { fail Refusal.older_copy }
+
+  checksum = crc.crc32(0, bytes.encode(checkout.work))
+  if @returned.get(checkout.id) is some(earlier) {
+    if earlier != checksum { fail Refusal.spent }
+    return :repeated
+  }
+
+  merged = merge.fit(@layout, checkout.base, checkout.work)
+  if merged.book == @layout { return :unchanged }
+  @layout = merged.book
+  @returned[checkout.id] = checksum
+  :changed(merged.notes)
+}
