@@ -1,5 +1,7 @@
 // These tests run the real main on a simulated machine.
-import server/scenarios { CommandResult, read_file_bytes, run_command, write_file }
+import server/scenarios {
+  CommandResult, check_all_or_nothing, check_concurrent, read_file_bytes, run_command, write_file,
+}
 import ./samples { sample_script }
 
 // Runs a test's commands on a machine where `book` is a master of the sample book.
@@ -228,4 +230,37 @@ test "pages only go back to the master that they came from" with scenarios {
     expect run_command("return backup later")
       == refused("this master is an older or separate copy of the one that these pages came from")
   })
+}
+
+// Runs a test's commands once two students have each added a box to `season`, on their own pages.
+fn with_two_students(scene: fn()) {
+  with_book(() => {
+    _ = output_of("checkout book 1 ann")
+    _ = output_of("checkout book 2 bo")
+    _ = output_of("apply ann -", "add-box season 1 2 body after 2\nset-style body size=11")
+    _ = output_of("apply bo -", "add-box season 2 3 body before 3\nset-text team Champions")
+    scene()
+  })
+}
+
+table Concurrent | arguments: Str {
+  ann_returns    | "return book ann"
+  bo_returns     | "return book bo"
+  master_edit    | "edit book set-text team Winners"
+  home_edit      | "edit bo add-picture 2 goal.jpg"
+  show           | "show book"
+}
+
+test "two commands at once act as if one ran after the other" (
+  first: Concurrent,
+  second: Concurrent,
+) with scenarios {
+  set_time_limit(120s)
+  with_two_students(() => check_concurrent(first.arguments, second.arguments))
+}
+
+test "whatever fails, the master is the old one or the new one" with scenarios {
+  set_time_limit(120s)
+  command = each("return book ann", "edit book set-text team Winners")
+  with_two_students(() => check_all_or_nothing(command, reads: ["show book"]))
 }

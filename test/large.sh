@@ -1,0 +1,47 @@
+#!/bin/sh
+# Runs each command on a book far larger than a real one: 2,000 pages, 22,000 boxes and 3 MB of text.
+set -eu
+
+awk 'BEGIN {
+  for (i = 0; i < 100; i++) text = text "Go Tigers! Olé "
+  print "add-style s0 font=Georgia size=10"
+  for (i = 1; i < 200; i++) print "add-style s" i " from s" int(i / 2)
+  print "add-story long \"" text "\""
+  for (page = 1; page <= 2000; page++) {
+    print "add-page " page " Title"
+    print "add-story t" page " \"" text "\""
+    for (i = 0; i < 10; i++) print "add-box t" page " " page " 150 s" (page + i) % 200
+    print "add-box long " page " 1 s0"
+    print "add-picture " page " p" page ".jpg"
+  }
+}' > script
+"$PROGRAM" build script book
+"$PROGRAM" show book 1001-2000 > before
+
+"$PROGRAM" checkout book 1-1000 home
+awk 'BEGIN {
+  print "set-style s0 font=Futura"
+  for (page = 1; page <= 1000; page++) {
+    print "append-text t" page " !"
+    print "resize-box " page * 12 - 2 " 151"
+    print "add-picture " page " new.jpg"
+  }
+}' | "$PROGRAM" apply home - > /dev/null
+
+# Eight more students add a picture each, and everybody returns at the same time.
+for student in 1 2 3 4 5 6 7 8; do
+  "$PROGRAM" checkout book "$student" "home$student"
+  "$PROGRAM" edit "home$student" add-picture "$student" new.jpg
+done
+returns=
+for file in home*; do
+  "$PROGRAM" return book "$file" > /dev/null &
+  returns="$returns $!"
+done
+for pid in $returns; do wait "$pid"; done
+
+"$PROGRAM" show book 1001-2000 | cmp - before
+"$PROGRAM" show book > after
+test "$(grep -c ': new.jpg' after)" = 1008
+test "$(grep -c '^  box .*font=Futura' after)" = 11000
+test "$(grep -c '^overflow' after)" = 0
