@@ -38,6 +38,14 @@ fn in_stories(
   master: Map<Text, Story>,
   home: Map<Text, Story>,
 ) -> List<Conflict> {
+  claim every name, was in base {
+    if master.get(name) is some(theirs) and home.get(name) is some(mine) {
+      if clashes(was.text, theirs.text, mine.text) {
+        result.has(:story(name, theirs.text, mine.text))
+      }
+    }
+  }
+
   var found = List<Conflict>()
   for name, story in base {
     theirs = master.get(name)

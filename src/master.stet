@@ -23,6 +23,8 @@ pub table Refusal | reason: Str {
 }
 
 pub fn Master.take_back(edit self, checkout: Checkout) -> Returned {
+  claim if fails or checkout.work == checkout.base { identical(self, old self) }
+
   if checkout.book_id != @book_id { fail Refusal.other_book }
   if not checkout.could_be_from(@layout) { fail Refusal.older_copy }
 

@@ -14,6 +14,18 @@ pub data Conflicts { found: List<Conflict> }
 
 // `base` is the pages as they were checked out, and `work` is what they've become at home.
 pub fn fit(master: Layout, base: Layout, work: Layout) -> Merged {
+  // Untouched pages change nothing, whatever has happened to the master.
+  claim if work == base { succeeds and identical(result.book, master) }
+
+  // A story with a different new text in each place refuses the return, which gives both texts.
+  claim every name, was in base.stories {
+    if master.stories.get(name) is some(theirs) and work.stories.get(name) is some(mine) {
+      if theirs.text != was.text and mine.text != was.text and theirs.text != mine.text {
+        fails Conflicts(refusal) and refusal.found.has(:story(name, theirs.text, mine.text))
+      }
+    }
+  }
+
   if work == base { return Merged { book: master, notes: [] } }
 
   renumbered = renumber.for_return(base, master, work)

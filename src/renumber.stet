@@ -13,6 +13,11 @@ pub fn new_number(number: Int, base_next: Int, master_next: Int) -> Int {
 }
 
 pub fn for_return(base: Layout, master: Layout, home: Layout) -> Renumbered {
+  // A story that was checked out keeps its name and its text.
+  claim every name, _ in base.stories {
+    result.home.stories.get(name)?.text == home.stories.get(name)?.text
+  }
+
   var notes = List<Text>()
   var fitted = Layout {
     pages: home.pages,
@@ -35,6 +40,11 @@ pub fn for_return(base: Layout, master: Layout, home: Layout) -> Renumbered {
 
   taken_stories = Set.of(base.stories.keys() + master.stories.keys() + home.stories.keys())
   for name, story in home.stories {
+    invariant every other, _ in base.stories {
+      fitted.stories.get(other)?.text
+        == if _rest.has(other) { none } else { home.stories.get(other)?.text }
+    }
+
     is_taken = not base.stories.has(name) and master.stories.has(name)
     new_name: Text = if is_taken { spare_name(name, taken_stories) } else { name }
     if is_taken { notes.push(renamed("story", name, new_name)) }
