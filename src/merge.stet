@@ -5,6 +5,7 @@ import ./layout { Layout, Picture, Story }
 import ./renumber
 import ./restyle
 import ./side_effects
+import ./styles { Styles, family_looks_alike, looks_alike, parents_come_first }
 import ./three_way { pick }
 
 // `notes` tells the user what had to be renumbered, renamed or copied.
@@ -26,6 +27,17 @@ pub fn fit(master: Layout, base: Layout, work: Layout) -> Merged {
     }
   }
 
+  // Text on a page that stayed gets the font, size and so on that its style gave it in the master.
+  claim if succeeds and parents_come_first(master.styles) {
+    every _, story in result.book.stories {
+      every box in story.chain {
+        if not base.pages.has(box.page) and master.styles.has(box.style) {
+          looks_alike(master.styles, result.book.styles, box.style)
+        }
+      }
+    }
+  }
+
   if work == base { return Merged { book: master, notes: [] } }
 
   renumbered = renumber.for_return(base, master, work)
@@ -35,19 +47,32 @@ pub fn fit(master: Layout, base: Layout, work: Layout) -> Merged {
 
   var book = Layout {
     pages: merge_titles(base.pages, master.pages, home.pages),
-    styles: master.styles,
+    styles: with_new_styles(master.styles, home.styles),
     stories: merge_stories(base.stories, master.stories, home.stories),
     pictures: merge_pictures(base.pictures, master.pictures, home.pictures),
     next_number: home.next_number,
   }
 
-  for name, style in home.styles {
-    if not book.styles.has(name) { book.styles[name] = style }
-  }
-
   style_notes = restyle.reconcile(edit book, base, home.styles)
   notes = renumbered.notes + style_notes + side_effects.find(master, home, book)
   Merged { book, notes }
+}
+
+fn with_new_styles(master: Styles, home: Styles) -> Styles {
+  claim if parents_come_first(master) {
+    every name, _ in master { result.has(name) and looks_alike(master, result, name) }
+  }
+
+  known = Set.of(master.keys())
+  var merged = copy master
+  for name, style in home {
+    invariant every other, was in master { merged.has(other) and identical(merged[other], was) }
+
+    if not known.has(name) { merged[name] = style }
+  }
+
+  proof if parents_come_first(master) { family_looks_alike(master, merged, known) }
+  merged
 }
 
 fn merge_titles(

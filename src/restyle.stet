@@ -2,60 +2,108 @@
 //
 // A style that no other page depends on is changed where it is. Any other is copied, and the
 // returned pages move to the copy. So do the styles that they inherit through.
-import ./layout { Layout }
+import ./layout { Layout, Story }
 import ./renumber { spare_name }
 import ./script { word }
-import ./styles { Property, Settings, Style, Styles }
+import ./styles {
+  Property, Settings, Style, Styles, family_looks_alike, looks_alike, parents_come_first,
+}
 import ./three_way { clashes, pick }
 
-// What a style should become on the returned pages. `is_disputed` means that the master gave one of
-// its properties a different new value.
-data Wish { settings: Settings, is_disputed: Bool }
+// What a style should become on the returned pages. There's a line in `disputes` for each property
+// to which the master gave a different new value.
+data Wish { settings: Settings, disputes: List<Text> }
 
 // `copies` has the name of each copy, by the name of its original.
 data Outcome { styles: Styles, copies: Map<Text, Text> }
 
 // `book` already has the returned boxes and home's new styles. Returns notes for the user.
 pub fn reconcile(edit book: Layout, base: Layout, home: Styles) -> List<Text> {
-  var notes = List<Text>(), wishes = Map<Text, Wish>(), wanted = Set<Text>()
-  for name, style in home {
-    was = base.styles.get(name) else {
-      wanted.add(name)
-      continue
-    }
-
-    now = book.styles[name].settings
-    disputes = disputes_in(name, was.settings, now, style.settings)
-    notes.extend(disputes)
-    settings = merge_settings(was.settings, now, style.settings)
-    if settings == now { continue }
-    wishes[name] = Wish { settings, is_disputed: not disputes.is_empty() }
-    wanted.add(name)
-  }
-
-  var staying = Set<Text>()
-  for box in book.boxes() {
-    if base.pages.has(box.page) { wanted.add(box.style) } else { staying.add(box.style) }
-  }
-
-  outcome = grant(
-    book.styles,
-    wishes,
-    with_ancestors(book.styles, wanted),
-    with_ancestors(book.styles, staying),
-  )
-  book.styles = outcome.styles
-  for _, edit story in book.stories {
-    for edit box in story.chain {
-      if base.pages.has(box.page) and outcome.copies.get(box.style) is some(name) {
-        box.style = name
+  // A box on a page that stayed is left alone, and its text looks as it did.
+  claim keeps_other_boxes(old book.stories, book.stories, base.pages)
+  claim every _, story in old book.stories {
+    every box in story.chain {
+      if not base.pages.has(box.page) and (old book.styles).has(box.style) {
+        looks_alike(old book.styles, book.styles, box.style)
       }
     }
   }
 
-  notes + outcome.copies.map((name, copy_name) => {
+  wishes = find_wishes(base.styles, book.styles, home)
+  (returning, staying) = styles_in_use(book.stories, base.pages)
+  edited = home.keys().filter(name => wishes.has(name) or not base.styles.has(name))
+  wanted = with_ancestors(book.styles, returning.union(Set.of(edited)))
+  protected = with_ancestors(book.styles, staying)
+
+  outcome = grant(book.styles, wishes, wanted, protected)
+  proof family_looks_alike(book.styles, outcome.styles, protected)
+  book.styles = outcome.styles
+  move_to_copies(edit book.stories, base.pages, outcome.copies)
+
+  wishes.values().flat_map(wish => wish.disputes) + outcome.copies.map((name, copy_name) => {
     "style {word(name)} stays as it is, and the returned pages have their own version, {word(copy_name)}"
   })
+}
+
+// Returns a wish for each style that was changed at home, unless the master has that change too.
+fn find_wishes(base: Styles, master: Styles, home: Styles) -> Map<Text, Wish> {
+  var wishes = Map<Text, Wish>()
+  for name, was in base {
+    theirs = master[name].settings
+    mine = home[name].settings
+    settings = merge_settings(was.settings, theirs, mine)
+    if settings != theirs {
+      wishes[name] = Wish { settings, disputes: disputes_in(name, was.settings, theirs, mine) }
+    }
+  }
+
+  wishes
+}
+
+// Returns the styles of the boxes on these pages, and those of the boxes on other pages.
+fn styles_in_use(stories: Map<Text, Story>, pages: Map<Int, Text>) -> (Set<Text>, Set<Text>) {
+  claim every _, story in stories {
+    every box in story.chain { pages.has(box.page) or result.1.has(box.style) }
+  }
+
+  var on_pages = Set<Text>(), elsewhere = Set<Text>()
+  for _, story in stories {
+    for box in story.chain {
+      if pages.has(box.page) { on_pages.add(box.style) } else { elsewhere.add(box.style) }
+    }
+  }
+
+  (on_pages, elsewhere)
+}
+
+fn move_to_copies(edit stories: Map<Text, Story>, pages: Map<Int, Text>, copies: Map<Text, Text>) {
+  claim keeps_other_boxes(old stories, stories, pages)
+
+  for _, edit story in stories {
+    for edit box in story.chain {
+      if pages.has(box.page) and copies.get(box.style) is some(name) { box.style = name }
+    }
+  }
+}
+
+// No box is added, removed or moved to another page, and those that aren't on `pages` are the same.
+pub spec fn keeps_other_boxes(
+  before: Map<Text, Story>,
+  after: Map<Text, Story>,
+  pages: Map<Int, Text>,
+) -> Bool {
+  after.size == before.size and every at in 0..before.size {
+    after.key_at(at) == before.key_at(at)
+      and keeps_others(before.value_at(at), after.value_at(at), pages)
+  }
+}
+
+pub spec fn keeps_others(before: Story, after: Story, pages: Map<Int, Text>) -> Bool {
+  after.text == before.text
+    and after.chain.size == before.chain.size
+    and every at, box in before.chain {
+      after.chain[at].page == box.page and (pages.has(box.page) or after.chain[at] == box)
+    }
 }
 
 // Changes or copies each style in `wanted` that has a wish, or whose parent was copied. Those in
@@ -66,9 +114,21 @@ fn grant(
   wanted: Set<Text>,
   protected: Set<Text>,
 ) -> Outcome {
+  claim every name, style in before {
+    if protected.has(name) {
+      result.styles.has(name) and identical(result.styles[name], style)
+    }
+  }
+
   taken = Set.of(before.keys())
   var after = Styles(), copies = Map<Text, Text>()
   for name, style in before {
+    invariant every other, was in before {
+      if protected.has(other) and not _rest.has(other) {
+        after.has(other) and identical(after[other], was)
+      }
+    }
+
     after[name] = style
     if not wanted.has(name) { continue }
 
@@ -79,7 +139,8 @@ fn grant(
     }
 
     if changed == style { continue }
-    if protected.has(name) or wish?.is_disputed == true {
+    is_disputed = wish is some(asked) and not asked.disputes.is_empty()
+    if protected.has(name) or is_disputed {
       // The copy comes straight after its original, and so before any child that moves to it.
       copy_name = spare_name(name, taken)
       after[copy_name] = changed
@@ -93,7 +154,21 @@ fn grant(
 }
 
 fn with_ancestors(styles: Styles, take names: Set<Text>) -> Set<Text> {
+  require parents_come_first(styles)
+
+  claim every name in old names { result.has(name) }
+  claim every name, style in styles {
+    if result.has(name) and style.parent is some(parent) { result.has(parent) }
+  }
+
   for at in reverse 0..styles.size {
+    invariant every name in old names { names.has(name) }
+    invariant every done in at..styles.size {
+      if names.has(styles.key_at(done)) and styles.value_at(done).parent is some(parent) {
+        names.has(parent)
+      }
+    }
+
     if names.has(styles.key_at(at)) and styles.value_at(at).parent is some(parent) {
       names.add(parent)
     }

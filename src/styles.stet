@@ -36,25 +36,98 @@ pub data Style { parent: Text? = none, settings: Settings = Map() }
 pub type Styles = Map<Text, Style>
 
 pub fn parents_come_first(styles: Styles) -> Bool {
-  var seen = Set<Text>()
-  for name, style in styles {
-    if style.parent is some(parent) and not seen.has(parent) { return false }
-    seen.add(name)
+  claim if result {
+    every _, style in styles {
+      if style.parent is some(parent) { styles.has(parent) }
+    }
   }
 
-  true
+  every at in 0..styles.size {
+    if styles.value_at(at).parent is some(parent) {
+      styles.position(parent) is some(parent_at) and parent_at < at
+    } else {
+      true
+    }
+  }
 }
 
 // Returns the value that text in this style has, which comes from the nearest style that sets it.
 pub fn setting(styles: Styles, name: Str, property: Property) -> Text? {
+  claim result == inherited(styles, name, property, styles.size)
+
   var current: Text = name
-  for _ in 0..styles.size {
+  for level in 0..styles.size {
+    invariant inherited(styles, current, property, styles.size - level)
+      == inherited(styles, name, property, styles.size)
+
     style = try styles.get(current)
     if style.settings.get(property) is some(value) { return value }
     current = try style.parent
   }
 
   none
+}
+
+// The property's value, looking through at most `levels` styles.
+pub spec fn inherited(styles: Styles, name: Text, property: Property, levels: Int) -> Text? {
+  if levels <= 0 { return none }
+  style = styles.get(name) else return none
+  if style.settings.get(property) is some(value) { return value }
+  parent = style.parent else return none
+  inherited(styles, parent, property, levels - 1)
+}
+
+// Text in this style has the same font, size and so on in both.
+pub spec fn looks_alike(before: Styles, after: Styles, name: Text) -> Bool {
+  every property: Property {
+    every levels: Int {
+      inherited(after, name, property, levels) == inherited(before, name, property, levels)
+    }
+  }
+}
+
+// Each style in the family is left as it was, and has its parent in the family too.
+pub spec fn leaves_family(before: Styles, after: Styles, family: Set<Text>) -> Bool {
+  every name, style in before {
+    if family.has(name) {
+      after.has(name)
+        and identical(after[name], style)
+        and if style.parent is some(parent) { family.has(parent) and before.has(parent) }
+    }
+  }
+}
+
+pub proof fn family_looks_alike(before: Styles, after: Styles, family: Set<Text>) {
+  require leaves_family(before, after, family)
+
+  claim every name, _ in before {
+    if family.has(name) { looks_alike(before, after, name) }
+  } by {
+    prove every property: Property {
+      every levels: Int {
+        inherited(after, name, property, levels) == inherited(before, name, property, levels)
+      }
+    } by {
+      inherits_alike(before, after, family, name, property, levels)
+    }
+  }
+}
+
+proof fn inherits_alike(
+  before: Styles,
+  after: Styles,
+  family: Set<Text>,
+  name: Text,
+  property: Property,
+  levels: Int,
+) {
+  require leaves_family(before, after, family), family.has(name), before.has(name)
+
+  claim inherited(after, name, property, levels) == inherited(before, name, property, levels)
+
+  if levels > 0 and before[name].parent is some(parent) {
+    inherits_alike(before, after, family, parent, property, levels - 1)
+  }
 }
 
 // Returns all that decides how text in this style looks.
