@@ -46,6 +46,12 @@ fn in_stories(
     }
   }
 
+  claim every name, was in base {
+    if master.get(name) is some(theirs) and not home.has(name) and theirs.text != was.text {
+      not result.is_empty()
+    }
+  }
+
   var found = List<Conflict>()
   for name, story in base {
     theirs = master.get(name)

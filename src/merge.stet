@@ -27,6 +27,11 @@ pub fn fit(master: Layout, base: Layout, work: Layout) -> Merged {
     }
   }
 
+  // No writing is lost. A story has home's text if that changed, and otherwise the master's.
+  claim if succeeds {
+    keeps_texts(base.stories, master.stories, work.stories, result.book.stories)
+  }
+
   // Text on a page that stayed gets the font, size and so on that its style gave it in the master.
   claim if succeeds and parents_come_first(master.styles) {
     every _, story in result.book.stories {
@@ -56,6 +61,25 @@ pub fn fit(master: Layout, base: Layout, work: Layout) -> Merged {
   style_notes = restyle.reconcile(edit book, base, home.styles)
   notes = renumbered.notes + style_notes + side_effects.find(master, home, book)
   Merged { book, notes }
+}
+
+pub spec fn keeps_texts(
+  base: Map<Text, Story>,
+  master: Map<Text, Story>,
+  home: Map<Text, Story>,
+  merged: Map<Text, Story>,
+) -> Bool {
+  every name, theirs in master {
+    if base.get(name) is some(was) {
+      if home.get(name) is some(mine) {
+        merged.get(name)?.text == if mine.text == was.text { theirs.text } else { mine.text }
+      } else {
+        theirs.text == was.text
+      }
+    } else {
+      merged.get(name)?.text == theirs.text
+    }
+  }
 }
 
 fn with_new_styles(master: Styles, home: Styles) -> Styles {
@@ -106,8 +130,28 @@ fn merge_stories(
   master: Map<Text, Story>,
   home: Map<Text, Story>,
 ) -> Map<Text, Story> {
+  claim every name, theirs in master {
+    if base.get(name) is some(was) and home.get(name) is some(mine) {
+      result.get(name)?.text == pick(was.text, theirs.text, mine.text)
+    }
+  }
+
+  claim every name, theirs in master {
+    if not base.has(name) and not home.has(name) { result.get(name)?.text == theirs.text }
+  }
+
   var merged = master.filter((name, _) => home.has(name) or not base.has(name))
   for name, mine in home {
+    invariant every other, theirs in master {
+      if base.get(other) is some(was) and home.get(other) is some(done) and not _rest.has(other) {
+        merged.get(other)?.text == pick(was.text, theirs.text, done.text)
+      }
+    }
+
+    invariant every other, theirs in master {
+      if not base.has(other) and not home.has(other) { merged.get(other)?.text == theirs.text }
+    }
+
     was = base.get(name) else {
       merged[name] = mine
       continue

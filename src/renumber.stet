@@ -18,6 +18,11 @@ pub fn for_return(base: Layout, master: Layout, home: Layout) -> Renumbered {
     result.home.stories.get(name)?.text == home.stories.get(name)?.text
   }
 
+  // No new story has the name of one in the master.
+  claim every name, _ in master.stories {
+    base.stories.has(name) or not result.home.stories.has(name)
+  }
+
   var notes = List<Text>()
   var fitted = Layout {
     pages: home.pages,
@@ -40,6 +45,10 @@ pub fn for_return(base: Layout, master: Layout, home: Layout) -> Renumbered {
 
   taken_stories = Set.of(base.stories.keys() + master.stories.keys() + home.stories.keys())
   for name, story in home.stories {
+    invariant every other, _ in master.stories {
+      base.stories.has(other) or not fitted.stories.has(other)
+    }
+
     invariant every other, _ in base.stories {
       fitted.stories.get(other)?.text
         == if _rest.has(other) { none } else { home.stories.get(other)?.text }

@@ -29,6 +29,8 @@ pub fn reconcile(edit book: Layout, base: Layout, home: Styles) -> List<Text> {
     }
   }
 
+  claim every name, story in old book.stories { book.stories.get(name)?.text == story.text }
+
   wishes = find_wishes(base.styles, book.styles, home)
   (returning, staying) = styles_in_use(book.stories, base.pages)
   edited = home.keys().filter(name => wishes.has(name) or not base.styles.has(name))
