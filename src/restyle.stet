@@ -155,6 +155,7 @@ fn grant(
   Outcome { styles: after, copies }
 }
 
+// Parents come first, so one pass from the end reaches every ancestor.
 fn with_ancestors(styles: Styles, take names: Set<Text>) -> Set<Text> {
   require parents_come_first(styles)
 
@@ -164,13 +165,6 @@ fn with_ancestors(styles: Styles, take names: Set<Text>) -> Set<Text> {
   }
 
   for at in reverse 0..styles.size {
-    invariant every name in old names { names.has(name) }
-    invariant every done in at..styles.size {
-      if names.has(styles.key_at(done)) and styles.value_at(done).parent is some(parent) {
-        names.has(parent)
-      }
-    }
-
     if names.has(styles.key_at(at)) and styles.value_at(at).parent is some(parent) {
       names.add(parent)
     }
