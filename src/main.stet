@@ -1,6 +1,7 @@
 // The command line. This is the only module that reads or writes files.
 import cli
 import io
+import printf
 import system
 import uuid { Uuid }
 import ./checkout { Checkout }
@@ -94,7 +95,10 @@ fn print_story(file: cli.File, name: Str) {
   contents = load(file)
   story = contents.layout().stories.get(name)
     else fail Failure { message: "there's no story {word(name)}" }
-  Console.print(story.text)
+  if not Terminal.is_terminal(:output) { return Console.print(story.text) }
+
+  // Somebody else may have written it, so it mustn't be able to drive the terminal.
+  print(story.text.split('\n').map(printf.replace_control_chars))
 }
 
 fn edit_file(file: cli.File, make_edits: readonly fn(edit Document) fails BadEdit) {

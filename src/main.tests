@@ -264,3 +264,11 @@ test "whatever fails, the master is the old one or the new one" with scenarios {
   command = each("return book ann", "edit book set-text team Winners")
   with_two_students(() => check_all_or_nothing(command, reads: ["show book"]))
 }
+
+test "story gives a pipe the exact text, and a terminal no control characters" with scenarios {
+  with_book(() => {
+    _ = output_of("apply book -", `set-text team "a\u001b[2J\nb"`)
+    expect output_of("story book team") == "a\u{1b}[2J\nb"
+    expect run_command("story book team", has_terminal: true).stdout == "a\u{fffd}[2J\nb\n"
+  })
+}
