@@ -21,3 +21,34 @@
 5. Every character of a story is in one of its boxes, in order, or is reported as overflow.
 6. A saved file is always whole: no two objects share a number, and no box names a missing style or
    page. A crash leaves the old file or the new one.
+
+## Other rules
+- A character is what a reader would count as one, such as a letter with its accent. Spaces and line
+  breaks count, and a box may end in the middle of a word.
+- A style belongs to a box, so a story can look different from page to page.
+- Pages are numbered from 1, and are only added at the end of the master. Pages and styles are never
+  removed, a style's parent never changes by an edit, and a box or picture stays on its page.
+- A picture is only a file's name. That file is never opened or copied.
+- Removing a box keeps the story's text, even if no box is left. Removing a story removes its boxes.
+- A checkout doesn't change or lock the master, so two students may take the same page.
+- A checkout has every style, and the whole text of each story that has a box on its pages. That
+  story's boxes on other pages can't be changed at home, so it can't be removed there either.
+- Objects keep their numbers in a checkout. Those added at home are renumbered on return, to follow
+  the master's. No number is used twice.
+- A new story or style whose name the master already has becomes NAME-2, or the next that's free. A
+  style that both places added alike is shared.
+- Where both places added boxes at the same point in a chain, the earlier page goes first, and on
+  one page the master's do.
+- Removing something conflicts with any change to it in the other place. A box's size and its style
+  can be changed in different places without conflict.
+- A style changed at home is changed in the master only if no page that stayed uses it or inherits
+  from it. Otherwise the returned pages get a copy, NAME-2, and so do their styles that inherit from
+  it and are shared.
+- Changes to different properties of a style are combined. If both places changed one property, the
+  master's style keeps its value, and the returned pages get a copy with home's.
+- A style changed in the master applies to the returned pages too.
+- A checkout changes the book once. Returning it again does nothing, and is refused if it was edited
+  since.
+- A return is refused by another book, even one built from the same script, and by a backup that's
+  from before a page, style or object was added that the checkout knows of.
+- `build` and `checkout` never replace a file.
