@@ -1,14 +1,14 @@
 // Several students check pages out, edit them and return them in any order, while the master is
-// edited too. Each return is judged by a plain model that knows nothing of how merging works.
+// edited too. Each return is judged by the plain model in model.tests.
 import sim
 import ./edit_syntax
 import ./edits
-import ./layout { TextBox }
 import ./merge { Conflicts }
-import ./samples { sample }
-import ./styles { look }
+import ./model { Model }
+import ./samples { edited, sample }
 
-// Returns a random edit. It picks among the things that exist, so that most edits are accepted.
+// Returns a random edit. It picks among the things that exist, so that most edits are accepted, and
+// among a few new names, so that both places often take the same one.
 fn some_edit(layout: Layout, step: Int) -> Text {
   page = one_of(layout.pages.keys().map(page => "{page}"))
   story = one_of(layout.stories.keys())
@@ -16,16 +16,16 @@ fn some_edit(layout: Layout, step: Int) -> Text {
   box = one_of(layout.boxes().map(box => "{box.number}"))
   neighbor = one_of((layout.stories.get(story)?.chain else []).map(link => "{link.number}"))
   picture = one_of(layout.pictures.keys().map(number => "{number}"))
-  setting = one_of(["size=7", "size=9", "size=", "font=Futura", "font=Didot"])
   one_of([
-    "add-style {one_of(["pull", "body-2"])} from {style} {setting}",
+    "add-style {one_of(["pull", "body-2"])} from {style} {some_setting()}",
     "add-story story{step} new",
+    "add-story {one_of(["extra", "extra-2", "team", "hello"])} text{step}",
     "add-box {story} {page} 3 {style} {one_of(["", "before {neighbor}", "after {neighbor}"])}",
     "add-box {story} {page} 6 {style} before {neighbor}",
     "add-picture {page} new.jpg",
     "set-title {page} {one_of(["A", "B"])}",
-    "set-style {style} {setting}",
-    "set-style body {setting}",
+    "set-style {style} {some_setting()}",
+    "set-style body {some_setting()}",
     "set-text {story} {one_of(["Won", "Lost"])}",
     "resize-box {box} {1 + Sim.below(2)}",
     "restyle-box {box} {style}",
@@ -36,130 +36,38 @@ fn some_edit(layout: Layout, step: Int) -> Text {
   ])
 }
 
+// Returns a random edit of the styles, or of which boxes use them.
+fn some_style_edit(layout: Layout) -> Text {
+  style = one_of(layout.styles.keys())
+  one_of([
+    "add-style {one_of(["pull", "pull-2", "body-2"])} from {style} {one_of(["", "size=7"])}",
+    "set-style {style} {some_setting()}",
+    "set-style {one_of(["body", "caption"])} {some_setting()}",
+    "restyle-box {1 + Sim.below(5)} {style}",
+    "add-box season {1 + Sim.below(3)} 3 {style}",
+  ])
+}
+
+// Returns a random edit that writes, fills or removes a story, with one of very few names.
+fn some_story_edit(step: Int) -> Text {
+  story = one_of(["team", "team-2", "team-2-2"])
+  one_of([
+    "add-story {story} text{step}",
+    "add-box {story} {1 + Sim.below(3)} {step} body",
+    "remove-story {story}",
+  ])
+}
+
+fn some_setting() -> Text {
+  one_of(["size=7", "size=9", "size=", "font=Futura", "font=Didot"])
+}
+
 fn one_of(choices: [Text]) -> Text {
   if choices.is_empty() { "nothing" } else { choices[Sim.below(choices.size)] }
 }
 
-// Lists what a layout says, apart from styles and the order of chains. Objects from `first_new` on
-// are numbered `shift` higher.
-fn facts(layout: Layout, first_new: Int = 0, shift: Int = 0) -> Map<Text, Text> {
-  var found = Map<Text, Text>()
-  for page, title in layout.pages { found["page {page}"] = title }
-  for number, picture in layout.pictures {
-    found["picture {moved(number, first_new, shift)}"] = "{picture}"
-  }
-
-  for name, story in layout.stories {
-    found["story {name}"] = story.text
-    for box in story.chain {
-      found["box {moved(box.number, first_new, shift)}"] = "{name} {box.page} {box.capacity}"
-    }
-  }
-
-  found
-}
-
-fn moved(number: Int, first_new: Int, shift: Int) -> Int {
-  if number >= first_new { number + shift } else { number }
-}
-
-fn boxes_off(layout: Layout, pages: Map<Int, Text>) -> List<TextBox> {
-  layout.boxes().filter(box => not pages.has(box.page))
-}
-
-fn expect_same_order(first: [Int], second: [Int]) {
-  expect first.filter(number => second.has(number)) == second.filter(number => first.has(number))
-}
-
-fn judge_accepted(before: Layout, checkout: Checkout, after: Layout) {
-  Checkout { base, work, .. } = checkout
-  shift = before.next_number - base.next_number
-  expect after.flaw(is_whole_book: true) is none
-  if work == base { expect bytes.encode(after) == bytes.encode(before) }
-
-  // The book is what it was, with just home's changes, none of which overwrote the master's.
-  was = facts(base)
-  now = facts(work, base.next_number, shift)
-  theirs = facts(before)
-  var expected = copy theirs
-  for key in was.keys() + now.keys() {
-    if now.get(key) == was.get(key) { continue }
-    if theirs.get(key) == was.get(key) {
-      if now.get(key) is some(value) { expected[key] = value } else { expected.swap_remove(key) }
-    } else {
-      expect theirs.get(key) == now.get(key)
-    }
-  }
-
-  expect facts(after) == expected
-
-  // Each chain runs in the master's order, and in home's.
-  for name, story in after.stories {
-    order = story.chain.map(box => box.number)
-    expect_same_order(order, (before.stories.get(name)?.chain else []).map(box => box.number))
-    expect_same_order(
-      order,
-      (work.stories.get(name)?.chain else []).map(
-        box => moved(box.number, base.next_number, shift)
-      ),
-    )
-  }
-
-  // The pages that stayed look as they did.
-  expect boxes_off(after, base.pages) == boxes_off(before, base.pages)
-  for box in boxes_off(before, base.pages) {
-    expect look(after.styles, box.style) == look(before.styles, box.style)
-  }
-
-  // A returned box looks as it did at home, unless the master restyled it or its old styles.
-  if base.styles.any((name, style) => before.styles[name] != style) { return }
-  for box in work.boxes().filter(box => work.pages.has(box.page)) {
-    number = moved(box.number, base.next_number, shift)
-    if style_of(after, number) is some(style)
-        and style_of(before, number) == style_of(base, number) {
-      expect look(after.styles, style) == look(work.styles, box.style)
-    }
-  }
-}
-
-fn style_of(layout: Layout, number: Int) -> Text? {
-  layout.boxes().first_where(box => box.number == number)?.style
-}
-
-// A refusal needs something that both places changed, in different ways.
-fn judge_refused(before: Layout, checkout: Checkout, refusal: Conflicts) {
-  Checkout { base, work, .. } = checkout
-  expect not refusal.found.is_empty()
-  for conflict in refusal.found {
-    match conflict {
-      :story(name, theirs, mine) => {
-        expect theirs == before.stories.get(name)?.text and mine == work.stories.get(name)?.text
-        expect theirs != mine
-        expect before.stories.get(name) != base.stories[name]
-        expect work.stories.get(name) != base.stories[name]
-        if theirs is not none and mine is not none {
-          expect theirs != base.stories[name].text and mine != base.stories[name].text
-        }
-      }
-      :box(number, theirs, mine) => {
-        was = base.boxes().first_where(box => box.number == number)
-        expect was != theirs and was != mine and theirs != mine
-      }
-      :picture(number, theirs, mine) => {
-        expect base.pictures[number] != theirs and base.pictures[number] != mine and theirs != mine
-      }
-      :title(page, theirs, mine) => {
-        expect base.pages[page] != theirs and base.pages[page] != mine and theirs != mine
-      }
-    }
-  }
-}
-
-fn try_edit(edit layout: Layout, step: Int) {
-  edit_syntax.each_edit(
-    some_edit(layout, step),
-    change => edits.apply(edit layout, change),
-  ) catch _ {}
+fn try_edit(edit layout: Layout, line: Str) {
+  edit_syntax.each_edit(line, change => edits.apply(edit layout, change)) catch _ {}
 }
 
 fn some_checkout(master: Master, step: Int) -> Checkout {
@@ -168,27 +76,89 @@ fn some_checkout(master: Master, step: Int) -> Checkout {
   Checkout.new(Uuid { high: 0, low: u64(step) }, master.book_id, master.layout, pages)
 }
 
-test "every return agrees with a plain model" (_run: u32) {
+fn return_and_judge(edit master: Master, checkout: Checkout) {
+  expect checkout.flaw() is none
+  before = copy master
+  model = Model.new(before.layout, checkout)
+  outcome = master.take_back(checkout) catch Conflicts(refusal) {
+    expect master == before
+    return model.judge_refused(refusal)
+  }
+
+  model.judge_accepted(master.layout, if outcome is :changed(notes) { notes } else { [] })
+
+  // Returning it again doubles nothing.
+  after = copy master
+  expect master.take_back(checkout) == if outcome is :changed(_) { :repeated } else { :unchanged }
+  expect master == after
+}
+
+fn play_rounds(next_edit: fn(Layout, Int) -> Text) {
   var master = Master { book_id: uuid.nil, layout: sample() }
   var students = [some_checkout(master, 0), some_checkout(master, 1)]
   for step in 2..60 {
     edit checkout = students[Sim.below(2)]
-    match Sim.below(8) {
-      0 => try_edit(edit master.layout, step)
-      1..=5 => try_edit(edit checkout.work, step)
+    match Sim.below(20) {
+      0 => try_edit(edit master.layout, "add-page {master.layout.pages.size + 1} New")
+      1..=4 => try_edit(edit master.layout, next_edit(master.layout, step))
+      5..=15 => try_edit(edit checkout.work, next_edit(checkout.work, step))
       else => {
-        expect checkout.flaw() is none
-        before = copy master
-        {
-          _ = master.take_back(checkout)
-          judge_accepted(before.layout, checkout, master.layout)
-        } catch Conflicts(refusal) {
-          expect master == before
-          judge_refused(before.layout, checkout, refusal)
-        }
-
+        return_and_judge(edit master, checkout)
         checkout = some_checkout(master, step)
       }
+    }
+  }
+}
+
+test "every return agrees with a plain model" (_run: u32) { play_rounds(some_edit) }
+
+test "returns agree with the model when everybody changes styles" (_run: u32) {
+  play_rounds((layout, _) => some_style_edit(layout))
+}
+
+test "returns agree with the model when everybody wants the same story names" (_run: u32) {
+  play_rounds((_, step) => some_story_edit(step))
+}
+
+// Each can be made on page 2, and so in either place.
+const changes: List<Text> = [
+  "",
+  "set-title 2 A",
+  "set-title 2 B",
+  "set-text team A",
+  "set-text team B",
+  "remove-story team",
+  "remove-story team\nadd-story team Again",
+  "add-story new A\nadd-box new 2 1 body",
+  "add-story new B\nadd-story new-2 C",
+  "add-box team 2 1 body before 5",
+  "resize-box 5 1",
+  "resize-box 5 2",
+  "restyle-box 5 body",
+  "restyle-box 5 heading",
+  "remove-box 5",
+  "add-picture 2 a.jpg",
+  "set-picture 6 a.jpg",
+  "set-picture 6 b.jpg",
+  "remove-picture 6",
+  "set-style body size=7",
+  "set-style body size=9 font=Didot",
+  "set-style body color=red",
+  "set-style caption size=",
+  "set-style caption size=7 color=red",
+  "add-style pull from body size=7\nrestyle-box 5 pull",
+  "add-style pull from body size=9\nrestyle-box 5 pull",
+  "add-style pull from body size=9\nadd-style quote from pull\nadd-box season 2 1 quote",
+]
+
+test "each pair of changes, one in each place, agrees with the model" {
+  pages: List<Int> = each([2], [1, 2, 3])
+  for in_master in changes {
+    for at_home in changes {
+      var checkout = Checkout.new(uuid.nil, uuid.nil, sample(), pages)
+      checkout.work = edited(checkout.work, at_home)
+      var master = Master { book_id: uuid.nil, layout: edited(sample(), in_master) }
+      return_and_judge(edit master, checkout)
     }
   }
 }

@@ -1,0 +1,252 @@
+// A plain model of a return, written from NOTES.md. It calls none of the code that merges.
+import bytes
+import ./checkout { Checkout }
+import ./layout { Layout, Story, TextBox }
+import ./merge { Conflicts }
+import ./styles { Property, Settings, Style, Styles }
+
+// The book before the return, the pages as they left it, and the pages as they've become, with the
+// numbers and names that they should have in the book.
+pub data Model { before: Layout, base: Layout, home: Layout }
+
+pub fn Model.new(before: Layout, checkout: Checkout) -> Model {
+  Checkout { base, work, .. } = checkout
+  shift = before.next_number - base.next_number
+  var home = Layout { pages: work.pages, next_number: work.next_number + shift }
+  var style_names = Map<Text, Text>()
+  for name, style in work.styles {
+    moved = Style { ..style, parent: style.parent.map(parent => style_names[parent]) }
+    is_free = base.styles.has(name) or not before.styles.has(name) or before.styles[name] == moved
+    style_names[name] = if is_free {
+      name
+    } else {
+      next_free(name, before.styles.keys() + work.styles.keys())
+    }
+
+    home.styles[style_names[name]] = moved
+  }
+
+  story_names = base.stories.keys() + before.stories.keys() + work.stories.keys()
+  for name, story in work.stories {
+    is_free = base.stories.has(name) or not before.stories.has(name)
+    new_name: Text = if is_free { name } else { next_free(name, story_names) }
+    chain = story.chain.map(box => {
+      number = if box.number < base.next_number { box.number } else { box.number + shift }
+      TextBox { ..box, number, style: style_names[box.style] }
+    })
+
+    home.stories[new_name] = Story { ..story, chain }
+  }
+
+  for number, picture in work.pictures {
+    home.pictures[if number < base.next_number { number } else { number + shift }] = picture
+  }
+
+  Model { before, base, home }
+}
+
+fn next_free(name: Str, taken: [Text]) -> Text {
+  var suffix = 2
+  while taken.has("{name}-{suffix}") { suffix += 1 }
+  "{name}-{suffix}"
+}
+
+// What a layout says, apart from its styles and the order of its chains. A key is a subject, such
+// as "box 3", and the part of it that can change alone.
+type Facts = Map<(Text, Text), Text>
+
+fn facts(layout: Layout) -> Facts {
+  var found = Facts()
+  for page, title in layout.pages { found[("page {page}", "title")] = title }
+  for number, picture in layout.pictures { found[("picture {number}", "file")] = "{picture}" }
+  for name, story in layout.stories {
+    found[("story {name}", "text")] = story.text
+    for box in story.chain {
+      found[("box {box.number}", "size")] = "{name} {box.page} {box.capacity}"
+      found[("box {box.number}", "style")] = box.style
+    }
+  }
+
+  found
+}
+
+// The book's facts, with home's changes made to them.
+fn Model.merged_facts(self) -> Facts {
+  (was, mine) = (facts(@base), facts(@home))
+  var merged = facts(@before)
+  for key in was.keys() + mine.keys() {
+    if mine.get(key) == was.get(key) { continue }
+    if mine.get(key) is some(value) { merged[key] = value } else { merged.swap_remove(key) }
+  }
+
+  merged
+}
+
+// The subjects that both places changed, in different ways.
+fn Model.contested(self) -> Set<Text> {
+  (was, theirs, mine) = (facts(@base), facts(@before), facts(@home))
+  var subjects = Set<Text>()
+  for key, value in was {
+    if all_differ(value, theirs.get(key), mine.get(key)) { subjects.add(key.0) }
+  }
+
+  // A story that one place removed answers for its boxes too.
+  for name, story in @base.stories {
+    left = [@before, @home].filter_map(layout => layout.stories.get(name))
+    if left.size == 2 { continue }
+    if left.any(kept => kept != story) { subjects.add("story {name}") }
+    for box in story.chain { subjects.swap_remove("box {box.number}") }
+  }
+
+  subjects
+}
+
+fn all_differ(was: Text?, theirs: Text?, mine: Text?) -> Bool {
+  was != theirs and was != mine and theirs != mine
+}
+
+// A refusal names just what's contested, once each, and has both versions of it.
+pub fn Model.judge_refused(self, refusal: Conflicts) {
+  subjects: List<Text> = refusal.found.map(conflict => match conflict {
+    :story(name, theirs, mine) => {
+      expect theirs == @before.stories.get(name)?.text and mine == @home.stories.get(name)?.text
+      "story {name}"
+    }
+    :box(number, theirs, mine) => {
+      expect theirs == find_box(@before, number) and mine == find_box(@home, number)
+      "box {number}"
+    }
+    :picture(number, theirs, mine) => {
+      expect theirs == @before.pictures.get(number) and mine == @home.pictures.get(number)
+      "picture {number}"
+    }
+    :title(page, theirs, mine) => {
+      expect theirs == @before.pages.get(page) and mine == @home.pages.get(page)
+      "page {page}"
+    }
+  })
+
+  expect not subjects.is_empty() and subjects.sorted() == @contested().keys().sorted()
+}
+
+fn find_box(layout: Layout, number: Int) -> TextBox? {
+  layout.boxes().first_where(box => box.number == number)
+}
+
+pub fn Model.judge_accepted(self, after: Layout, notes: [Text]) {
+  expect @contested().is_empty()
+  expect after.flaw(is_whole_book: true) is none and after.next_number == @home.next_number
+  if @home == Layout { ..@base, next_number: @before.next_number } {
+    expect bytes.encode(after) == bytes.encode(@before)
+  }
+
+  // A returned box may move to a copy of its style, so its style is judged by how it looks.
+  merged = @merged_facts()
+  expect facts(after).filter((key, _) => key.1 != "style")
+    == merged.filter((key, _) => key.1 != "style")
+  wished = @wished_styles()
+  for box in after.boxes().filter(box => @base.pages.has(box.page)) {
+    expect look(after.styles, box.style) == look(wished, merged[("box {box.number}", "style")])
+  }
+
+  expect @boxes_that_stayed(after) == @boxes_that_stayed(@before)
+  for box in @boxes_that_stayed(@before) {
+    expect look(after.styles, box.style) == look(@before.styles, box.style)
+  }
+
+  for name, story in after.stories {
+    expect_same_order(story.chain, @before.stories.get(name)?.chain else [])
+    expect_same_order(story.chain, @home.stories.get(name)?.chain else [])
+  }
+
+  @judge_styles(after.styles, notes)
+}
+
+fn Model.boxes_that_stayed(self, layout: Layout) -> List<TextBox> {
+  layout.boxes().filter(box => not @base.pages.has(box.page))
+}
+
+fn expect_same_order(first: [TextBox], second: [TextBox]) {
+  (left, right) = (first.map(box => box.number), second.map(box => box.number))
+  expect left.filter(number => right.has(number)) == right.filter(number => left.has(number))
+}
+
+// The styles as the returned pages should see them: the book's, with home's changes made to them.
+fn Model.wished_styles(self) -> Styles {
+  var wished = copy @before.styles
+  for name, mine in @home.styles {
+    was = @base.styles.get(name) else {
+      wished[name] = mine
+      continue
+    }
+
+    edit settings = wished[name].settings
+    for property in Property.all {
+      value = mine.settings.get(property)
+      if value == was.settings.get(property) { continue }
+      if value is some(chosen) {
+        settings[property] = chosen
+      } else {
+        settings.swap_remove(property)
+      }
+    }
+  }
+
+  wished
+}
+
+// The style, its parent, and so on.
+fn lineage(styles: Styles, name: Str) -> List<Text> {
+  parent = styles[name].parent else return [name]
+  ["{name}"] + lineage(styles, parent)
+}
+
+fn look(styles: Styles, name: Str) -> Settings {
+  var settings = Settings()
+  for ancestor in lineage(styles, name).reversed() {
+    for property, value in styles[ancestor].settings { settings[property] = value }
+  }
+
+  settings
+}
+
+fn Model.disputed_properties(self, name: Str) -> List<Property> {
+  was = @base.styles.get(name) else return []
+  (theirs, mine) = (@before.styles[name].settings, @home.styles[name].settings)
+  Property.all.filter(it => all_differ(was.settings.get(it), theirs.get(it), mine.get(it)))
+}
+
+fn Model.judge_styles(self, after: Styles, notes: [Text]) {
+  wished = @wished_styles()
+  needed = @boxes_that_stayed(@before).flat_map(box => lineage(@before.styles, box.style))
+  var disputes = List<Text>(), has_copies = false
+  for name, wish in wished {
+    disputed = @disputed_properties(name)
+    for property in disputed { disputes.push("conflict: style {name}'s {property.name}") }
+    if needed.has(name) or not disputed.is_empty() {
+      expect after[name].settings == @before.styles[name].settings
+      has_copies = has_copies or wish != @before.styles[name]
+    } else {
+      expect after[name].settings == wish.settings
+    }
+
+    // What was done at home is kept even if no box uses it yet.
+    if wish != @before.styles.get(name) {
+      expect after.any((other, style) => {
+        (other == name or other.starts_with("{name}-"))
+          and style.settings == wish.settings
+          and look(after, other) == look(wished, name)
+      })
+    }
+  }
+
+  expect notes
+      .filter(note => note.starts_with("conflict:"))
+      .map(note => note.cut_text(" is ").0)
+      .join("\n")
+    == disputes.join("\n")
+  if not has_copies { expect after == wished }
+  for name, _ in after {
+    expect wished.has(name) or notes.any(note => note.ends_with("own version, {name}"))
+  }
+}
