@@ -46,6 +46,8 @@
   it and are shared.
 - Changes to different properties of a style are combined. If both places changed one property, the
   master's style keeps its value, and the returned pages get a copy with home's.
+- If another return has moved the pages to a copy of a style since the checkout, home's changes to
+  that style are made to the copy too, by the same rules.
 - A style changed in the master applies to the returned pages too.
 - A checkout changes the book once. Returning it again does nothing, and is refused if it was edited
   since.

@@ -32,7 +32,7 @@ pub fn Document.apply(edit self, change: Edit) {
 
 fn Document.check(self) {
   flaw = match self {
-    :master(master) => master.layout.flaw(is_whole_book: true)
+    :master(master) => master.flaw()
     :checkout(checkout) => checkout.flaw()
   }
 

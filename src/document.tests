@@ -25,3 +25,12 @@ test "a layout that doesn't hold together is neither written nor read" {
   expect decode(with_header(bytes.encode(document))) fails :inconsistent(_)
   expect decode(with_header("something else")) fails :unknown_format
 }
+
+test "a master can't remember a copy of a style that it doesn't have" {
+  style_sources: Map<Text, Text> = Map.of_pairs([("body-2", "body")])
+  expect encode(:master(Master {
+    book_id: uuid.nil,
+    layout: sample(),
+    style_sources,
+  })) fails :inconsistent("a copied style is missing")
+}

@@ -182,6 +182,37 @@ test "a style changed at home changes the returned page, and no other" with scen
   })
 }
 
+// Returns what the last return printed, once these students have each changed `body` on page 2.
+fn after_restyling(settings: [Text]) -> Text {
+  before = output_of("show book 1,3")
+  for student, setting in settings {
+    _ = output_of("checkout book 2 home{student}")
+    _ = output_of("edit home{student} set-style body {setting}")
+  }
+
+  var printed = ""
+  for student in 0..settings.size { printed = output_of("return book home{student}") }
+  expect output_of("show book 1,3") == before
+  printed
+}
+
+test "students who change one style on the same page all see their changes there" with scenarios {
+  with_book(() => {
+    _ = after_restyling(["font=Futura", "color=red", "align=right"])
+    page = output_of("show book 2")
+    expect page.contains("style body-2 font=Futura size=10 color=red align=right\n")
+    expect page.contains("style caption font=Futura size=8 color=red align=right\n")
+  })
+}
+
+test "students who disagree about a style on the same page are told so" with scenarios {
+  with_book(() => {
+    expect after_restyling(["size=7", "size=9"])
+      .contains("conflict: style body-2's size is 7 in the master and 9 at home")
+    expect output_of("show book 2").contains("style body-2-2 font=Georgia size=9\n")
+  })
+}
+
 test "a story that changed in both places is refused, until they agree" with scenarios {
   with_checkout(() => {
     _ = output_of("edit book set-text team 'Our team'")

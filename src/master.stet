@@ -5,6 +5,7 @@ import uuid { Uuid }
 import ./checkout { Checkout }
 import ./layout { Layout }
 import ./merge
+import ./restyle { Sources }
 
 pub data Master {
   book_id: Uuid,
@@ -12,6 +13,7 @@ pub data Master {
   // The checksum of each checkout that has changed the book, by its id. Without this, a second
   // return would add its new boxes again.
   returned: Map<Uuid, u32> = Map(),
+  style_sources: Sources = Map(),
 }
 
 pub type Returned = changed(notes: List<Text>) | unchanged | repeated
@@ -20,6 +22,15 @@ pub table Refusal | reason: Str {
   other_book      | "these pages are from another book"
   older_copy      | "this master is an older or separate copy of the one that these pages came from"
   spent           | "these pages were returned before, and edited since. Check them out again"
+}
+
+// Says what's wrong with a master that doesn't hold together.
+pub fn Master.flaw(self) -> Text? {
+  if @style_sources.any((name, _) => not @layout.styles.has(name)) {
+    return "a copied style is missing"
+  }
+
+  @layout.flaw(is_whole_book: true)
 }
 
 pub fn Master.take_back(edit self, checkout: Checkout) -> Returned {
@@ -34,9 +45,10 @@ pub fn Master.take_back(edit self, checkout: Checkout) -> Returned {
     return :repeated
   }
 
-  merged = merge.fit(@layout, checkout.base, checkout.work)
+  merged = merge.fit(@layout, @style_sources, checkout.base, checkout.work)
   if merged.book == @layout { return :unchanged }
   @layout = merged.book
+  @style_sources = merged.sources
   @returned[checkout.id] = checksum
   :changed(merged.notes)
 }

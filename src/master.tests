@@ -79,13 +79,13 @@ fn some_checkout(master: Master, step: Int) -> Checkout {
 fn return_and_judge(edit master: Master, checkout: Checkout) {
   expect checkout.flaw() is none
   before = copy master
-  model = Model.new(before.layout, checkout)
+  model = Model.new(before, checkout)
   outcome = master.take_back(checkout) catch Conflicts(refusal) {
     expect master == before
     return model.judge_refused(refusal)
   }
 
-  model.judge_accepted(master.layout, if outcome is :changed(notes) { notes } else { [] })
+  model.judge_accepted(master, if outcome is :changed(notes) { notes } else { [] })
 
   // Returning it again doubles nothing.
   after = copy master
@@ -118,6 +118,22 @@ test "returns agree with the model when everybody changes styles" (_run: u32) {
 
 test "returns agree with the model when everybody wants the same story names" (_run: u32) {
   play_rounds((_, step) => some_story_edit(step))
+}
+
+test "a style that was added at home isn't taken for the master's copy of its name" {
+  var master = Master { book_id: uuid.nil, layout: sample() }
+  scripts = [
+    "set-style body size=7",
+    "add-style body-2 font=Georgia size=7\nrestyle-box 5 body-2\nset-style body color=red",
+  ]
+  var checkouts =
+    [0, 1].map(id => Checkout.new(Uuid { high: 0, low: u64(id) }, uuid.nil, sample(), [2]))
+  for at, edit checkout in checkouts {
+    checkout.work = edited(checkout.work, scripts[at])
+    return_and_judge(edit master, checkout)
+  }
+
+  expect not master.layout.styles["body-2"].settings.has(:color)
 }
 
 // Each can be made on page 2, and so in either place.

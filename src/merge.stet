@@ -3,18 +3,18 @@ import ./chains
 import ./conflicts { Conflict }
 import ./layout { Layout, Picture, Story }
 import ./renumber
-import ./restyle
+import ./restyle { Sources }
 import ./side_effects
 import ./styles { Styles, family_looks_alike, looks_alike, parents_come_first }
 import ./three_way { pick }
 
 // `notes` tells the user what had to be renumbered, renamed or copied.
-pub data Merged { book: Layout, notes: List<Text> }
+pub data Merged { book: Layout, sources: Sources, notes: List<Text> }
 
 pub data Conflicts { found: List<Conflict> }
 
 // `base` is the pages as they were checked out, and `work` is what they've become at home.
-pub fn fit(master: Layout, base: Layout, work: Layout) -> Merged {
+pub fn fit(master: Layout, take sources: Sources, base: Layout, work: Layout) -> Merged {
   // Untouched pages change nothing, whatever has happened to the master.
   claim if work == base { succeeds and identical(result.book, master) }
 
@@ -43,7 +43,7 @@ pub fn fit(master: Layout, base: Layout, work: Layout) -> Merged {
     }
   }
 
-  if work == base { return Merged { book: master, notes: [] } }
+  if work == base { return Merged { book: master, sources, notes: [] } }
 
   renumbered = renumber.for_return(base, master, work)
   home = renumbered.home
@@ -58,9 +58,9 @@ pub fn fit(master: Layout, base: Layout, work: Layout) -> Merged {
     next_number: home.next_number,
   }
 
-  style_notes = restyle.reconcile(edit book, base, home.styles)
+  style_notes = restyle.reconcile(edit book, edit sources, base, home.styles)
   notes = renumbered.notes + style_notes + side_effects.find(master, home, book)
-  Merged { book, notes }
+  Merged { book, sources, notes }
 }
 
 pub spec fn keeps_texts(

@@ -5,7 +5,7 @@ import ./samples { chain_numbers, edited, sample }
 // Checks out page 2, applies a script in each place, and fits the page back in.
 fn after(in_master: Str, at_home: Str) -> Merged {
   base = Checkout.new(uuid.nil, uuid.nil, sample(), [2]).base
-  fit(edited(sample(), in_master), base, edited(base, at_home))
+  fit(edited(sample(), in_master), Sources(), base, edited(base, at_home))
 }
 
 const changes: List<Text> = [
@@ -24,7 +24,8 @@ const changes: List<Text> = [
 
 test "untouched pages leave the book as it is, whatever happened there meanwhile" {
   change = changes[each(0..changes.size)]
-  expect after(change, "") == Merged { book: edited(sample(), change), notes: [] }
+  expect after(change, "")
+    == Merged { book: edited(sample(), change), sources: Sources(), notes: [] }
 }
 
 test "an edit at home does what it would have done in the master" {

@@ -2,14 +2,17 @@
 import bytes
 import ./checkout { Checkout }
 import ./layout { Layout, Story, TextBox }
+import ./master { Master }
 import ./merge { Conflicts }
 import ./styles { Property, Settings, Style, Styles }
 
 // The book before the return, the pages as they left it, and the pages as they've become, with the
-// numbers and names that they should have in the book.
-pub data Model { before: Layout, base: Layout, home: Layout }
+// numbers and names that they should have in the book. `sources` is what each copied style came
+// from.
+pub data Model { before: Layout, base: Layout, home: Layout, sources: Map<Text, Text> }
 
-pub fn Model.new(before: Layout, checkout: Checkout) -> Model {
+pub fn Model.new(master: Master, checkout: Checkout) -> Model {
+  before = master.layout
   Checkout { base, work, .. } = checkout
   shift = before.next_number - base.next_number
   var home = Layout { pages: work.pages, next_number: work.next_number + shift }
@@ -42,7 +45,7 @@ pub fn Model.new(before: Layout, checkout: Checkout) -> Model {
     home.pictures[if number < base.next_number { number } else { number + shift }] = picture
   }
 
-  Model { before, base, home }
+  Model { before, base, home, sources: master.style_sources }
 }
 
 fn next_free(name: Str, taken: [Text]) -> Text {
@@ -133,9 +136,10 @@ fn find_box(layout: Layout, number: Int) -> TextBox? {
   layout.boxes().first_where(box => box.number == number)
 }
 
-pub fn Model.judge_accepted(self, after: Layout, notes: [Text]) {
+pub fn Model.judge_accepted(self, master: Master, notes: [Text]) {
+  after = master.layout
   expect @contested().is_empty()
-  expect after.flaw(is_whole_book: true) is none and after.next_number == @home.next_number
+  expect master.flaw() is none and after.next_number == @home.next_number
   if @home == Layout { ..@base, next_number: @before.next_number } {
     expect bytes.encode(after) == bytes.encode(@before)
   }
@@ -160,6 +164,17 @@ pub fn Model.judge_accepted(self, after: Layout, notes: [Text]) {
   }
 
   @judge_styles(after.styles, notes)
+
+  // Every other new style is a copy, which is reported and remembered.
+  var sources = copy @sources
+  for name, _ in after.styles.filter((name, _) => not wished.has(name)) {
+    sources[name] = name.cut_last('-').0
+    expect notes.has(
+      "style {sources[name]} stays as it is, and the returned pages have their own version, {name}"
+    )
+  }
+
+  expect master.style_sources == sources
 }
 
 fn Model.boxes_that_stayed(self, layout: Layout) -> List<TextBox> {
@@ -171,28 +186,51 @@ fn expect_same_order(first: [TextBox], second: [TextBox]) {
   expect left.filter(number => right.has(number)) == right.filter(number => left.has(number))
 }
 
-// The styles as the returned pages should see them: the book's, with home's changes made to them.
+// The styles as the returned pages should see them: the book's and home's new ones, with home's
+// changes made to them. A later copy only gets a change if something that came back depends on it.
 fn Model.wished_styles(self) -> Styles {
-  var wished = copy @before.styles
+  var wished = copy @before.styles, came_back = List<Text>()
   for name, mine in @home.styles {
-    was = @base.styles.get(name) else {
-      wished[name] = mine
-      continue
-    }
+    wished[name] = if @base.styles.has(name) { @with_changes(name) } else { mine }
+    if not @base.styles.has(name) or wished[name] != @before.styles[name] { came_back.push(name) }
+  }
 
-    edit settings = wished[name].settings
-    for property in Property.all {
-      value = mine.settings.get(property)
-      if value == was.settings.get(property) { continue }
-      if value is some(chosen) {
-        settings[property] = chosen
-      } else {
-        settings.swap_remove(property)
-      }
-    }
+  for key, value in @merged_facts() {
+    if key.1 == "style" and @is_on_returned_page(key.0) { came_back.push(value) }
+  }
+
+  for name in came_back.flat_map(name => lineage(wished, name)) {
+    if @original(name) is not none { wished[name] = @with_changes(name) }
   }
 
   wished
+}
+
+fn Model.is_on_returned_page(self, subject: Str) -> Bool {
+  (@before.boxes() + @home.boxes()).any(
+    box => "box {box.number}" == subject and @base.pages.has(box.page)
+  )
+}
+
+// The checked-out style that the book's style is, or has since been copied from.
+fn Model.original(self, name: Str) -> Text? {
+  if @base.styles.has(name) { return name }
+  if @home.styles.has(name) { return none }
+  @original(try @sources.get(name))
+}
+
+// The book's style, with the changes that home made to its original.
+fn Model.with_changes(self, name: Str) -> Style {
+  original = @original(name) else panic("it was checked out or copied")
+  var style = copy @before.styles[name]
+  for property in Property.all {
+    value = @home.styles[original].settings.get(property)
+    if value == @base.styles[original].settings.get(property) { continue }
+    style.settings.swap_remove(property)
+    if value is some(chosen) { style.settings[property] = chosen }
+  }
+
+  style
 }
 
 // The style, its parent, and so on.
@@ -211,9 +249,10 @@ fn look(styles: Styles, name: Str) -> Settings {
 }
 
 fn Model.disputed_properties(self, name: Str) -> List<Property> {
-  was = @base.styles.get(name) else return []
-  (theirs, mine) = (@before.styles[name].settings, @home.styles[name].settings)
-  Property.all.filter(it => all_differ(was.settings.get(it), theirs.get(it), mine.get(it)))
+  original = @original(name) else return []
+  (was, mine) = (@base.styles[original].settings, @home.styles[original].settings)
+  theirs = @before.styles[name].settings
+  Property.all.filter(it => all_differ(was.get(it), theirs.get(it), mine.get(it)))
 }
 
 fn Model.judge_styles(self, after: Styles, notes: [Text]) {
@@ -221,17 +260,18 @@ fn Model.judge_styles(self, after: Styles, notes: [Text]) {
   needed = @boxes_that_stayed(@before).flat_map(box => lineage(@before.styles, box.style))
   var disputes = List<Text>(), has_copies = false
   for name, wish in wished {
-    disputed = @disputed_properties(name)
+    is_changed = wish != @before.styles.get(name)
+    disputed = if is_changed { @disputed_properties(name) } else { [] }
     for property in disputed { disputes.push("conflict: style {name}'s {property.name}") }
     if needed.has(name) or not disputed.is_empty() {
       expect after[name].settings == @before.styles[name].settings
-      has_copies = has_copies or wish != @before.styles[name]
+      has_copies = has_copies or is_changed
     } else {
       expect after[name].settings == wish.settings
     }
 
     // What was done at home is kept even if no box uses it yet.
-    if wish != @before.styles.get(name) {
+    if is_changed {
       expect after.any((other, style) => {
         (other == name or other.starts_with("{name}-"))
           and style.settings == wish.settings
@@ -240,13 +280,7 @@ fn Model.judge_styles(self, after: Styles, notes: [Text]) {
     }
   }
 
-  expect notes
-      .filter(note => note.starts_with("conflict:"))
-      .map(note => note.cut_text(" is ").0)
-      .join("\n")
-    == disputes.join("\n")
+  reported = notes.filter(note => note.starts_with("conflict:"))
+  expect reported.map(note => "{note.cut_text(" is ").0}").sorted() == disputes.sorted()
   if not has_copies { expect after == wished }
-  for name, _ in after {
-    expect wished.has(name) or notes.any(note => note.ends_with("own version, {name}"))
-  }
 }

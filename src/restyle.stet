@@ -17,8 +17,16 @@ data Wish { settings: Settings, disputes: List<Text> }
 // `copies` has the name of each copy, by the name of its original.
 data Outcome { styles: Styles, copies: Map<Text, Text> }
 
+// For each copy that a return has made, the name of the style that it was copied from.
+pub type Sources = Map<Text, Text>
+
 // `book` already has the returned boxes and home's new styles. Returns notes for the user.
-pub fn reconcile(edit book: Layout, base: Layout, home: Styles) -> List<Text> {
+pub fn reconcile(
+  edit book: Layout,
+  edit sources: Sources,
+  base: Layout,
+  home: Styles,
+) -> List<Text> {
   // A box on a page that stayed is left alone, and its text looks as it did.
   claim keeps_other_boxes(old book.stories, book.stories, base.pages)
   claim every _, story in old book.stories {
@@ -31,7 +39,7 @@ pub fn reconcile(edit book: Layout, base: Layout, home: Styles) -> List<Text> {
 
   claim every name, story in old book.stories { book.stories.get(name)?.text == story.text }
 
-  wishes = find_wishes(base.styles, book.styles, home)
+  wishes = find_wishes(base.styles, book.styles, home, sources)
   (returning, staying) = styles_in_use(book.stories, base.pages)
   edited = home.keys().filter(name => wishes.has(name) or not base.styles.has(name))
   wanted = with_ancestors(book.styles, returning.union(Set.of(edited)))
@@ -41,18 +49,23 @@ pub fn reconcile(edit book: Layout, base: Layout, home: Styles) -> List<Text> {
   proof family_looks_alike(book.styles, outcome.styles, protected)
   book.styles = outcome.styles
   move_to_copies(edit book.stories, base.pages, outcome.copies)
+  for name, copy_name in outcome.copies { sources[copy_name] = name }
 
-  wishes.values().flat_map(wish => wish.disputes) + outcome.copies.map((name, copy_name) => {
+  disputes = wishes.filter((name, _) => wanted.has(name)).values().flat_map(wish => wish.disputes)
+  disputes + outcome.copies.map((name, copy_name) => {
     "style {word(name)} stays as it is, and the returned pages have their own version, {word(copy_name)}"
   })
 }
 
 // Returns a wish for each style that was changed at home, unless the master has that change too.
-fn find_wishes(base: Styles, master: Styles, home: Styles) -> Map<Text, Wish> {
+// Another return may have moved these pages to a copy of it meanwhile, so each such copy gets a
+// wish too.
+fn find_wishes(base: Styles, master: Styles, home: Styles, sources: Sources) -> Map<Text, Wish> {
   var wishes = Map<Text, Wish>()
-  for name, was in base {
+  for name, original in names_at_checkout(base, home, sources) {
+    was = base[original]
     theirs = master[name].settings
-    mine = home[name].settings
+    mine = home[original].settings
     settings = merge_settings(was.settings, theirs, mine)
     if settings != theirs {
       wishes[name] = Wish { settings, disputes: disputes_in(name, was.settings, theirs, mine) }
@@ -60,6 +73,17 @@ fn find_wishes(base: Styles, master: Styles, home: Styles) -> Map<Text, Wish> {
   }
 
   wishes
+}
+
+// Maps each style that was checked out, and each copy that's been made of it since, to that style.
+// A style that was added at home is nobody's copy, even if the master has a copy just like it.
+fn names_at_checkout(base: Styles, home: Styles, sources: Sources) -> Map<Text, Text> {
+  var originals = Map.of(base.keys(), name => (name, name))
+  for name, source in sources {
+    if not home.has(name) and originals.get(source) is some(original) { originals[name] = original }
+  }
+
+  originals
 }
 
 // Returns the styles of the boxes on these pages, and those of the boxes on other pages.

@@ -4,8 +4,8 @@ import ./samples { edited, sample }
 // Returns the book and the notes, once these pages' style changes are brought back to the master.
 fn after(pages: [Int], in_master: Str, at_home: Str) -> (Layout, List<Text>) {
   base = Layout { ..sample(), pages: sample().pages.filter((page, _) => pages.has(page)) }
-  var book = edited(sample(), in_master)
-  notes = reconcile(edit book, base, edited(base, at_home).styles)
+  var book = edited(sample(), in_master), sources = Sources()
+  notes = reconcile(edit book, edit sources, base, edited(base, at_home).styles)
   expect book.flaw(is_whole_book: true) is none
   (book, notes)
 }
