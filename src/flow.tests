@@ -28,3 +28,31 @@ test "the pieces and the overflow make up the text" (text: Text, capacities: Lis
   rest = text.strip_prefix(pieces(story).join("")) else panic("the pieces aren't its start")
   expect unicode.grapheme_count(rest) == overflow(story)
 }
+
+// Some of these join with their neighbors, into one character.
+table Fragment | text: Str {
+  letter       | "e"
+  accent       | "\u{308}"
+  half_flag    | "🇨"
+  joiner       | "\u{200d}"
+  emoji        | "👩"
+  carriage     | "\r"
+  line_feed    | "\n"
+}
+
+type SmallCapacity = Int where 1 <= it <= 3
+
+test "a box shows as many whole characters as fit" (
+  fragments: List<Fragment>,
+  capacities: List<SmallCapacity>,
+) {
+  text = fragments.map(fragment => fragment.text).join("")
+  story = story_of(text, capacities.map(capacity => Capacity(capacity)))
+  var rest = copy text
+  for at, piece in pieces(story) {
+    expect piece == unicode.first_graphemes(rest, capacities[at])
+    rest = "{rest[piece.size..]}"
+  }
+
+  expect overflow(story) == unicode.grapheme_count(rest)
+}
