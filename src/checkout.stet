@@ -1,6 +1,9 @@
 // Pages that were lifted out of a master, to be edited at home.
 import uuid { Uuid }
-import ./layout { Layout, TextBox }
+import ./layout {
+  Layout, TextBox, box_at, box_in, uses_of, found_by_number, chain_of, holds_together,
+  numbers_are_unique,
+}
 
 // `base` is the pages as they left the master, and `work` is the copy that's edited. A return
 // compares both with the master, to tell who changed what.
@@ -26,8 +29,49 @@ fn lift(book: Layout, pages: [Int]) -> Layout {
   }
 }
 
+// What a return relies on, of a checkout. An object with an old number was checked out, in the same
+// story and on the same page, and the boxes on other pages are just those that came along.
+pub spec fn is_home_work(base: Layout, work: Layout) -> Bool {
+  holds_together(base)
+    and holds_together(work)
+    and work.next_number >= base.next_number
+    and (every page: Int { work.pages.has(page) == base.pages.has(page) })
+    and (every number, _ in work.pictures {
+      number >= base.next_number or base.pictures.has(number)
+    })
+    and every name: Text {
+      every number: Int {
+        is_allowed_at_home(base, box_at(base, name, number), box_at(work, name, number))
+      }
+    }
+}
+
+pub spec fn is_allowed_at_home(base: Layout, was: TextBox?, now: TextBox?) -> Bool {
+  (if now is some(box) and box.number < base.next_number { was?.page == box.page })
+    and (if now is some(box) and not base.pages.has(box.page) { was == now })
+    and (if was is some(box) and not base.pages.has(box.page) { was == now })
+}
+
+// What a return relies on, of the book. An object that was checked out is still on the same page,
+// if it's there at all.
+pub spec fn is_later_state(base: Layout, book: Layout) -> Bool {
+  book.next_number >= base.next_number
+    and (every number, was in base.pictures {
+      if book.pictures.get(number) is some(now) { now.page == was.page }
+    })
+    and every name: Text {
+      every number: Int {
+        if box_at(base, name, number) is some(was) and box_at(book, name, number) is some(now) {
+          now.page == was.page
+        }
+      }
+    }
+}
+
 // Says what's wrong, if a layout doesn't hold together or `work` changes what can't change at home.
 pub fn Checkout.flaw(self) -> Text? {
+  claim if result is none { is_home_work(@base, @work) }
+
   if (@base.flaw(is_whole_book: false) else @work.flaw(is_whole_book: false)) is some(flaw) {
     return flaw
   }
@@ -41,6 +85,27 @@ pub fn Checkout.flaw(self) -> Text? {
     return "it moves an object"
   }
 
+  prove every name: Text {
+    every number: Int {
+      is_allowed_at_home(@base, box_at(@base, name, number), box_at(@work, name, number))
+    }
+  } by {
+    if box_at(@work, name, number) is some(box) {
+      if number < @base.next_number { prove were.get(number) == :box(name, box.page) }
+      if not @base.pages.has(box.page) {
+        prove boxes_elsewhere(@base).has(box)
+        prove any other, _ in @base.stories { box_at(@base, other, number) == box }
+        prove box_at(@base, name, number) == box
+      }
+    }
+
+    if box_at(@base, name, number) is some(box) and not @base.pages.has(box.page) {
+      prove boxes_elsewhere(@work).has(box)
+      prove any other, _ in @work.stories { box_at(@work, other, number) == box }
+      prove box_at(@work, name, number) == box
+    }
+  }
+
   for name, style in @base.styles {
     now = @work.styles.get(name) else return "it has lost a style"
     if now.parent != style.parent { return "it changes a style's parent" }
@@ -52,6 +117,10 @@ pub fn Checkout.flaw(self) -> Text? {
 // Returns false for a book that can't be a later state of the one that these pages left, such as an
 // earlier backup. Its numbers may stand for other objects.
 pub fn Checkout.could_be_from(self, book: Layout) -> Bool {
+  claim if result and numbers_are_unique(@base) and numbers_are_unique(book) {
+    is_later_state(@base, book)
+  }
+
   now = anchors(book)
   book.next_number >= @base.next_number
     and @base.pages.all((page, _) => book.pages.has(page))
@@ -63,6 +132,29 @@ pub fn Checkout.could_be_from(self, book: Layout) -> Bool {
 type Anchor = box(story: Text, page: Int) | picture(page: Int)
 
 fn anchors(layout: Layout) -> Map<Int, Anchor> {
+  claim every number: Int {
+    if result.get(number) is some(:box(name, page)) {
+      any box in chain_of(layout.stories, name) { box.number == number and box.page == page }
+    }
+  }
+
+  claim every number: Int {
+    if result.get(number) is some(:picture(page)) { layout.pictures.get(number)?.page == page }
+  }
+
+  claim every number, picture in layout.pictures { result.get(number) == :picture(picture.page) }
+  claim every _, story in layout.stories {
+    every box in story.chain { result.has(box.number) }
+  }
+
+  claim if numbers_are_unique(layout) {
+    every name: Text {
+      every number: Int {
+        if box_at(layout, name, number) is some(box) { result.get(number) == :box(name, box.page) }
+      }
+    }
+  }
+
   var found = Map<Int, Anchor>()
   for name, story in layout.stories {
     for box in story.chain { found[box.number] = :box(name, box.page) }
@@ -73,5 +165,27 @@ fn anchors(layout: Layout) -> Map<Int, Anchor> {
 }
 
 fn boxes_elsewhere(layout: Layout) -> List<TextBox> {
+  claim every name: Text {
+    every number: Int {
+      if box_at(layout, name, number) is some(box) and not layout.pages.has(box.page) {
+        result.has(box)
+      }
+    }
+  }
+
+  claim if numbers_are_unique(layout) {
+    every box in result {
+      any name, _ in layout.stories { box_at(layout, name, box.number) == box }
+    }
+  }
+
+  prove every _, story in layout.stories {
+    every box in story.chain {
+      uses_of(story.chain, box.number) > 1 or box_in(story.chain, box.number) == box
+    }
+  } by {
+    found_by_number(story.chain)
+  }
+
   layout.boxes().filter(box => not layout.pages.has(box.page))
 }

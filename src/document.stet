@@ -1,9 +1,9 @@
 // The binary file: a signature, a CRC-32 of the rest, and then the document.
 import bytes { Bytes }
 import crc
-import ./checkout { Checkout }
+import ./checkout { Checkout, is_home_work }
 import ./edits { BadEdit, Edit }
-import ./layout { Layout }
+import ./layout { Layout, has_every_page, holds_together }
 import ./master { Master }
 
 pub type Document = master(Master) | checkout(Checkout)
@@ -30,7 +30,16 @@ pub fn Document.apply(edit self, change: Edit) {
   edits.apply(edit @layout(), change)
 }
 
+pub spec fn is_whole(document: Document) -> Bool {
+  match document {
+    :master(master) => holds_together(master.layout) and has_every_page(master.layout)
+    :checkout(checkout) => is_home_work(checkout.base, checkout.work)
+  }
+}
+
 fn Document.check(self) {
+  claim if succeeds { is_whole(self) }
+
   flaw = match self {
     :master(master) => master.flaw()
     :checkout(checkout) => checkout.flaw()
@@ -41,6 +50,8 @@ fn Document.check(self) {
 
 // Fails if the document doesn't hold together, so that no such file is ever written.
 pub fn encode(document: Document) -> List<u8> {
+  claim if succeeds { is_whole(document) }
+
   document.check()
   with_header(bytes.encode(document))
 }
@@ -48,6 +59,8 @@ pub fn encode(document: Document) -> List<u8> {
 fn with_header(body: [u8]) -> List<u8> { concat([signature, crc.crc32(0, body).be_bytes(), body]) }
 
 pub fn decode(file: [u8]) -> Document {
+  claim if succeeds { is_whole(result) }
+
   rest = file.strip_prefix(signature) else fail BadFile.not_a_yearbook
   checksum = rest.be32(0) else fail BadFile.damaged
   if checksum != crc.crc32(0, rest[4..]) { fail BadFile.damaged }

@@ -2,8 +2,8 @@
 import bytes { Bytes }
 import crc
 import uuid { Uuid }
-import ./checkout { Checkout }
-import ./layout { Layout }
+import ./checkout { Checkout, is_home_work }
+import ./layout { Layout, has_every_page, holds_together }
 import ./merge
 import ./restyle { Sources }
 
@@ -26,6 +26,8 @@ pub table Refusal | reason: Str {
 
 // Says what's wrong with a master that doesn't hold together.
 pub fn Master.flaw(self) -> Text? {
+  claim if result is none { holds_together(@layout) and has_every_page(@layout) }
+
   if @style_sources.any((name, _) => not @layout.styles.has(name)) {
     return "a copied style is missing"
   }
@@ -34,6 +36,9 @@ pub fn Master.flaw(self) -> Text? {
 }
 
 pub fn Master.take_back(edit self, checkout: Checkout) -> Returned {
+  // Both were checked as they were read.
+  proved require holds_together(@layout), is_home_work(checkout.base, checkout.work)
+
   claim if fails or checkout.work == checkout.base { identical(self, old self) }
 
   if checkout.book_id != @book_id { fail Refusal.other_book }
