@@ -43,6 +43,11 @@ pub spec fn box_in(chain: [TextBox], number: Int) -> TextBox? {
   if last.number == number { last } else { box_in(chain[..chain.size - 1], number) }
 }
 
+// The chain's boxes that aren't on these pages, in order.
+pub spec fn boxes_off(chain: [TextBox], pages: Map<Int, Text>) -> [TextBox] {
+  chain.filter(box => not pages.has(box.page))
+}
+
 // A story that isn't there has no boxes.
 pub spec fn chain_of(stories: Map<Text, Story>, name: Text) -> [TextBox] {
   if stories.get(name) is some(story) { story.chain } else { [] }

@@ -1,8 +1,11 @@
 // Fits pages that were edited at home back into the book.
+part proofs/merge
+
 import ./chains
+import ./checkout { is_home_work, is_later_state }
 import ./conflicts { Conflict }
-import ./layout { Layout, Picture, Story }
-import ./renumber
+import ./layout { Layout, Picture, Story, box_at, chain_of, holds_together, uses_of }
+import ./renumber { fits_beside }
 import ./restyle { Sources }
 import ./side_effects
 import ./styles { Styles, family_looks_alike, looks_alike, parents_come_first }
@@ -15,6 +18,8 @@ pub data Conflicts { found: List<Conflict> }
 
 // `base` is the pages as they were checked out, and `work` is what they've become at home.
 pub fn fit(master: Layout, take sources: Sources, base: Layout, work: Layout) -> Merged {
+  proved require holds_together(master), is_home_work(base, work), is_later_state(base, master)
+
   // Untouched pages change nothing, whatever has happened to the master.
   claim if work == base { succeeds and identical(result.book, master) }
 
@@ -47,6 +52,8 @@ pub fn fit(master: Layout, take sources: Sources, base: Layout, work: Layout) ->
 
   renumbered = renumber.for_return(base, master, work)
   home = renumbered.home
+  proof renumber.renumbered_fits(base, master, work, home)
+  proof chains_line_up(base, master, home)
   found = conflicts.find(base, master, home)
   if not found.is_empty() { fail Conflicts { found } }
 
@@ -130,6 +137,10 @@ fn merge_stories(
   master: Map<Text, Story>,
   home: Map<Text, Story>,
 ) -> Map<Text, Story> {
+  proved require every name: Text {
+    chains.can_reconnect(chain_of(base, name), chain_of(master, name), chain_of(home, name))
+  }
+
   claim every name, theirs in master {
     if base.get(name) is some(was) and home.get(name) is some(mine) {
       result.get(name)?.text == pick(was.text, theirs.text, mine.text)

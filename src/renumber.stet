@@ -1,5 +1,11 @@
 // Gives what was added at home numbers and names that the master hasn't used meanwhile.
-import ./layout { Layout, Story, TextBox }
+part proofs/renumber
+
+import ./checkout { is_allowed_at_home, is_home_work }
+import ./layout {
+  Layout, Picture, Story, TextBox, box_at, box_in, chain_of, numbers_are_unique, uses_of,
+}
+import ./promises { is_name_in_book, is_renumbered, is_same_box, is_same_story, number_in_book }
 import ./script { word }
 import ./styles { Style, Styles }
 
@@ -12,7 +18,30 @@ pub fn new_number(number: Int, base_next: Int, master_next: Int) -> Int {
   if number < base_next { number } else { number - base_next + master_next }
 }
 
+// A number or a story's name means the same thing in `home` as in the master, or only one has it.
+pub spec fn fits_beside(base: Layout, master: Layout, home: Layout) -> Bool {
+  numbers_are_unique(home)
+    and home.next_number >= master.next_number
+    and (every page: Int { home.pages.has(page) == base.pages.has(page) })
+    and (every name, _ in home.stories { base.stories.has(name) or not master.stories.has(name) })
+    and (every number, picture in home.pictures {
+      base.pages.has(picture.page) and (base.pictures.has(number) or number >= master.next_number)
+    })
+    and every name: Text {
+      every number: Int {
+        is_allowed_at_home(base, box_at(base, name, number), box_at(home, name, number))
+          and (box_at(home, name, number) is none
+            or number < base.next_number
+            or number >= master.next_number)
+      }
+    }
+}
+
 pub fn for_return(base: Layout, master: Layout, home: Layout) -> Renumbered {
+  proved require master.next_number >= base.next_number
+
+  claim is_renumbered(base, master, home, result.home)
+
   // A story that was checked out keeps its name and its text.
   claim every name, _ in base.stories {
     result.home.stories.get(name)?.text == home.stories.get(name)?.text
@@ -24,55 +53,143 @@ pub fn for_return(base: Layout, master: Layout, home: Layout) -> Renumbered {
   }
 
   var notes = List<Text>()
-  var fitted = Layout {
-    pages: home.pages,
-    next_number: new_number(home.next_number, base.next_number, master.next_number),
-  }
-
-  taken_styles = Set.of(master.styles.keys() + home.styles.keys())
-  var style_names = Map<Text, Text>()
-  for name, style in home.styles {
-    moved = Style { ..style, parent: style.parent.map(parent => style_names[parent]) }
-
-    // If both places added the very same style, they share it.
-    is_taken =
-      not base.styles.has(name) and master.styles.get(name) is some(theirs) and theirs != moved
-    new_name: Text = if is_taken { spare_name(name, taken_styles) } else { name }
-    if is_taken { notes.push(renamed("style", name, new_name)) }
-    style_names[name] = new_name
-    fitted.styles[new_name] = moved
-  }
-
-  taken_stories = Set.of(base.stories.keys() + master.stories.keys() + home.stories.keys())
-  for name, story in home.stories {
-    invariant every other, _ in master.stories {
-      base.stories.has(other) or not fitted.stories.has(other)
-    }
-
-    invariant every other, _ in base.stories {
-      fitted.stories.get(other)?.text
-        == if _rest.has(other) { none } else { home.stories.get(other)?.text }
-    }
-
-    is_taken = not base.stories.has(name) and master.stories.has(name)
-    new_name: Text = if is_taken { spare_name(name, taken_stories) } else { name }
-    if is_taken { notes.push(renamed("story", name, new_name)) }
-    chain = story.chain.map(box => {
-      number = new_number(box.number, base.next_number, master.next_number)
-      if number != box.number { notes.push("box {box.number} is now box {number}") }
-      TextBox { ..box, number, style: style_names[box.style] }
-    })
-
-    fitted.stories[new_name] = Story { text: story.text, chain }
-  }
-
-  for old_number, picture in home.pictures {
-    number = new_number(old_number, base.next_number, master.next_number)
-    if number != old_number { notes.push("picture {old_number} is now picture {number}") }
-    fitted.pictures[number] = picture
+  (styles, style_names) = rename_styles(base.styles, master.styles, home.styles, edit notes)
+  stories = move_stories(base, master, home.stories, style_names, edit notes)
+  pictures = move_pictures(base, master, home.pictures, edit notes)
+  next_number = new_number(home.next_number, base.next_number, master.next_number)
+  fitted = Layout { pages: home.pages, styles, stories, pictures, next_number }
+  prove every name, _ in base.stories {
+    fitted.stories.get(name)?.text == home.stories.get(name)?.text
+  } by {
+    same_name(base, master, home, fitted, name)
   }
 
   Renumbered { home: fitted, notes }
+}
+
+// Returns the styles under their new names, and the new name of each.
+fn rename_styles(
+  base: Styles,
+  master: Styles,
+  home: Styles,
+  edit notes: List<Text>,
+) -> (Styles, Map<Text, Text>) {
+  claim every name, new_name in result.1 { new_name == name or not base.has(name) }
+
+  taken = Set.of(master.keys() + home.keys())
+  var fitted = Styles(), new_names = Map<Text, Text>()
+  for name, style in home {
+    moved = Style { ..style, parent: style.parent.map(parent => new_names[parent]) }
+
+    // If both places added the very same style, they share it.
+    is_taken = not base.has(name) and master.get(name) is some(theirs) and theirs != moved
+    new_name: Text = if is_taken { spare_name(name, taken) } else { name }
+    if is_taken { notes.push(renamed("style", name, new_name)) }
+    new_names[name] = new_name
+    fitted[new_name] = moved
+  }
+
+  (fitted, new_names)
+}
+
+fn move_stories(
+  base: Layout,
+  master: Layout,
+  home: Map<Text, Story>,
+  style_names: Map<Text, Text>,
+  edit notes: List<Text>,
+) -> Map<Text, Story> {
+  proved require every name, new_name in style_names {
+    new_name == name or not base.styles.has(name)
+  }
+
+  claim result.size == home.size
+  claim every at in 0..home.size {
+    is_name_in_book(base, master, home.key_at(at), result.key_at(at))
+      and is_same_story(base, master, home.value_at(at), result.value_at(at))
+  }
+
+  var taken = Set.of(base.stories.keys() + master.stories.keys() + home.keys())
+  var fitted = Map<Text, Story>()
+  for at in 0..home.size {
+    invariant fitted.size == at
+    invariant every other: Text {
+      if base.stories.has(other)
+          or master.stories.has(other)
+          or home.has(other)
+          or fitted.has(other) {
+        taken.has(other)
+      }
+    }
+
+    invariant every later in at..home.size { not fitted.has(home.key_at(later)) }
+    invariant every done in 0..at {
+      is_name_in_book(base, master, home.key_at(done), fitted.key_at(done))
+        and is_same_story(base, master, home.value_at(done), fitted.value_at(done))
+    }
+
+    name = home.key_at(at)
+    is_taken = not base.stories.has(name) and master.stories.has(name)
+    new_name: Text = if is_taken { spare_name(name, taken) } else { name }
+    if is_taken { notes.push(renamed("story", name, new_name)) }
+    taken.add(new_name)
+    fitted[new_name] = move_boxes(base, master, home.value_at(at), style_names, edit notes)
+  }
+
+  fitted
+}
+
+fn move_boxes(
+  base: Layout,
+  master: Layout,
+  story: Story,
+  style_names: Map<Text, Text>,
+  edit notes: List<Text>,
+) -> Story {
+  proved require every name, new_name in style_names {
+    new_name == name or not base.styles.has(name)
+  }
+
+  claim is_same_story(base, master, story, result)
+
+  chain = story.chain.map(box => {
+    number = new_number(box.number, base.next_number, master.next_number)
+    if number != box.number { notes.push("box {box.number} is now box {number}") }
+    TextBox { ..box, number, style: style_names[box.style] }
+  })
+
+  Story { text: story.text, chain }
+}
+
+fn move_pictures(
+  base: Layout,
+  master: Layout,
+  home: Map<Int, Picture>,
+  edit notes: List<Text>,
+) -> Map<Int, Picture> {
+  proved require master.next_number >= base.next_number
+
+  claim result.size == home.size
+  claim every at in 0..home.size {
+    result.key_at(at) == number_in_book(base, master, home.key_at(at))
+      and result.value_at(at) == home.value_at(at)
+  }
+
+  var fitted = Map<Int, Picture>()
+  for at in 0..home.size {
+    invariant fitted.size == at
+    invariant every done in 0..at {
+      fitted.key_at(done) == number_in_book(base, master, home.key_at(done))
+        and fitted.value_at(done) == home.value_at(done)
+    }
+
+    old_number = home.key_at(at)
+    number = new_number(old_number, base.next_number, master.next_number)
+    if number != old_number { notes.push("picture {old_number} is now picture {number}") }
+    fitted[number] = home.value_at(at)
+  }
+
+  fitted
 }
 
 // Returns the first of NAME-2, NAME-3 and so on that isn't taken. Two different names never get the
