@@ -7,18 +7,7 @@ import ./three_way { pick }
 pub fn reconnect(base: [TextBox], master: [TextBox], home: [TextBox]) -> List<TextBox> {
   proved require can_reconnect(base, master, home)
 
-  // It has each box that should be there, once, and no other.
-  claim every number: Int {
-    uses_of(result, number) <= 1
-      and box_in(result, number) == merged_box(base, master, home, number)
-  }
-
-  // The master's boxes on pages that home didn't touch are as they were, and in the same order.
-  claim every pages: Map<Int, Text> {
-    if only_changes(pages, base, master, home) {
-      boxes_off(result, pages) == boxes_off(master, pages)
-    }
-  }
+  claim is_reconnected(base, master, home, result)
 
   proof found_by_number(master)
   proof found_by_number(home)
@@ -66,6 +55,24 @@ pub fn reconnect(base: [TextBox], master: [TextBox], home: [TextBox]) -> List<Te
   }
 
   whole
+}
+
+// The chain has each box that should be there, once, and no other. The master's boxes on pages that
+// home didn't touch are as they were, and in the same order.
+pub spec fn is_reconnected(
+  base: [TextBox],
+  master: [TextBox],
+  home: [TextBox],
+  chain: [TextBox],
+) -> Bool {
+  (every number: Int {
+    uses_of(chain, number) <= 1 and box_in(chain, number) == merged_box(base, master, home, number)
+  })
+    and every pages: Map<Int, Text> {
+      if only_changes(pages, base, master, home) {
+        boxes_off(chain, pages) == boxes_off(master, pages)
+      }
+    }
 }
 
 // Neither chain has a number twice, and any box that both have was checked out.

@@ -52,17 +52,22 @@ pub spec fn is_allowed_at_home(base: Layout, was: TextBox?, now: TextBox?) -> Bo
     and (if was is some(box) and not base.pages.has(box.page) { was == now })
 }
 
-// What a return relies on, of the book. An object that was checked out is still on the same page,
-// if it's there at all.
+// The book has all the pages, styles and numbers that it had at the checkout. Each object that was
+// checked out is gone, or is still on its page and in its story.
 pub spec fn is_later_state(base: Layout, book: Layout) -> Bool {
   book.next_number >= base.next_number
+    and (every page, _ in base.pages { book.pages.has(page) })
+    and (every name, _ in base.styles { book.styles.has(name) })
     and (every number, was in base.pictures {
-      if book.pictures.get(number) is some(now) { now.page == was.page }
+      (if book.pictures.get(number) is some(now) { now.page == was.page })
+        and every name: Text { box_at(book, name, number) is none }
     })
     and every name: Text {
       every number: Int {
-        if box_at(base, name, number) is some(was) and box_at(book, name, number) is some(now) {
-          now.page == was.page
+        if box_at(base, name, number) is some(was) {
+          not book.pictures.has(number) and every other: Text {
+            if box_at(book, other, number) is some(now) { other == name and now.page == was.page }
+          }
         }
       }
     }
@@ -117,15 +122,25 @@ pub fn Checkout.flaw(self) -> Text? {
 // Returns false for a book that can't be a later state of the one that these pages left, such as an
 // earlier backup. Its numbers may stand for other objects.
 pub fn Checkout.could_be_from(self, book: Layout) -> Bool {
-  claim if result and numbers_are_unique(@base) and numbers_are_unique(book) {
-    is_later_state(@base, book)
+  claim if numbers_are_unique(@base) and numbers_are_unique(book) {
+    result == is_later_state(@base, book)
   }
 
   now = anchors(book)
+  were = anchors(@base)
+  prove if numbers_are_unique(@base) and numbers_are_unique(book) and is_later_state(@base, book) {
+    every number, anchor in were { not now.has(number) or now[number] == anchor }
+  } by {
+    prove every number, anchor in were { not now.has(number) or now[number] == anchor } by {
+      if anchor is :box(name, _) { prove box_at(@base, name, number) is not none }
+      if now.get(number) is some(:box(name, _)) { prove box_at(book, name, number) is not none }
+    }
+  }
+
   book.next_number >= @base.next_number
     and @base.pages.all((page, _) => book.pages.has(page))
     and @base.styles.all((name, _) => book.styles.has(name))
-    and anchors(@base).all((number, anchor) => not now.has(number) or now[number] == anchor)
+    and were.all((number, anchor) => not now.has(number) or now[number] == anchor)
 }
 
 // What no edit can change about an object.

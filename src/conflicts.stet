@@ -1,5 +1,6 @@
 // The changes that were made both in the master and at home, and that can't both be kept.
-import ./layout { Layout, Picture, Story, TextBox }
+import ./layout { Layout, Picture, Story, TextBox, box_in }
+import ./promises { agree, boxes_agree, has_no_conflict }
 import ./script { quote, word }
 import ./three_way { clashes }
 
@@ -11,6 +12,13 @@ pub type Conflict =
   | title(page: Int, master: Text?, home: Text?)
 
 pub fn find(base: Layout, master: Layout, home: Layout) -> List<Conflict> {
+  claim result.is_empty() == has_no_conflict(base, master, home)
+  claim every name, was in base.stories {
+    if master.stories.get(name) is some(theirs) and home.stories.get(name) is some(mine) {
+      agree(was.text, theirs.text, mine.text) or result.has(:story(name, theirs.text, mine.text))
+    }
+  }
+
   var found = in_stories(base.stories, master.stories, home.stories)
   for name, story in base.stories {
     if master.stories.get(name) is some(theirs) and home.stories.get(name) is some(mine) {
@@ -46,9 +54,11 @@ fn in_stories(
     }
   }
 
-  claim every name, was in base {
-    if master.get(name) is some(theirs) and not home.has(name) and theirs.text != was.text {
-      not result.is_empty()
+  claim result.is_empty() == every name, was in base {
+    if master.get(name) is some(theirs) and home.get(name) is some(mine) {
+      agree(was.text, theirs.text, mine.text)
+    } else {
+      agree(some(was), master.get(name), home.get(name))
     }
   }
 
@@ -72,6 +82,10 @@ fn story_clashes(base: Story, master: read Story?, home: read Story?) -> Bool {
 }
 
 fn in_chain(base: Story, master: Story, home: Story) -> List<Conflict> {
+  claim result.is_empty() == every box in base.chain {
+    boxes_agree(box, box_in(master.chain, box.number), box_in(home.chain, box.number))
+  }
+
   master_boxes = layout.by_number(master.chain)
   home_boxes = layout.by_number(home.chain)
   base.chain.filter_map(box => {

@@ -2,9 +2,10 @@
 import bytes { Bytes }
 import crc
 import uuid { Uuid }
-import ./checkout { Checkout, is_home_work }
+import ./checkout { Checkout, is_home_work, is_later_state }
 import ./layout { Layout, has_every_page, holds_together }
-import ./merge
+import ./merge { Conflicts }
+import ./promises { keeps_other_pages, keeps_texts }
 import ./restyle { Sources }
 
 pub data Master {
@@ -39,7 +40,35 @@ pub fn Master.take_back(edit self, checkout: Checkout) -> Returned {
   // Both were checked as they were read.
   proved require holds_together(@layout), is_home_work(checkout.base, checkout.work)
 
-  claim if fails or checkout.work == checkout.base { identical(self, old self) }
+  spec before = old @layout
+  spec base = checkout.base
+  spec work = checkout.work
+
+  // The pages are from this book, and haven't changed it yet.
+  spec is_expected = checkout.book_id == old @book_id
+    and is_later_state(base, before)
+    and not (old @returned).has(checkout.id)
+
+  // Untouched pages change nothing, and nor does a return that's refused or repeated.
+  claim if fails or work == base or not is_expected { identical(self, old self) }
+
+  // A story with a different new text in each place refuses the return, which gives both texts.
+  claim every name, was in base.stories {
+    if is_expected
+        and before.stories.get(name) is some(theirs)
+        and work.stories.get(name) is some(mine) {
+      if theirs.text != was.text and mine.text != was.text and theirs.text != mine.text {
+        fails Conflicts(refusal) and refusal.found.has(:story(name, theirs.text, mine.text))
+      }
+    }
+  }
+
+  // Whatever was done at home, the pages that stayed are as they were.
+  claim keeps_other_pages(before, @layout, base.pages)
+
+  claim if succeeds and is_expected {
+    keeps_texts(base.stories, before.stories, work.stories, @layout.stories)
+  }
 
   if checkout.book_id != @book_id { fail Refusal.other_book }
   if not checkout.could_be_from(@layout) { fail Refusal.older_copy }

@@ -2,9 +2,13 @@
 part proofs/merge
 
 import ./chains
-import ./checkout { is_home_work, is_later_state }
+import ./checkout { is_allowed_at_home, is_home_work, is_later_state }
 import ./conflicts { Conflict }
-import ./layout { Layout, Picture, Story, box_at, chain_of, holds_together, uses_of }
+import ./layout {
+  Layout, Picture, Story, TextBox, box_at, box_in, boxes_off, found_by_number, chain_of,
+  holds_together, uses_of,
+}
+import ./promises { keeps_other_pages, keeps_texts, has_no_conflict, stories_agree }
 import ./renumber { fits_beside }
 import ./restyle { Sources }
 import ./side_effects
@@ -37,16 +41,7 @@ pub fn fit(master: Layout, take sources: Sources, base: Layout, work: Layout) ->
     keeps_texts(base.stories, master.stories, work.stories, result.book.stories)
   }
 
-  // Text on a page that stayed gets the font, size and so on that its style gave it in the master.
-  claim if succeeds and parents_come_first(master.styles) {
-    every _, story in result.book.stories {
-      every box in story.chain {
-        if not base.pages.has(box.page) and master.styles.has(box.style) {
-          looks_alike(master.styles, result.book.styles, box.style)
-        }
-      }
-    }
-  }
+  claim if succeeds { keeps_other_pages(master, result.book, base.pages) }
 
   if work == base { return Merged { book: master, sources, notes: [] } }
 
@@ -65,28 +60,11 @@ pub fn fit(master: Layout, take sources: Sources, base: Layout, work: Layout) ->
     next_number: home.next_number,
   }
 
+  spec merged = book
   style_notes = restyle.reconcile(edit book, edit sources, base, home.styles)
+  proof other_pages_are_kept(base, master, home, merged, book)
   notes = renumbered.notes + style_notes + side_effects.find(master, home, book)
   Merged { book, sources, notes }
-}
-
-pub spec fn keeps_texts(
-  base: Map<Text, Story>,
-  master: Map<Text, Story>,
-  home: Map<Text, Story>,
-  merged: Map<Text, Story>,
-) -> Bool {
-  every name, theirs in master {
-    if base.get(name) is some(was) {
-      if home.get(name) is some(mine) {
-        merged.get(name)?.text == if mine.text == was.text { theirs.text } else { mine.text }
-      } else {
-        theirs.text == was.text
-      }
-    } else {
-      merged.get(name)?.text == theirs.text
-    }
-  }
 }
 
 fn with_new_styles(master: Styles, home: Styles) -> Styles {
@@ -111,6 +89,8 @@ fn merge_titles(
   master: Map<Int, Text>,
   home: Map<Int, Text>,
 ) -> Map<Int, Text> {
+  claim titles_are_merged(base, master, home, result)
+
   var merged = copy master
   for page, title in home {
     if base.get(page) != title { merged[page] = title }
@@ -124,8 +104,19 @@ fn merge_pictures(
   master: Map<Int, Picture>,
   home: Map<Int, Picture>,
 ) -> Map<Int, Picture> {
+  claim pictures_are_merged(base, master, home, result)
+
   var merged = master.filter((number, _) => home.has(number) or not base.has(number))
   for number, picture in home {
+    invariant every other: Int {
+      merged.get(other)
+        == if _rest.has(other) or home.get(other) == base.get(other) {
+          master.get(other)
+        } else {
+          home.get(other)
+        }
+    }
+
     if base.get(number) != picture { merged[number] = picture }
   }
 
@@ -141,26 +132,18 @@ fn merge_stories(
     chains.can_reconnect(chain_of(base, name), chain_of(master, name), chain_of(home, name))
   }
 
-  claim every name, theirs in master {
-    if base.get(name) is some(was) and home.get(name) is some(mine) {
-      result.get(name)?.text == pick(was.text, theirs.text, mine.text)
-    }
-  }
-
-  claim every name, theirs in master {
-    if not base.has(name) and not home.has(name) { result.get(name)?.text == theirs.text }
+  claim every name: Text {
+    story_is_merged(base.get(name), master.get(name), home.get(name), result.get(name))
   }
 
   var merged = master.filter((name, _) => home.has(name) or not base.has(name))
   for name, mine in home {
-    invariant every other, theirs in master {
-      if base.get(other) is some(was) and home.get(other) is some(done) and not _rest.has(other) {
-        merged.get(other)?.text == pick(was.text, theirs.text, done.text)
+    invariant every other: Text {
+      if _rest.has(other) {
+        merged.get(other) == master.get(other)
+      } else {
+        story_is_merged(base.get(other), master.get(other), home.get(other), merged.get(other))
       }
-    }
-
-    invariant every other, theirs in master {
-      if not base.has(other) and not home.has(other) { merged.get(other)?.text == theirs.text }
     }
 
     was = base.get(name) else {

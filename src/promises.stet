@@ -1,7 +1,82 @@
 // The terms in which `Master.take_back` says what a return does. They call none of the code that
 // merges. `base` is the pages as they were checked out, `work` is what they've become at home, and
 // `before` and `after` are the book.
-import ./layout { Layout, Story, TextBox }
+import ./layout { Layout, Story, TextBox, box_in, boxes_off, chain_of }
+import ./styles { looks_alike }
+
+// Every page but these has the title, the pictures and the boxes that it had, and no others. Each
+// box has its size, its style and its place in its chain, and the style looks as it did.
+pub spec fn keeps_other_pages(before: Layout, after: Layout, pages: Map<Int, Text>) -> Bool {
+  (every page: Int {
+    pages.has(page) or after.pages.get(page) == before.pages.get(page)
+  })
+    and (every number, picture in before.pictures {
+      pages.has(picture.page) or after.pictures.get(number) == picture
+    })
+    and (every number, picture in after.pictures {
+      pages.has(picture.page) or before.pictures.get(number) == picture
+    })
+    and (every name: Text {
+      boxes_off(chain_of(after.stories, name), pages)
+        == boxes_off(chain_of(before.stories, name), pages)
+    })
+    and every _, story in before.stories {
+      every box in story.chain {
+        pages.has(box.page) or looks_alike(before.styles, after.styles, box.style)
+      }
+    }
+}
+
+// No writing is lost. A story has home's text if that changed, and otherwise the master's.
+pub spec fn keeps_texts(
+  base: Map<Text, Story>,
+  master: Map<Text, Story>,
+  home: Map<Text, Story>,
+  merged: Map<Text, Story>,
+) -> Bool {
+  every name, theirs in master {
+    if base.get(name) is some(was) {
+      if home.get(name) is some(mine) {
+        merged.get(name)?.text == if mine.text == was.text { theirs.text } else { mine.text }
+      } else {
+        theirs.text == was.text
+      }
+    } else {
+      merged.get(name)?.text == theirs.text
+    }
+  }
+}
+
+// Whatever both places changed, they changed alike.
+pub spec fn has_no_conflict(base: Layout, before: Layout, home: Layout) -> Bool {
+  (every page, title in base.pages {
+    agree(some(title), before.pages.get(page), home.pages.get(page))
+  })
+    and (every number, picture in base.pictures {
+      agree(some(picture), before.pictures.get(number), home.pictures.get(number))
+    })
+    and every name, story in base.stories {
+      stories_agree(story, before.stories.get(name), home.stories.get(name))
+    }
+}
+
+pub spec fn agree<T: Exact + Equal>(was: T, theirs: T, mine: T) -> Bool {
+  theirs == was or mine == was or theirs == mine
+}
+
+// A story's text and each of its boxes can change apart, unless one place removed it.
+pub spec fn stories_agree(was: Story, master: Story?, home: Story?) -> Bool {
+  (some(theirs), some(mine)) = (master, home) else return agree(some(was), master, home)
+  agree(was.text, theirs.text, mine.text) and every box in was.chain {
+    boxes_agree(box, box_in(theirs.chain, box.number), box_in(mine.chain, box.number))
+  }
+}
+
+// So can a box's size and its style.
+pub spec fn boxes_agree(was: TextBox, master: TextBox?, home: TextBox?) -> Bool {
+  (some(theirs), some(mine)) = (master, home) else return agree(some(was), master, home)
+  agree(was.capacity, theirs.capacity, mine.capacity) and agree(was.style, theirs.style, mine.style)
+}
 
 // `home` is `work` with each story and picture once, under the numbers and names that they're to
 // have in the book. Its styles aren't described.

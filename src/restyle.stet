@@ -2,7 +2,7 @@
 //
 // A style that no other page depends on is changed where it is. Any other is copied, and the
 // returned pages move to the copy. So do the styles that they inherit through.
-import ./layout { Layout, Story }
+import ./layout { Layout, Story, TextBox }
 import ./renumber { spare_name }
 import ./script { word }
 import ./styles {
@@ -112,7 +112,7 @@ fn move_to_copies(edit stories: Map<Text, Story>, pages: Map<Int, Text>, copies:
   }
 }
 
-// No box is added, removed or moved to another page, and those that aren't on `pages` are the same.
+// Nothing changes but the styles of boxes on `pages`.
 pub spec fn keeps_other_boxes(
   before: Map<Text, Story>,
   after: Map<Text, Story>,
@@ -127,9 +127,14 @@ pub spec fn keeps_other_boxes(
 pub spec fn keeps_others(before: Story, after: Story, pages: Map<Int, Text>) -> Bool {
   after.text == before.text
     and after.chain.size == before.chain.size
-    and every at, box in before.chain {
-      after.chain[at].page == box.page and (pages.has(box.page) or after.chain[at] == box)
-    }
+    and every at, box in before.chain { is_restyled(box, after.chain[at], pages) }
+}
+
+pub spec fn is_restyled(before: TextBox, after: TextBox, pages: Map<Int, Text>) -> Bool {
+  after.number == before.number
+    and after.page == before.page
+    and after.capacity == before.capacity
+    and (pages.has(before.page) or after.style == before.style)
 }
 
 // Changes or copies each style in `wanted` that has a wish, or whose parent was copied. Those in

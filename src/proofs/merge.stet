@@ -21,3 +21,197 @@ proof fn chains_line_up(base: Layout, master: Layout, home: Layout) {
     prove every number: Int { uses_of(chain_of(home.stories, name), number) <= 1 }
   }
 }
+
+spec fn titles_are_merged(
+  base: Map<Int, Text>,
+  master: Map<Int, Text>,
+  home: Map<Int, Text>,
+  merged: Map<Int, Text>,
+) -> Bool {
+  every page: Int {
+    merged.get(page)
+      == if home.has(page) and home.get(page) != base.get(page) {
+        home.get(page)
+      } else {
+        master.get(page)
+      }
+  }
+}
+
+spec fn pictures_are_merged(
+  base: Map<Int, Picture>,
+  master: Map<Int, Picture>,
+  home: Map<Int, Picture>,
+  merged: Map<Int, Picture>,
+) -> Bool {
+  every number: Int {
+    merged.get(number)
+      == if home.get(number) == base.get(number) { master.get(number) } else { home.get(number) }
+  }
+}
+
+spec fn story_is_merged(base: Story?, master: Story?, home: Story?, merged: Story?) -> Bool {
+  was = base else return merged == (home else master)
+  (some(theirs), some(mine)) = (master, home) else return merged is none
+  merged is some(now)
+    and now.text == (if mine.text == was.text { theirs.text } else { mine.text })
+    and chains.is_reconnected(was.chain, theirs.chain, mine.chain, now.chain)
+}
+
+// What `fit` knows once it has found no conflict, and has merged all but the styles.
+spec fn is_merged(base: Layout, master: Layout, home: Layout, merged: Layout) -> Bool {
+  holds_together(base)
+    and holds_together(master)
+    and is_later_state(base, master)
+    and fits_beside(base, master, home)
+    and has_no_conflict(base, master, home)
+    and merged.next_number == home.next_number
+    and titles_are_merged(base.pages, master.pages, home.pages, merged.pages)
+    and pictures_are_merged(base.pictures, master.pictures, home.pictures, merged.pictures)
+    and every name: Text {
+      story_is_merged(
+        base.stories.get(name),
+        master.stories.get(name),
+        home.stories.get(name),
+        merged.stories.get(name),
+      )
+    }
+}
+
+// Apart from the styles, and which of them the boxes on `pages` use, the layouts are the same.
+spec fn differs_in_style(merged: Layout, book: Layout, pages: Map<Int, Text>) -> Bool {
+  identical(book.pages, merged.pages)
+    and identical(book.pictures, merged.pictures)
+    and book.next_number == merged.next_number
+    and restyle.keeps_other_boxes(merged.stories, book.stories, pages)
+}
+
+proof fn other_pages_are_kept(
+  base: Layout,
+  master: Layout,
+  home: Layout,
+  merged: Layout,
+  book: Layout,
+) {
+  require is_merged(base, master, home, merged), differs_in_style(merged, book, base.pages)
+  require every name, _ in master.styles {
+    merged.styles.has(name) and looks_alike(master.styles, merged.styles, name)
+  }
+
+  require every _, story in merged.stories {
+    every box in story.chain {
+      if not base.pages.has(box.page) and merged.styles.has(box.style) {
+        looks_alike(merged.styles, book.styles, box.style)
+      }
+    }
+  }
+
+  claim keeps_other_pages(master, book, base.pages)
+
+  prove every name: Text {
+    boxes_off(chain_of(merged.stories, name), base.pages)
+      == boxes_off(chain_of(master.stories, name), base.pages)
+  } by {
+    other_boxes_are_kept(base, master, home, merged, name)
+  }
+
+  prove every name: Text {
+    boxes_off(chain_of(book.stories, name), base.pages)
+      == boxes_off(chain_of(master.stories, name), base.pages)
+  } by {
+    story_is_restyled(merged, book, base.pages, name)
+    chain_is_restyled(chain_of(merged.stories, name), chain_of(book.stories, name), base.pages, 0)
+  }
+
+  prove every name, story in master.stories {
+    every box in story.chain {
+      base.pages.has(box.page) or looks_alike(master.styles, book.styles, box.style)
+    }
+  } by {
+    if not base.pages.has(box.page) {
+      prove boxes_off(chain_of(master.stories, name), base.pages).has(box)
+      prove chain_of(merged.stories, name).has(box)
+      prove looks_alike(master.styles, merged.styles, box.style)
+      prove looks_alike(merged.styles, book.styles, box.style)
+    }
+  }
+}
+
+proof fn other_boxes_are_kept(
+  base: Layout,
+  master: Layout,
+  home: Layout,
+  merged: Layout,
+  name: Text,
+) {
+  require is_merged(base, master, home, merged)
+
+  claim boxes_off(chain_of(merged.stories, name), base.pages)
+    == boxes_off(chain_of(master.stories, name), base.pages)
+
+  was = chain_of(base.stories, name)
+  theirs = chain_of(master.stories, name)
+  mine = chain_of(home.stories, name)
+  prove story_is_merged(
+    base.stories.get(name),
+    master.stories.get(name),
+    home.stories.get(name),
+    merged.stories.get(name),
+  )
+  prove every number: Int {
+    is_allowed_at_home(base, box_in(was, number), box_in(mine, number))
+  }
+
+  if base.stories.has(name) and home.stories.has(name) {
+    prove chains.only_changes(base.pages, was, theirs, mine)
+  } else if base.stories.get(name) is some(story) {
+    // A story that was removed at home had no box on another page, and the master added none.
+    found_by_number(was)
+    prove every box in was { base.pages.has(box.page) }
+    prove stories_agree(story, master.stories.get(name), none)
+    prove boxes_off(theirs, base.pages).size == 0
+  } else {
+    found_by_number(mine)
+    prove every box in mine { base.pages.has(box.page) }
+    prove boxes_off(mine, base.pages).size == 0
+  }
+}
+
+proof fn story_is_restyled(merged: Layout, book: Layout, pages: Map<Int, Text>, name: Text) {
+  require restyle.keeps_other_boxes(merged.stories, book.stories, pages)
+
+  claim book.stories.get(name)?.text == merged.stories.get(name)?.text
+  claim chain_of(book.stories, name).size == chain_of(merged.stories, name).size
+  claim every at, box in chain_of(merged.stories, name) {
+    restyle.is_restyled(box, chain_of(book.stories, name)[at], pages)
+  }
+
+  if merged.stories.position(name) is some(at) {
+    prove book.stories.key_at(at) == name
+    prove restyle.keeps_others(merged.stories.value_at(at), book.stories.value_at(at), pages)
+  } else if book.stories.position(name) is some(at) {
+    prove merged.stories.key_at(at) == name
+  }
+}
+
+proof fn chain_is_restyled(
+  before: [TextBox],
+  after: [TextBox],
+  pages: Map<Int, Text>,
+  number: Int,
+) {
+  require after.size == before.size
+  require every at, box in before { restyle.is_restyled(box, after[at], pages) }
+
+  claim boxes_off(after, pages) == boxes_off(before, pages)
+  claim uses_of(after, number) == uses_of(before, number)
+  claim if box_in(before, number) is some(box) {
+    box_in(after, number) is some(now) and restyle.is_restyled(box, now, pages)
+  }
+
+  if before.size > 0 {
+    last = before.size - 1
+    prove restyle.is_restyled(before[last], after[last], pages)
+    chain_is_restyled(before[..last], after[..last], pages, number)
+  }
+}
