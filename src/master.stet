@@ -3,9 +3,9 @@ import bytes { Bytes }
 import crc
 import uuid { Uuid }
 import ./checkout { Checkout, is_home_work, is_later_state }
-import ./layout { Layout, has_every_page, holds_together }
+import ./layout { Layout, has_every_page, holds_together, numbers_are_unique }
 import ./merge { Conflicts }
-import ./promises { keeps_other_pages, keeps_texts }
+import ./promises { is_renumbered, keeps_other_pages, keeps_texts, keeps_work }
 import ./restyle { Sources }
 
 pub data Master {
@@ -70,6 +70,19 @@ pub fn Master.take_back(edit self, checkout: Checkout) -> Returned {
     keeps_texts(base.stories, before.stories, work.stories, @layout.stories)
   }
 
+  // What was added at home arrives once, under a number or a name of its own, and what either place
+  // changed or removed stays that way.
+  claim numbers_are_unique(@layout)
+  claim if succeeds and is_expected and work != base {
+    any home: Layout {
+      is_renumbered(base, before, work, home) and keeps_work(base, before, home, @layout)
+    }
+  }
+
+  // Pages that change the book are remembered for good, so they can't change it again.
+  claim identical(self, old self) or @returned.has(checkout.id)
+  claim every id, _ in old @returned { @returned.has(id) }
+
   if checkout.book_id != @book_id { fail Refusal.other_book }
   if not checkout.could_be_from(@layout) { fail Refusal.older_copy }
 
@@ -80,7 +93,16 @@ pub fn Master.take_back(edit self, checkout: Checkout) -> Returned {
   }
 
   merged = merge.fit(@layout, @style_sources, checkout.base, checkout.work)
-  if merged.book == @layout { return :unchanged }
+  if merged.book == @layout {
+    prove every home: Layout {
+      if keeps_work(base, before, home, merged.book) { keeps_work(base, before, home, before) }
+    } by {
+      merge.equal_books_keep_work(base, before, home, merged.book)
+    }
+
+    return :unchanged
+  }
+
   @layout = merged.book
   @style_sources = merged.sources
   @returned[checkout.id] = checksum

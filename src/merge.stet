@@ -6,9 +6,12 @@ import ./checkout { is_allowed_at_home, is_home_work, is_later_state }
 import ./conflicts { Conflict }
 import ./layout {
   Layout, Picture, Story, TextBox, box_at, box_in, boxes_off, found_by_number, chain_of,
-  holds_together, uses_of,
+  holds_together, numbers_are_unique, uses_of,
 }
-import ./promises { keeps_other_pages, keeps_texts, has_no_conflict, stories_agree }
+import ./promises {
+  boxes_agree, frame_of, is_renumbered, keeps_both, keeps_work, text_of, keeps_other_pages,
+  keeps_texts, has_no_conflict, stories_agree,
+}
 import ./renumber { fits_beside }
 import ./restyle { Sources }
 import ./side_effects
@@ -43,6 +46,13 @@ pub fn fit(master: Layout, take sources: Sources, base: Layout, work: Layout) ->
 
   claim if succeeds { keeps_other_pages(master, result.book, base.pages) }
 
+  claim if succeeds { numbers_are_unique(result.book) }
+  claim if succeeds and work != base {
+    any home: Layout {
+      is_renumbered(base, master, work, home) and keeps_work(base, master, home, result.book)
+    }
+  }
+
   if work == base { return Merged { book: master, sources, notes: [] } }
 
   renumbered = renumber.for_return(base, master, work)
@@ -63,6 +73,8 @@ pub fn fit(master: Layout, take sources: Sources, base: Layout, work: Layout) ->
   spec merged = book
   style_notes = restyle.reconcile(edit book, edit sources, base, home.styles)
   proof other_pages_are_kept(base, master, home, merged, book)
+  proof work_is_kept(base, master, home, merged, book)
+  proof numbers_stay_unique(base, master, home, merged, book)
   notes = renumbered.notes + style_notes + side_effects.find(master, home, book)
   Merged { book, sources, notes }
 }

@@ -1,7 +1,7 @@
 // The terms in which `Master.take_back` says what a return does. They call none of the code that
 // merges. `base` is the pages as they were checked out, `work` is what they've become at home, and
 // `before` and `after` are the book.
-import ./layout { Layout, Story, TextBox, box_in, boxes_off, chain_of }
+import ./layout { Layout, Story, TextBox, box_at, box_in, boxes_off, chain_of }
 import ./styles { looks_alike }
 
 // Every page but these has the title, the pictures and the boxes that it had, and no others. Each
@@ -45,6 +45,62 @@ pub spec fn keeps_texts(
       merged.get(name)?.text == theirs.text
     }
   }
+}
+
+// Each title, picture, story and box that either place added, changed or removed is that way in
+// the book, and every other is as it was. Which style a box has isn't described.
+pub spec fn keeps_work(base: Layout, before: Layout, home: Layout, after: Layout) -> Bool {
+  after.next_number == home.next_number
+    and (every page: Int {
+      keeps_both(
+        base.pages.get(page),
+        before.pages.get(page),
+        home.pages.get(page),
+        after.pages.get(page),
+      )
+    })
+    and (every number: Int {
+      keeps_both(
+        base.pictures.get(number),
+        before.pictures.get(number),
+        home.pictures.get(number),
+        after.pictures.get(number),
+      )
+    })
+    and (every name: Text {
+      keeps_both(
+        text_of(base, name),
+        text_of(before, name),
+        text_of(home, name),
+        text_of(after, name),
+      )
+    })
+    and every name: Text {
+      every number: Int {
+        keeps_both(
+          frame_of(base, name, number),
+          frame_of(before, name, number),
+          frame_of(home, name, number),
+          frame_of(after, name, number),
+        )
+      }
+    }
+}
+
+pub spec fn keeps_both<T: Exact + Equal>(was: T, theirs: T, mine: T, now: T) -> Bool {
+  if theirs == was and mine == was {
+    now == was
+  } else {
+    (theirs == was or now == theirs) and (mine == was or now == mine)
+  }
+}
+
+pub spec fn text_of(layout: Layout, story: Text) -> Text? { layout.stories.get(story)?.text }
+
+// The page and the size of the story's box with this number.
+pub spec fn frame_of(layout: Layout, story: Text, number: Int) -> (Int, Int)? {
+  box = box_at(layout, story, number) else return none
+  (box.page, box.capacity)
 }
 
 // Whatever both places changed, they changed alike.

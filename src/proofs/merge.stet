@@ -215,3 +215,208 @@ proof fn chain_is_restyled(
     chain_is_restyled(before[..last], after[..last], pages, number)
   }
 }
+
+proof fn work_is_kept(base: Layout, master: Layout, home: Layout, merged: Layout, book: Layout) {
+  require is_merged(base, master, home, merged), differs_in_style(merged, book, base.pages)
+
+  claim keeps_work(base, master, home, book)
+
+  prove every name: Text {
+    keeps_both(text_of(base, name), text_of(master, name), text_of(home, name), text_of(book, name))
+  } by {
+    story_is_restyled(merged, book, base.pages, name)
+    story_facts(base, master, home, merged, name)
+  }
+
+  prove every name: Text {
+    every number: Int {
+      keeps_both(
+        frame_of(base, name, number),
+        frame_of(master, name, number),
+        frame_of(home, name, number),
+        frame_of(book, name, number),
+      )
+    }
+  } by {
+    box_is_kept(base, master, home, merged, book, name, number)
+  }
+
+  prove every number: Int {
+    keeps_both(
+      base.pictures.get(number),
+      master.pictures.get(number),
+      home.pictures.get(number),
+      book.pictures.get(number),
+    )
+  }
+
+  prove every page: Int {
+    keeps_both(
+      base.pages.get(page),
+      master.pages.get(page),
+      home.pages.get(page),
+      book.pages.get(page),
+    )
+  }
+}
+
+// What `is_merged` says about one story.
+proof fn story_facts(base: Layout, master: Layout, home: Layout, merged: Layout, name: Text) {
+  require is_merged(base, master, home, merged)
+
+  claim story_is_merged(
+    base.stories.get(name),
+    master.stories.get(name),
+    home.stories.get(name),
+    merged.stories.get(name),
+  )
+  claim if base.stories.get(name) is some(was) {
+    stories_agree(was, master.stories.get(name), home.stories.get(name))
+  } else {
+    not (master.stories.has(name) and home.stories.has(name))
+  }
+}
+
+proof fn box_is_kept(
+  base: Layout,
+  master: Layout,
+  home: Layout,
+  merged: Layout,
+  book: Layout,
+  name: Text,
+  number: Int,
+) {
+  require is_merged(base, master, home, merged), differs_in_style(merged, book, base.pages)
+
+  claim keeps_both(
+    frame_of(base, name, number),
+    frame_of(master, name, number),
+    frame_of(home, name, number),
+    frame_of(book, name, number),
+  )
+  claim uses_of(chain_of(book.stories, name), number) <= 1
+
+  // A box of the book is the master's, or has a number that the master never gave out.
+  claim box_at(book, name, number) is none
+    or box_at(master, name, number) is not none
+    or (box_at(home, name, number) is not none and number >= master.next_number)
+
+  story_facts(base, master, home, merged, name)
+  story_is_restyled(merged, book, base.pages, name)
+  chain_is_restyled(
+    chain_of(merged.stories, name),
+    chain_of(book.stories, name),
+    base.pages,
+    number,
+  )
+  was = box_at(base, name, number)
+  theirs = box_at(master, name, number)
+  mine = box_at(home, name, number)
+  prove frame_of(book, name, number) == frame_of(merged, name, number)
+  prove is_allowed_at_home(base, was, mine)
+  prove mine is none or was is not none or number >= master.next_number
+  prove theirs is none or number < master.next_number
+  prove uses_of(chain_of(master.stories, name), number) <= 1
+  prove uses_of(chain_of(home.stories, name), number) <= 1
+  if was is some(box) {
+    prove number < base.next_number
+    prove theirs is none or theirs?.page == box.page
+    prove mine is none or mine?.page == box.page
+    prove boxes_agree(box, theirs, mine)
+  }
+
+  prove box_at(merged, name, number) == chains.merged_box(
+    chain_of(base.stories, name),
+    chain_of(master.stories, name),
+    chain_of(home.stories, name),
+    number,
+  )
+}
+
+proof fn numbers_stay_unique(
+  base: Layout,
+  master: Layout,
+  home: Layout,
+  merged: Layout,
+  book: Layout,
+) {
+  require is_merged(base, master, home, merged), differs_in_style(merged, book, base.pages)
+
+  claim numbers_are_unique(book)
+
+  prove every name: Text {
+    every number: Int {
+      uses_of(chain_of(book.stories, name), number) <= 1
+        and (box_at(book, name, number) is none
+          or box_at(master, name, number) is not none
+          or (box_at(home, name, number) is not none and number >= master.next_number))
+    }
+  } by {
+    box_is_kept(base, master, home, merged, book, name, number)
+  }
+
+  prove every number, _ in book.pictures {
+    master.pictures.has(number) or (home.pictures.has(number) and number >= master.next_number)
+  }
+
+  numbers_from_either(master, home, book)
+}
+
+proof fn numbers_from_either(master: Layout, home: Layout, book: Layout) {
+  require numbers_are_unique(master), numbers_are_unique(home)
+  require book.next_number == home.next_number >= master.next_number
+  require every name: Text {
+    every number: Int {
+      uses_of(chain_of(book.stories, name), number) <= 1
+        and (box_at(book, name, number) is none
+          or box_at(master, name, number) is not none
+          or (box_at(home, name, number) is not none and number >= master.next_number))
+    }
+  }
+
+  require every number, _ in book.pictures {
+    master.pictures.has(number) or (home.pictures.has(number) and number >= master.next_number)
+  }
+
+  claim numbers_are_unique(book)
+
+  prove every name, story in book.stories {
+    every number: Int {
+      if uses_of(story.chain, number) > 0 {
+        uses_of(story.chain, number) == 1
+          and 1 <= number < book.next_number
+          and not book.pictures.has(number)
+      }
+    }
+  } by {
+    prove uses_of(story.chain, number) == 0 or box_at(book, name, number) is not none
+  }
+
+  prove every name, story in book.stories {
+    every number: Int {
+      every other, elsewhere in book.stories {
+        other == name or uses_of(story.chain, number) == 0 or uses_of(elsewhere.chain, number) == 0
+      }
+    }
+  } by {
+    prove uses_of(story.chain, number) == 0 or box_at(book, name, number) is not none
+    prove uses_of(elsewhere.chain, number) == 0 or box_at(book, other, number) is not none
+  }
+}
+
+// The order of a book's maps doesn't matter.
+pub proof fn equal_books_keep_work(base: Layout, master: Layout, home: Layout, book: Layout) {
+  require book == master, keeps_work(base, master, home, book)
+
+  claim keeps_work(base, master, home, master)
+
+  prove every page: Int { book.pages.get(page) == master.pages.get(page) }
+  prove every number: Int { book.pictures.get(number) == master.pictures.get(number) }
+  prove every name: Text { book.stories.get(name) == master.stories.get(name) }
+  prove every name: Text { text_of(book, name) == text_of(master, name) }
+  prove every name: Text {
+    every number: Int {
+      frame_of(book, name, number) == frame_of(master, name, number)
+    }
+  }
+}
