@@ -5,7 +5,9 @@ import uuid { Uuid }
 import ./checkout { Checkout, is_home_work, is_later_state }
 import ./layout { Layout, has_every_page, holds_together, numbers_are_unique }
 import ./merge { Conflicts }
-import ./promises { is_renumbered, keeps_other_pages, keeps_texts, keeps_work }
+import ./promises {
+  both_chose_new_style, has_no_conflict, is_renumbered, keeps_other_pages, keeps_texts, keeps_work,
+}
 import ./restyle { Sources }
 
 pub data Master {
@@ -51,6 +53,13 @@ pub fn Master.take_back(edit self, checkout: Checkout) -> Returned {
 
   // Untouched pages change nothing, and nor does a return that's refused or repeated.
   claim if fails or work == base or not is_expected { identical(self, old self) }
+
+  // Pages with no conflict are accepted.
+  claim if is_expected
+      and has_no_conflict(base, before, work)
+      and not both_chose_new_style(base, before, work) {
+    succeeds
+  }
 
   // A story with a different new text in each place refuses the return, which gives both texts.
   claim every name, was in base.stories {

@@ -9,8 +9,8 @@ import ./layout {
   holds_together, numbers_are_unique, uses_of,
 }
 import ./promises {
-  boxes_agree, frame_of, is_renumbered, keeps_both, keeps_work, text_of, keeps_other_pages,
-  keeps_texts, has_no_conflict, stories_agree,
+  both_chose_new_style, boxes_agree, frame_of, is_renumbered, keeps_both, keeps_work, text_of,
+  keeps_other_pages, keeps_texts, has_no_conflict, stories_agree,
 }
 import ./renumber { fits_beside }
 import ./restyle { Sources }
@@ -29,6 +29,10 @@ pub fn fit(master: Layout, take sources: Sources, base: Layout, work: Layout) ->
 
   // Untouched pages change nothing, whatever has happened to the master.
   claim if work == base { succeeds and identical(result.book, master) }
+
+  claim if has_no_conflict(base, master, work) and not both_chose_new_style(base, master, work) {
+    succeeds
+  }
 
   // A story with a different new text in each place refuses the return, which gives both texts.
   claim every name, was in base.stories {
@@ -59,6 +63,10 @@ pub fn fit(master: Layout, take sources: Sources, base: Layout, work: Layout) ->
   home = renumbered.home
   proof renumber.renumbered_fits(base, master, work, home)
   proof chains_line_up(base, master, home)
+  proof if has_no_conflict(base, master, work) and not both_chose_new_style(base, master, work) {
+    renumber.adds_no_conflict(base, master, work, home)
+  }
+
   found = conflicts.find(base, master, home)
   if not found.is_empty() { fail Conflicts { found } }
 

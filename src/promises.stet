@@ -177,3 +177,16 @@ pub spec fn is_same_box(base: Layout, before: Layout, box: TextBox, moved: TextB
     and moved.capacity == box.capacity
     and (moved.style == box.style or not base.styles.has(box.style))
 }
+
+// Both places gave one box a style that's new since the checkout. Even under one name, those may be
+// two styles.
+pub spec fn both_chose_new_style(base: Layout, before: Layout, work: Layout) -> Bool {
+  any name, story in base.stories {
+    any box in story.chain {
+      box_at(before, name, box.number) is some(theirs)
+        and box_at(work, name, box.number) is some(mine)
+        and not base.styles.has(theirs.style)
+        and not base.styles.has(mine.style)
+    }
+  }
+}

@@ -3,9 +3,13 @@ part proofs/renumber
 
 import ./checkout { is_allowed_at_home, is_home_work }
 import ./layout {
-  Layout, Picture, Story, TextBox, box_at, box_in, chain_of, numbers_are_unique, uses_of,
+  Layout, Picture, Story, TextBox, box_at, box_in, chain_of, holds_together, numbers_are_unique,
+  uses_of,
 }
-import ./promises { is_name_in_book, is_renumbered, is_same_box, is_same_story, number_in_book }
+import ./promises {
+  both_chose_new_style, boxes_agree, has_no_conflict, stories_agree, is_name_in_book, is_renumbered,
+  is_same_box, is_same_story, number_in_book,
+}
 import ./script { word }
 import ./styles { Style, Styles }
 

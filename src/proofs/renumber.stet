@@ -186,3 +186,66 @@ proof fn one_owner(
     prove first == second or work.stories.key_at(first) != work.stories.key_at(second)
   }
 }
+
+pub proof fn adds_no_conflict(base: Layout, master: Layout, work: Layout, home: Layout) {
+  require holds_together(base), master.next_number >= base.next_number
+  require is_renumbered(base, master, work, home)
+  require has_no_conflict(base, master, work), not both_chose_new_style(base, master, work)
+
+  claim has_no_conflict(base, master, home)
+
+  prove every number, _ in base.pictures {
+    home.pictures.get(number) == work.pictures.get(number)
+  } by {
+    prove number < base.next_number
+    if work.pictures.position(number) is some(at) { prove home.pictures.key_at(at) == number }
+    if home.pictures.position(number) is some(at) { prove work.pictures.key_at(at) == number }
+  }
+
+  prove every name, story in base.stories {
+    stories_agree(story, master.stories.get(name), home.stories.get(name))
+  } by {
+    same_name(base, master, work, home, name)
+    if work.stories.get(name) is some(mine) and home.stories.get(name) is some(moved) {
+      prove every box in story.chain {
+        box.number < base.next_number and base.styles.has(box.style)
+      }
+
+      story_still_agrees(base, master, story, master.stories.get(name), mine, moved)
+    }
+  }
+}
+
+proof fn story_still_agrees(
+  base: Layout,
+  master: Layout,
+  was: Story,
+  theirs: Story?,
+  mine: Story,
+  moved: Story,
+) {
+  require master.next_number >= base.next_number, is_same_story(base, master, mine, moved)
+  require every box in was.chain { box.number < base.next_number and base.styles.has(box.style) }
+  require stories_agree(was, theirs, mine)
+  require if theirs is some(story) {
+    every box in was.chain {
+      if box_in(story.chain, box.number) is some(first)
+          and box_in(mine.chain, box.number) is some(second) {
+        base.styles.has(first.style) or base.styles.has(second.style)
+      }
+    }
+  }
+
+  claim stories_agree(was, theirs, moved)
+
+  if theirs is some(story) {
+    prove every box in was.chain {
+      boxes_agree(box, box_in(story.chain, box.number), box_in(moved.chain, box.number))
+    } by {
+      same_boxes(base, master, mine.chain, moved.chain, box.number)
+    }
+  } else {
+    prove mine == was
+    prove every at, box in was.chain { moved.chain[at] == box }
+  }
+}
