@@ -12,6 +12,22 @@ pub data Checkout { id: Uuid, book_id: Uuid, base: Layout, work: Layout }
 pub fn Checkout.new(id: Uuid, book_id: Uuid, book: Layout, pages: [Int]) -> Checkout {
   claim result.work == result.base
 
+  // It has the pages' titles and pictures, and the whole of each story that has a box on them.
+  claim every page, title in book.pages {
+    result.base.pages.get(page) == if pages.has(page) { title } else { none }
+  }
+
+  claim every number, picture in book.pictures {
+    result.base.pictures.get(number) == if pages.has(picture.page) { picture } else { none }
+  }
+
+  claim every name, story in book.stories {
+    result.base.stories.get(name)
+      == if any box in story.chain { pages.has(box.page) } { story } else { none }
+  }
+
+  claim identical(result.base.styles, book.styles) and result.base.next_number == book.next_number
+
   lifted = lift(book, pages)
   Checkout { id, book_id, base: lifted, work: lifted }
 }

@@ -15,6 +15,10 @@ import ./merge { Conflicts }
 import ./page_list { BadPages }
 import ./script { word }
 
+// Every save goes through `create` or `update`, which check the document and write it whole.
+claim never uses files except [load, read_script, create, update]
+claim before io.save_new(_, contents) { last document.encode returned saved and saved == contents }
+
 // Lifts pages out of a yearbook's layout, and fits them back in.
 type Command =
   | build(script: cli.FileOrDash, master: cli.File)  // make a master from a script of edits

@@ -263,6 +263,20 @@ test "pages only go back to the master that they came from" with scenarios {
   })
 }
 
+test "a damaged master or checkout is refused, and nothing is saved" with scenarios {
+  with_checkout(() => {
+    _ = output_of("edit home set-title 2 Football")
+    name = each("book", "home")
+    var damaged = read_file_bytes(name) else panic("it was saved")
+    damaged[damaged.size / 2] ^= 1
+    write_file(name, damaged)
+    before = read_file_bytes("book")
+    expect run_command("return book home") == mistake("{name}: it's damaged")
+    expect run_command("edit {name} set-title 2 Other") == mistake("{name}: it's damaged")
+    expect read_file_bytes("book") == before and read_file_bytes(name) == damaged
+  })
+}
+
 // Runs a test's commands once two students have each added a box to `season`, on their own pages.
 fn with_two_students(scene: fn()) {
   with_book(() => {

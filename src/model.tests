@@ -4,6 +4,7 @@ import ./checkout { Checkout }
 import ./layout { Layout, Story, TextBox }
 import ./master { Master }
 import ./merge { Conflicts }
+import ./page_list
 import ./styles { Property, Settings, Style, Styles }
 
 // The book before the return, the pages as they left it, and the pages as they've become, with the
@@ -163,6 +164,7 @@ pub fn Model.judge_accepted(self, master: Master, notes: [Text]) {
     expect_same_order(story.chain, @home.stories.get(name)?.chain else [])
   }
 
+  @judge_reflow(after, notes)
   @judge_styles(after.styles, notes)
 
   // Every other new style is a copy, which is reported and remembered.
@@ -175,6 +177,27 @@ pub fn Model.judge_accepted(self, master: Master, notes: [Text]) {
   }
 
   expect master.style_sources == sources
+}
+
+// Wherever text has moved on a page that stayed, the return names that page.
+fn Model.judge_reflow(self, after: Layout, notes: [Text]) {
+  expected = @before.stories.filter_map((name, was) => {
+    now = try after.stories.get(name)
+    pages = was.chain
+      .filter(box => not @base.pages.has(box.page) and text_in(was, box) != text_in(now, box))
+      .map(box => box.page)
+    if pages.is_empty() { return none }
+    "story {name} also reflows on {page_list.describe(Set.of(pages).keys())}"
+  })
+
+  expect notes.filter(note => note.contains(" reflows ")).sorted() == expected.sorted()
+}
+
+// The tests' texts are ASCII, so a character is a byte.
+fn text_in(story: Story, box: TextBox) -> Text {
+  at = story.chain.find(box) else panic("the box stayed")
+  start = min(story.chain[..at].sum(earlier => earlier.capacity), story.text.size)
+  story.text[start..].first_bytes(box.capacity)
 }
 
 fn Model.boxes_that_stayed(self, layout: Layout) -> List<TextBox> {
