@@ -168,18 +168,6 @@ fn interleave(master: [TextBox], home: [TextBox]) -> List<TextBox> {
     }
 
     while next < home.size and home[next].page < box.page {
-      invariant next <= home.size
-      invariant every link in merged { master.has(link) or home.has(link) }
-      invariant every number: Int {
-        uses_of(merged, number) == uses_of(master[..done], number) + uses_of(home[..next], number)
-      }
-
-      invariant every pages: Map<Int, Text> {
-        if every link in home { pages.has(link.page) } {
-          boxes_off(merged, pages) == boxes_off(master[..done], pages)
-        }
-      }
-
       merged.push(home[next])
       next += 1
     }

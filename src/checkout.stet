@@ -1,8 +1,8 @@
 // Pages that were lifted out of a master, to be edited at home.
 import uuid { Uuid }
 import ./layout {
-  Layout, TextBox, box_at, box_in, uses_of, found_by_number, chain_of, holds_together,
-  numbers_are_unique,
+  Layout, TextBox, box_at, box_in, chain_of, found_by_number, holds_together, numbers_are_unique,
+  uses_of,
 }
 
 // `base` is the pages as they left the master, and `work` is the copy that's edited. A return
@@ -147,9 +147,8 @@ pub fn Checkout.could_be_from(self, book: Layout) -> Bool {
   prove if numbers_are_unique(@base) and numbers_are_unique(book) and is_later_state(@base, book) {
     every number, anchor in were { not now.has(number) or now[number] == anchor }
   } by {
-    prove every number, anchor in were { not now.has(number) or now[number] == anchor } by {
-      if anchor is :box(name, _) { prove box_at(@base, name, number) is not none }
-      if now.get(number) is some(:box(name, _)) { prove box_at(book, name, number) is not none }
+    prove every number, anchor in were {
+      if anchor is :box(name, _) { box_at(@base, name, number) is not none }
     }
   }
 

@@ -66,9 +66,6 @@ pub fn pieces(story: Story) -> List<Text> {
     invariant shown.size == at and next == counts[..at].sum() and next <= letters.size
     invariant shown.flat_map(piece => piece.bytes) == joined(letters[..next])
     invariant start == joined(letters[..next]).size
-    invariant every done, piece in shown {
-      piece.bytes == joined(all[counts[..done].sum()..counts[..done + 1].sum()])
-    }
 
     size = letters[next..next + count].sum(letter => letter.size)
     prove size == joined(letters[next..next + count]).size

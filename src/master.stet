@@ -75,6 +75,7 @@ pub fn Master.take_back(edit self, checkout: Checkout) -> Returned {
   // Whatever was done at home, the pages that stayed are as they were.
   claim keeps_other_pages(before, @layout, base.pages)
 
+  // No writing is lost. A story has home's text if that changed, and otherwise the master's.
   claim if succeeds and is_expected {
     keeps_texts(base.stories, before.stories, work.stories, @layout.stories)
   }

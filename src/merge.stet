@@ -5,12 +5,12 @@ import ./chains
 import ./checkout { is_allowed_at_home, is_home_work, is_later_state }
 import ./conflicts { Conflict }
 import ./layout {
-  Layout, Picture, Story, TextBox, box_at, box_in, boxes_off, found_by_number, chain_of,
+  Layout, Picture, Story, TextBox, box_at, box_in, boxes_off, chain_of, found_by_number,
   holds_together, numbers_are_unique, uses_of,
 }
 import ./promises {
-  both_chose_new_style, boxes_agree, frame_of, is_renumbered, keeps_both, keeps_work, text_of,
-  keeps_other_pages, keeps_texts, has_no_conflict, stories_agree,
+  both_chose_new_style, boxes_agree, frame_of, has_no_conflict, is_renumbered, keeps_both,
+  keeps_other_pages, keeps_texts, keeps_work, stories_agree, text_of,
 }
 import ./renumber { fits_beside }
 import ./restyle { Sources }

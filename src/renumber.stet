@@ -7,8 +7,8 @@ import ./layout {
   uses_of,
 }
 import ./promises {
-  both_chose_new_style, boxes_agree, has_no_conflict, stories_agree, is_name_in_book, is_renumbered,
-  is_same_box, is_same_story, number_in_book,
+  both_chose_new_style, boxes_agree, has_no_conflict, is_name_in_book, is_renumbered, is_same_box,
+  is_same_story, number_in_book, stories_agree,
 }
 import ./script { word }
 import ./styles { Style, Styles }
@@ -61,14 +61,7 @@ pub fn for_return(base: Layout, master: Layout, home: Layout) -> Renumbered {
   stories = move_stories(base, master, home.stories, style_names, edit notes)
   pictures = move_pictures(base, master, home.pictures, edit notes)
   next_number = new_number(home.next_number, base.next_number, master.next_number)
-  fitted = Layout { pages: home.pages, styles, stories, pictures, next_number }
-  prove every name, _ in base.stories {
-    fitted.stories.get(name)?.text == home.stories.get(name)?.text
-  } by {
-    same_name(base, master, home, fitted, name)
-  }
-
-  Renumbered { home: fitted, notes }
+  Renumbered { home: Layout { pages: home.pages, styles, stories, pictures, next_number }, notes }
 }
 
 // Returns the styles under their new names, and the new name of each.

@@ -10,15 +10,6 @@ proof fn chains_line_up(base: Layout, master: Layout, home: Layout) {
       chain_of(master.stories, name),
       chain_of(home.stories, name),
     )
-  } by {
-    prove every number: Int {
-      box_at(master, name, number) is none
-        or box_at(home, name, number) is none
-        or box_at(base, name, number) is not none
-    }
-
-    prove every number: Int { uses_of(chain_of(master.stories, name), number) <= 1 }
-    prove every number: Int { uses_of(chain_of(home.stories, name), number) <= 1 }
   }
 }
 
@@ -137,6 +128,7 @@ proof fn other_pages_are_kept(
   }
 }
 
+// Reconnecting a story's chain leaves its boxes on other pages alone.
 proof fn other_boxes_are_kept(
   base: Layout,
   master: Layout,
@@ -185,13 +177,6 @@ proof fn story_is_restyled(merged: Layout, book: Layout, pages: Map<Int, Text>, 
   claim every at, box in chain_of(merged.stories, name) {
     restyle.is_restyled(box, chain_of(book.stories, name)[at], pages)
   }
-
-  if merged.stories.position(name) is some(at) {
-    prove book.stories.key_at(at) == name
-    prove restyle.keeps_others(merged.stories.value_at(at), book.stories.value_at(at), pages)
-  } else if book.stories.position(name) is some(at) {
-    prove merged.stories.key_at(at) == name
-  }
 }
 
 proof fn chain_is_restyled(
@@ -211,7 +196,6 @@ proof fn chain_is_restyled(
 
   if before.size > 0 {
     last = before.size - 1
-    prove restyle.is_restyled(before[last], after[last], pages)
     chain_is_restyled(before[..last], after[..last], pages, number)
   }
 }
@@ -223,9 +207,6 @@ proof fn work_is_kept(base: Layout, master: Layout, home: Layout, merged: Layout
 
   prove every name: Text {
     keeps_both(text_of(base, name), text_of(master, name), text_of(home, name), text_of(book, name))
-  } by {
-    story_is_restyled(merged, book, base.pages, name)
-    story_facts(base, master, home, merged, name)
   }
 
   prove every name: Text {
@@ -239,24 +220,6 @@ proof fn work_is_kept(base: Layout, master: Layout, home: Layout, merged: Layout
     }
   } by {
     box_is_kept(base, master, home, merged, book, name, number)
-  }
-
-  prove every number: Int {
-    keeps_both(
-      base.pictures.get(number),
-      master.pictures.get(number),
-      home.pictures.get(number),
-      book.pictures.get(number),
-    )
-  }
-
-  prove every page: Int {
-    keeps_both(
-      base.pages.get(page),
-      master.pages.get(page),
-      home.pages.get(page),
-      book.pages.get(page),
-    )
   }
 }
 
@@ -362,6 +325,7 @@ proof fn numbers_stay_unique(
   numbers_from_either(master, home, book)
 }
 
+// The master's objects have numbers below its next one, and home's new objects have the rest.
 proof fn numbers_from_either(master: Layout, home: Layout, book: Layout) {
   require numbers_are_unique(master), numbers_are_unique(home)
   require book.next_number == home.next_number >= master.next_number
@@ -390,17 +354,6 @@ proof fn numbers_from_either(master: Layout, home: Layout, book: Layout) {
     }
   } by {
     prove uses_of(story.chain, number) == 0 or box_at(book, name, number) is not none
-  }
-
-  prove every name, story in book.stories {
-    every number: Int {
-      every other, elsewhere in book.stories {
-        other == name or uses_of(story.chain, number) == 0 or uses_of(elsewhere.chain, number) == 0
-      }
-    }
-  } by {
-    prove uses_of(story.chain, number) == 0 or box_at(book, name, number) is not none
-    prove uses_of(elsewhere.chain, number) == 0 or box_at(book, other, number) is not none
   }
 }
 

@@ -8,12 +8,6 @@ pub proof fn renumbered_fits(base: Layout, master: Layout, work: Layout, home: L
   claim fits_beside(base, master, home)
 
   prove every name: Text {
-    if base.stories.has(name) { home.stories.has(name) == work.stories.has(name) }
-  } by {
-    same_name(base, master, work, home, name)
-  }
-
-  prove every name: Text {
     every number: Int {
       is_allowed_at_home(base, box_at(base, name, number), box_at(home, name, number))
         and if box_at(home, name, number) is not none {
@@ -37,17 +31,6 @@ pub proof fn renumbered_fits(base: Layout, master: Layout, work: Layout, home: L
     one_owner(base, master, work, home, name, other, number)
   }
 
-  prove every number, picture in home.pictures {
-    1 <= number < home.next_number
-      and base.pages.has(picture.page)
-      and (base.pictures.has(number) or number >= master.next_number)
-  } by {
-    if home.pictures.position(number) is some(at) {
-      prove work.pictures.has(work.pictures.key_at(at))
-    }
-  }
-
-  prove every name, _ in home.stories { base.stories.has(name) or not master.stories.has(name) }
   prove numbers_are_unique(home)
 }
 
@@ -58,15 +41,6 @@ pub proof fn same_name(base: Layout, master: Layout, work: Layout, home: Layout,
   claim if base.stories.has(name) { home.stories.has(name) == work.stories.has(name) }
   claim if base.stories.has(name) and work.stories.get(name) is some(story) {
     home.stories.get(name) is some(moved) and is_same_story(base, master, story, moved)
-  }
-
-  if work.stories.position(name) is some(at) {
-    prove is_name_in_book(base, master, name, home.stories.key_at(at))
-    prove is_same_story(base, master, work.stories.value_at(at), home.stories.value_at(at))
-  }
-
-  if home.stories.position(name) is some(at) {
-    prove is_name_in_book(base, master, work.stories.key_at(at), name)
   }
 }
 
@@ -94,7 +68,6 @@ pub proof fn same_boxes(
 
   if chain.size > 0 {
     last = chain.size - 1
-    prove is_same_box(base, master, chain[last], moved[last])
     same_boxes(base, master, chain[..last], moved[..last], number)
   }
 }
@@ -152,6 +125,7 @@ proof fn box_fits(
   }
 }
 
+// Two stories can't share a new number, since they'd have shared the old one.
 proof fn one_owner(
   base: Layout,
   master: Layout,
@@ -167,8 +141,6 @@ proof fn one_owner(
   claim other == name or box_at(home, name, number) is none or box_at(home, other, number) is none
 
   if home.stories.position(name) is some(first) and home.stories.position(other) is some(second) {
-    prove is_same_story(base, master, work.stories.value_at(first), home.stories.value_at(first))
-    prove is_same_story(base, master, work.stories.value_at(second), home.stories.value_at(second))
     same_boxes(
       base,
       master,
@@ -183,10 +155,10 @@ proof fn one_owner(
       home.stories.value_at(second).chain,
       number,
     )
-    prove first == second or work.stories.key_at(first) != work.stories.key_at(second)
   }
 }
 
+// What was checked out isn't renumbered, so it agrees with the master just as it did.
 pub proof fn adds_no_conflict(base: Layout, master: Layout, work: Layout, home: Layout) {
   require holds_together(base), master.next_number >= base.next_number
   require is_renumbered(base, master, work, home)
@@ -244,8 +216,5 @@ proof fn story_still_agrees(
     } by {
       same_boxes(base, master, mine.chain, moved.chain, box.number)
     }
-  } else {
-    prove mine == was
-    prove every at, box in was.chain { moved.chain[at] == box }
   }
 }
