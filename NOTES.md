@@ -10,6 +10,8 @@
 - **Does every conflict refuse the return?** The spec only says so of stories. We refuse for boxes,
   pictures and page titles too. A style that was changed in both places is reported and doesn't
   refuse, since both versions can be kept.
+- **Is a story that's removed, and then added again under its name, the same story?** We say yes, so
+  it counts as a change to its text and its boxes. A box that the other place added joins it.
 
 ## Rules that must always hold
 1. Returning untouched pages leaves the book's contents exactly as they were.
@@ -43,7 +45,7 @@
   can be changed in different places without conflict.
 - A style changed at home is changed in the master only if no page that stayed uses it or inherits
   from it. Otherwise the returned pages get a copy, NAME-2, and so do their styles that inherit from
-  it and are shared.
+  it and are shared. The copy is made and reported even if no returned box uses it.
 - Changes to different properties of a style are combined. If both places changed one property, the
   master's style keeps its value, and the returned pages get a copy with home's.
 - If another return has moved the pages to a copy of a style since the checkout, home's changes to
