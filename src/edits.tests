@@ -95,3 +95,10 @@ test "no edit leaves a book that doesn't hold together" (changes: List<Edit>) {
     expect layout.flaw(is_whole_book: true) is none
   }
 }
+
+test "quotation marks that aren't escaped are refused, and not dropped" {
+  expect refusal(each(`set-text team "They call him "Tank"."`, `set-text team "He said ""hi"""`))
+    == `line 1: a quote ends partway through a word. Inside quotes, write \" for a quotation mark`
+  expect refusal("set-title 1 6\"\nset-title 2 4\"")
+    == `line 1: a quote starts partway through a word. Inside quotes, write \" for a quotation mark`
+}
