@@ -102,3 +102,22 @@ test "quotation marks that aren't escaped are refused, and not dropped" {
   expect refusal("set-title 1 6\"\nset-title 2 4\"")
     == `line 1: a quote starts partway through a word. Inside quotes, write \" for a quotation mark`
 }
+
+// Every text of up to `size` of these pieces.
+fn texts_of(pieces: [Text], size: Int) -> List<Text> {
+  if size == 0 { return [""] }
+  [""] + texts_of(pieces, size - 1).flat_map(rest => pieces.map(piece => "{piece}{rest}"))
+}
+
+// Returns the text that a story gets from these words, or none if they're refused.
+fn stored(words: Str) -> Text? {
+  layout = edited(Layout {}, "add-story s {words}") catch _ { return none }
+  layout.stories["s"].text
+}
+
+test "a text that's typed into a script is refused, or stored just as it was typed" {
+  for text in texts_of(["a", " ", "\"", "\n"], 6) {
+    if stored("\"{text}\"") is some(story) { expect story == text }
+    if stored("a{text}") is some(story) { expect story == "a{text}".trim() }
+  }
+}
