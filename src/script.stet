@@ -35,14 +35,24 @@ fn read_line(edit scanner: Scanner) -> List<Text> {
   words
 }
 
-// A quote can also begin partway through a word, as in font="Gill Sans".
+// Quotes go around a whole word, or around a value as in font="Gill Sans". Anywhere else, they're
+// likely to be part of the text, and would be lost.
 fn read_word(edit scanner: Scanner) -> Text {
-  var word = ""
-  loop {
-    word.add(scanner.eat_until_one_of(word_ends))
-    if scanner.peek_byte() != '"' { return word }
-    word.add(read_quoted(edit scanner))
+  unquoted = scanner.eat_until_one_of(word_ends)
+  if scanner.peek_byte() != '"' { return unquoted }
+  if not (unquoted.is_empty() or unquoted.ends_with("=")) { fail stray_quote(scanner, "starts") }
+  quoted = read_quoted(edit scanner)
+  if scanner.peek_byte() is not (none | some(' ' | '\t' | '\n')) {
+    fail stray_quote(scanner, "ends")
   }
+
+  unquoted + quoted
+}
+
+fn stray_quote(scanner: Scanner, verb: Str) -> scan.ParseError {
+  scanner.error(
+    "a quote {verb} partway through a word. Inside quotes, write \\\" for a quotation mark"
+  )
 }
 
 fn read_quoted(edit scanner: Scanner) -> Text {
