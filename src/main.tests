@@ -213,6 +213,20 @@ test "students who disagree about a style on the same page are told so" with sce
   })
 }
 
+test "a style change reaches a copy, even if home has added a style just like it" with scenarios {
+  with_checkout(() => {
+    _ = after_restyling(["size=7"])
+    _ = output_of(
+      "apply home -",
+      "add-style body-2 font=Georgia size=7\nrestyle-box 5 body-2\nset-style body color=red",
+    )
+    _ = output_of("return book home")
+    page = output_of("show book 2")
+    expect page.contains("story season, 11/11, style body-2 font=Georgia size=7 color=red\n")
+    expect page.contains("story team, 8/10, style body-2-2 font=Georgia size=7\n")
+  })
+}
+
 test "a story that changed in both places is refused, until they agree" with scenarios {
   with_checkout(() => {
     _ = output_of("edit book set-text team 'Our team'")
