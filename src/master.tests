@@ -136,6 +136,38 @@ test "a style that was added at home isn't taken for the master's copy of its na
   expect not master.layout.styles["body-2"].settings.has(:color)
 }
 
+// Each can be made on page 2, and changes a style there or what uses it.
+const style_changes: List<Text> = [
+  "",
+  "set-style body size=7",
+  "set-style body size=9 color=red",
+  "set-style caption color=red",
+  "set-style heading font=Didot\nadd-box team 2 1 heading",
+  "add-style pull from body\nadd-box team 2 1 pull",
+]
+
+test "returns agree with the model when home adds the very styles that the master has gained" {
+  book = edited(sample(), each("", "restyle-box 4 caption"))
+  for first in style_changes {
+    for second in style_changes {
+      var master = Master { book_id: uuid.nil, layout: book }
+      var ann = Checkout.new(Uuid { high: 0, low: 1 }, uuid.nil, book, [2])
+      var bo = Checkout { ..ann, id: Uuid { high: 0, low: 2 } }
+      ann.work = edited(ann.work, first)
+      return_and_judge(edit master, ann)
+
+      bo.work = edited(bo.work, second)
+      for name, style in master.layout.styles {
+        if bo.work.styles.has(name) { continue }
+        bo.work.styles[name] = style
+        try_edit(edit bo.work, "add-box team 2 1 {name}")
+      }
+
+      return_and_judge(edit master, bo)
+    }
+  }
+}
+
 // Each can be made on page 2, and so in either place.
 const changes: List<Text> = [
   "",

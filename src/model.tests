@@ -164,6 +164,7 @@ pub fn Model.judge_accepted(self, master: Master, notes: [Text]) {
     expect_same_order(story.chain, @home.stories.get(name)?.chain else [])
   }
 
+  @judge_changes_arrive(after)
   @judge_reflow(after, notes)
   @judge_styles(after.styles, notes)
 
@@ -177,6 +178,27 @@ pub fn Model.judge_accepted(self, master: Master, notes: [Text]) {
   }
 
   expect master.style_sources == sources
+}
+
+// Whatever the styles are called, a value that home gave to a style shows in each returned box that
+// has that style, unless somebody gave the box another.
+fn Model.judge_changes_arrive(self, after: Layout) {
+  for box in @base.boxes().filter(box => @base.pages.has(box.page)) {
+    now = find_box(after, box.number) else continue
+    theirs = find_box(@before, box.number) else panic("the master still has it")
+    if find_box(@home, box.number)?.style != box.style { continue }
+    if checked_out_as(theirs.style, @base.styles, @sources) != box.style { continue }
+    for property, value in @home.styles[box.style].settings {
+      if @base.styles[box.style].settings.get(property) != value {
+        expect look(after.styles, now.style).get(property) == value
+      }
+    }
+  }
+}
+
+// The checked-out style that the book's style is, or has since been copied from.
+fn checked_out_as(name: Str, base: Styles, sources: Map<Text, Text>) -> Text? {
+  if base.has(name) { name } else { checked_out_as(try sources.get(name), base, sources) }
 }
 
 // Wherever text has moved on a page that stayed, the return names that page.
