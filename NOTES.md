@@ -38,7 +38,8 @@
 - Objects keep their numbers in a checkout. Those added at home are renumbered on return, to follow
   the master's. No number is used twice.
 - A new story or style whose name the master already has becomes NAME-2, or the next that's free. A
-  style that both places added alike is shared.
+  style that both places added alike is shared, unless the master's is a copy that home's changes
+  have to be made to.
 - Where both places added boxes at the same point in a chain, the earlier page goes first, and on
   one page the master's do.
 - Removing something conflicts with any change to it in the other place. A box's size and its style

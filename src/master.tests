@@ -133,7 +133,18 @@ test "a style that was added at home isn't taken for the master's copy of its na
     return_and_judge(edit master, checkout)
   }
 
-  expect not master.layout.styles["body-2"].settings.has(:color)
+  its_own = master.layout.stories["team"].chain[0].style
+  expect not master.layout.styles[its_own].settings.has(:color)
+}
+
+test "a box that both places moved to the same copy is no conflict" {
+  var master = Master { book_id: uuid.nil, layout: sample() }
+  scripts = ["set-style body size=7", "add-style body-2 font=Georgia size=7\nrestyle-box 3 body-2"]
+  for at, script in scripts {
+    var checkout = Checkout.new(Uuid { high: 0, low: u64(at) }, uuid.nil, sample(), [2])
+    checkout.work = edited(checkout.work, script)
+    expect (master.take_back(checkout) is :changed(_)) == (at == 0)
+  }
 }
 
 // Each can be made on page 2, and changes a style there or what uses it.

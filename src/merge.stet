@@ -59,7 +59,8 @@ pub fn fit(master: Layout, take sources: Sources, base: Layout, work: Layout) ->
 
   if work == base { return Merged { book: master, sources, notes: [] } }
 
-  renumbered = renumber.for_return(base, master, work)
+  changing_styles = restyle.changed_at_home(base.styles, work.styles, sources)
+  renumbered = renumber.for_return(base, master, work, changing_styles)
   home = renumbered.home
   proof renumber.renumbered_fits(base, master, work, home)
   proof chains_line_up(base, master, home)

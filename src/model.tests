@@ -20,7 +20,10 @@ pub fn Model.new(master: Master, checkout: Checkout) -> Model {
   var style_names = Map<Text, Text>()
   for name, style in work.styles {
     moved = Style { ..style, parent: style.parent.map(parent => style_names[parent]) }
-    is_free = base.styles.has(name) or not before.styles.has(name) or before.styles[name] == moved
+    is_changing = checked_out_as(name, base.styles, master.style_sources) is some(original)
+      and work.styles[original] != base.styles[original]
+    is_shared = before.styles.get(name) == moved and not is_changing
+    is_free = base.styles.has(name) or not before.styles.has(name) or is_shared
     style_names[name] = if is_free {
       name
     } else {
@@ -187,18 +190,13 @@ fn Model.judge_changes_arrive(self, after: Layout) {
     now = find_box(after, box.number) else continue
     theirs = find_box(@before, box.number) else panic("the master still has it")
     if find_box(@home, box.number)?.style != box.style { continue }
-    if checked_out_as(theirs.style, @base.styles, @sources) != box.style { continue }
+    if @original(theirs.style) != box.style { continue }
     for property, value in @home.styles[box.style].settings {
       if @base.styles[box.style].settings.get(property) != value {
         expect look(after.styles, now.style).get(property) == value
       }
     }
   }
-}
-
-// The checked-out style that the book's style is, or has since been copied from.
-fn checked_out_as(name: Str, base: Styles, sources: Map<Text, Text>) -> Text? {
-  if base.has(name) { name } else { checked_out_as(try sources.get(name), base, sources) }
 }
 
 // Wherever text has moved on a page that stayed, the return names that page.
@@ -258,11 +256,11 @@ fn Model.is_on_returned_page(self, subject: Str) -> Bool {
 }
 
 // The checked-out style that the book's style is, or has since been copied from.
-fn Model.original(self, name: Str) -> Text? {
-  if @base.styles.has(name) { return name }
-  if @home.styles.has(name) { return none }
-  @original(try @sources.get(name))
+fn checked_out_as(name: Str, base: Styles, sources: Map<Text, Text>) -> Text? {
+  if base.has(name) { name } else { checked_out_as(try sources.get(name), base, sources) }
 }
+
+fn Model.original(self, name: Str) -> Text? { checked_out_as(name, @base.styles, @sources) }
 
 // The book's style, with the changes that home made to its original.
 fn Model.with_changes(self, name: Str) -> Style {

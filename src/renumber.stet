@@ -41,7 +41,13 @@ pub spec fn fits_beside(base: Layout, master: Layout, home: Layout) -> Bool {
     }
 }
 
-pub fn for_return(base: Layout, master: Layout, home: Layout) -> Renumbered {
+// `changing_styles` names the master's styles that home's changes will be made to.
+pub fn for_return(
+  base: Layout,
+  master: Layout,
+  home: Layout,
+  changing_styles: Set<Text>,
+) -> Renumbered {
   proved require master.next_number >= base.next_number
 
   claim is_renumbered(base, master, home, result.home)
@@ -57,7 +63,8 @@ pub fn for_return(base: Layout, master: Layout, home: Layout) -> Renumbered {
   }
 
   var notes = List<Text>()
-  (styles, style_names) = rename_styles(base.styles, master.styles, home.styles, edit notes)
+  (styles, style_names) =
+    rename_styles(base.styles, master.styles, home.styles, changing_styles, edit notes)
   stories = move_stories(base, master, home.stories, style_names, edit notes)
   pictures = move_pictures(base, master, home.pictures, edit notes)
   next_number = new_number(home.next_number, base.next_number, master.next_number)
@@ -69,6 +76,7 @@ fn rename_styles(
   base: Styles,
   master: Styles,
   home: Styles,
+  changing: Set<Text>,
   edit notes: List<Text>,
 ) -> (Styles, Map<Text, Text>) {
   claim every name, new_name in result.1 { new_name == name or not base.has(name) }
@@ -78,8 +86,10 @@ fn rename_styles(
   for name, style in home {
     moved = Style { ..style, parent: style.parent.map(parent => new_names[parent]) }
 
-    // If both places added the very same style, they share it.
-    is_taken = not base.has(name) and master.get(name) is some(theirs) and theirs != moved
+    // If both places added the very same style, they share it, unless the master's is to change.
+    is_taken = not base.has(name)
+      and master.get(name) is some(theirs)
+      and (theirs != moved or changing.has(name))
     new_name: Text = if is_taken { spare_name(name, taken) } else { name }
     if is_taken { notes.push(renamed("style", name, new_name)) }
     new_names[name] = new_name

@@ -1,7 +1,7 @@
 import ./samples { chain_numbers, edited, sample }
 
 fn after(in_master: Str, at_home: Str) -> Renumbered {
-  for_return(sample(), edited(sample(), in_master), edited(sample(), at_home))
+  for_return(sample(), edited(sample(), in_master), edited(sample(), at_home), Set())
 }
 
 test "nothing moves if the master has added nothing" {
@@ -37,5 +37,5 @@ test "a style that both places added alike is shared" {
 test "a new story doesn't take the name of one that both places removed" {
   base = edited(sample(), "add-story s-2 old")
   changed = edited(base, "remove-story s-2\nadd-story s new")
-  expect for_return(base, changed, changed).home.stories.keys().last() == "s-3"
+  expect for_return(base, changed, changed, Set()).home.stories.keys().last() == "s-3"
 }

@@ -62,7 +62,7 @@ pub fn reconcile(
 // wish too.
 fn find_wishes(base: Styles, master: Styles, home: Styles, sources: Sources) -> Map<Text, Wish> {
   var wishes = Map<Text, Wish>()
-  for name, original in names_at_checkout(base, home, sources) {
+  for name, original in names_at_checkout(base, sources) {
     was = base[original]
     theirs = master[name].settings
     mine = home[original].settings
@@ -75,12 +75,18 @@ fn find_wishes(base: Styles, master: Styles, home: Styles, sources: Sources) -> 
   wishes
 }
 
+// Returns the master's names for the styles that were changed at home, with those of their copies.
+pub fn changed_at_home(base: Styles, home: Styles, sources: Sources) -> Set<Text> {
+  changed = names_at_checkout(base, sources)
+    .filter((_, original) => home[original].settings != base[original].settings)
+  Set.of(changed.keys())
+}
+
 // Maps each style that was checked out, and each copy that's been made of it since, to that style.
-// A style that was added at home is nobody's copy, even if the master has a copy just like it.
-fn names_at_checkout(base: Styles, home: Styles, sources: Sources) -> Map<Text, Text> {
+fn names_at_checkout(base: Styles, sources: Sources) -> Map<Text, Text> {
   var originals = Map.of(base.keys(), name => (name, name))
   for name, source in sources {
-    if not home.has(name) and originals.get(source) is some(original) { originals[name] = original }
+    if not base.has(name) and originals.get(source) is some(original) { originals[name] = original }
   }
 
   originals
