@@ -205,6 +205,15 @@ test "students who change one style on the same page all see their changes there
   })
 }
 
+test "a return doesn't say that the pages have a copy which no box uses" with scenarios {
+  with_book(() => {
+    expect after_restyling(["size=7", "color=red"]).contains(
+      "style body stays as it is, and home's version is kept as body-3, which no box uses\n"
+    )
+    expect not output_of("show book 2").contains("body-3")
+  })
+}
+
 test "students who disagree about a style on the same page are told so" with scenarios {
   with_book(() => {
     expect after_restyling(["size=7", "size=9"])
