@@ -171,13 +171,18 @@ pub fn Model.judge_accepted(self, master: Master, notes: [Text]) {
   @judge_reflow(after, notes)
   @judge_styles(after.styles, notes)
 
-  // Every other new style is a copy, which is reported and remembered.
+  // Every other new style is a copy, which is remembered. The report says whether a box uses it.
+  in_use = after.boxes().flat_map(box => lineage(after.styles, box.style))
   var sources = copy @sources
   for name, _ in after.styles.filter((name, _) => not wished.has(name)) {
     sources[name] = name.cut_last('-').0
-    expect notes.has(
-      "style {sources[name]} stays as it is, and the returned pages have their own version, {name}"
-    )
+    fate = if in_use.has(name) {
+      "the returned pages have their own version, {name}"
+    } else {
+      "home's version is kept as {name}, which no box uses"
+    }
+
+    expect notes.has("style {sources[name]} stays as it is, and {fate}")
   }
 
   expect master.style_sources == sources
