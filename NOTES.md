@@ -46,7 +46,7 @@
   can be changed in different places without conflict.
 - A style changed at home is changed in the master only if no page that stayed uses it or inherits
   from it. Otherwise the returned pages get a copy, NAME-2, and so do their styles that inherit from
-  it and are shared. The copy is made and reported even if no returned box uses it.
+  it and are shared. The copy is made even if no returned box uses it, and the return says so.
 - Changes to different properties of a style are combined. If both places changed one property, the
   master's style keeps its value, and the returned pages get a copy with home's.
 - If another return has moved the pages to a copy of a style since the checkout, home's changes to

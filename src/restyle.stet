@@ -52,8 +52,20 @@ pub fn reconcile(
   for name, copy_name in outcome.copies { sources[copy_name] = name }
 
   disputes = wishes.filter((name, _) => wanted.has(name)).values().flat_map(wish => wish.disputes)
-  disputes + outcome.copies.map((name, copy_name) => {
-    "style {word(name)} stays as it is, and the returned pages have their own version, {word(copy_name)}"
+  disputes + describe_copies(book, base.pages, outcome.copies)
+}
+
+fn describe_copies(book: Layout, pages: Map<Int, Text>, copies: Map<Text, Text>) -> List<Text> {
+  (returned, _) = styles_in_use(book.stories, pages)
+  in_use = with_ancestors(book.styles, returned)
+  copies.map((name, copy_name) => {
+    fate = if in_use.has(copy_name) {
+      "the returned pages have their own version, {word(copy_name)}"
+    } else {
+      "home's version is kept as {word(copy_name)}, which no box uses"
+    }
+
+    "style {word(name)} stays as it is, and {fate}"
   })
 }
 
