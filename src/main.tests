@@ -340,3 +340,10 @@ test "story gives a pipe the exact text, and a terminal no control characters" w
     expect run_command("story book team", has_terminal: true).stdout == "a\u{fffd}[2J\nb\n"
   })
 }
+
+test "story shows a terminal the tabs and Windows line breaks of a text" with scenarios {
+  with_book(() => {
+    _ = output_of("apply book -", `set-text team "\tWe won.\u000d\n\tAgain."`)
+    expect run_command("story book team", has_terminal: true).stdout == "\tWe won.\n\tAgain.\n"
+  })
+}
