@@ -347,3 +347,36 @@ test "story shows a terminal the tabs and Windows line breaks of a text" with sc
     expect run_command("story book team", has_terminal: true).stdout == "\tWe won.\n\tAgain.\n"
   })
 }
+
+// Pieces of a story, each with what a terminal should get for it.
+const shown_pieces: List<(Text, Text)> = [
+  ("a", "a"),
+  (" ", " "),
+  ("\t", "\t"),
+  ("\n", "\n"),
+  ("\r\n", "\n"),
+  ("e\u{301}", "e\u{301}"),
+  ("\u{a0}", "\u{a0}"),
+  ("\u{1f469}\u{200d}\u{1f393}", "\u{1f469}\u{200d}\u{1f393}"),
+  ("\rover", "\u{fffd}over"),
+  ("\u{8}", "\u{fffd}"),
+  ("\u{1b}[2J", "\u{fffd}[2J"),
+  ("\u{9b}2J", "\u{fffd}2J"),
+  ("\u{202e}", "\u{fffd}"),
+]
+
+test "a terminal gets all of a story's writing, and nothing that would drive it" with scenarios {
+  with_book(() => {
+    var text = "", shown = ""
+    for first in shown_pieces {
+      for second in shown_pieces {
+        text += first.0 + second.0
+        shown += first.1 + second.1
+      }
+    }
+
+    _ = output_of("apply book -", "set-text team {script.quote(text)}")
+    expect run_command("story book team", has_terminal: true).stdout == "{shown}\n"
+    expect output_of("story book team") == text
+  })
+}
