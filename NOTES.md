@@ -56,4 +56,6 @@
   since.
 - A return is refused by another book, even one built from the same script, and by a backup that's
   from before a page, style or object was added that the checkout knows of.
+- On a terminal, `story` shows a mark in place of each control code other than a tab or a line
+  break. A pipe or a file gets the text as it is.
 - `build` and `checkout` never replace a file.

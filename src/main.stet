@@ -102,7 +102,9 @@ fn print_story(file: cli.File, name: Str) {
   if not Terminal.is_terminal(:output) { return Console.print(story.text) }
 
   // Somebody else may have written it, so it mustn't be able to drive the terminal.
-  print(story.text.split('\n').map(printf.replace_control_chars))
+  for line in story.text.replace("\r\n", "\n").split('\n') {
+    Console.print(line.split('\t').map(printf.replace_control_chars).join("\t"))
+  }
 }
 
 fn edit_file(file: cli.File, make_edits: readonly fn(edit Document) fails BadEdit) {
