@@ -1,5 +1,6 @@
 import uuid
-import ./samples { sample }
+import ./listing
+import ./samples { edited, sample }
 
 fn sample_master() -> Document { :master(Master { book_id: uuid.nil, layout: sample() }) }
 
@@ -33,4 +34,36 @@ test "a master can't remember a copy of a style that it doesn't have" {
     layout: sample(),
     style_sources,
   })) fails :inconsistent("a copied style is missing")
+}
+
+// Returns each document that can be made by changing one byte of this one, and mending the
+// checksum.
+fn mutants(document: Document) -> List<Document> {
+  body = bytes.encode(document)
+  var found = List<Document>()
+  for at in 0..body.size {
+    for flipped in [u8(1), 2, 0x80] {
+      var changed = copy body
+      changed[at] ^= flipped
+      found.push(decode(with_header(changed)) catch _ { continue })
+    }
+  }
+
+  found
+}
+
+test "any files that pass the checks can be shown and returned, and the result can be saved" {
+  var home = Checkout.new(uuid.nil, uuid.nil, sample(), [2])
+  home.work = edited(home.work, "set-style body size=7\nadd-style a from body\nadd-box team 2 1 a")
+  pairs = mutants(sample_master()).map(book => (book, Document.checkout(home)))
+    + mutants(:checkout(home)).map(pages => (sample_master(), pages))
+  expect pairs.size > 100
+
+  for (book, pages) in pairs {
+    expect not (listing.whole(book.layout()) + listing.whole(pages.layout())).is_empty()
+    (:master(saved), :checkout(checkout)) = (book, pages) else continue
+    var master = copy saved
+    _ = master.take_back(checkout) catch _ { continue }
+    expect encode(:master(master)) succeeds
+  }
 }

@@ -54,6 +54,15 @@ pub fn Master.take_back(edit self, checkout: Checkout) -> Returned {
   // Untouched pages change nothing, and nor does a return that's refused or repeated.
   claim if fails or work == base or not is_expected { identical(self, old self) }
 
+  // The answer is true. Pages from another book, or a later copy of it, are refused, and only pages
+  // that have changed the book are said to have been returned before.
+  claim if checkout.book_id != old @book_id or not is_later_state(base, before) { fails Refusal(_) }
+  claim if succeeds { (result is :repeated) == (old @returned).has(checkout.id) }
+  claim if succeeds { (result is :changed(_)) == (@layout != before) }
+
+  // It's still the same book, so other checkouts can come back to it.
+  claim @book_id == old @book_id
+
   // Pages with no conflict are accepted.
   claim if is_expected
       and has_no_conflict(base, before, work)
