@@ -3,15 +3,29 @@
 ## Open questions about the spec
 - **Is it a conflict if a story was changed in both places to the very same text?** We say no. There
   are no two texts to choose between, and making them agree is how a refused return is settled.
-- **Does a story "change" when only its boxes do?** We say no: it changes when its text does, or when
-  it's removed. Two students can each add a box to one story, on their own pages.
+- **Does a story "change" when only its boxes do?** We say no: it changes when its text does, or
+  when it's removed. Two students can each add a box to one story, on their own pages.
 - **May text that was edited at home move on a page that stayed?** We say yes, since a story is one
   text, whichever pages it runs through. The return names those pages.
 - **Does every conflict refuse the return?** The spec only says so of stories. We refuse for boxes,
   pictures and page titles too. A style that was changed in both places is reported and doesn't
   refuse, since both versions can be kept.
 - **Is a story that's removed, and then added again under its name, the same story?** We say yes, so
-  it counts as a change to its text and its boxes. A box that the other place added joins it.
+  it counts as a change to its text and its boxes. A box that the other place added joins it. That
+  can happen by chance: Ann removes `team`, Bo returns an unrelated new `team` on page 3, and the
+  box that Cy added to the old one on page 2 takes the start of Bo's text. The return only says that
+  page 3 reflows. The alternative is to give each story an identity, and refuse Cy's return.
+- **Has a box changed if a return only moved it to a copy of its style?** We say yes. So once Ann's
+  change to `body` has moved page 2 to `body-2`, Bo's return is refused if he removed or restyled
+  one of those boxes, though in the other order both are accepted. The alternative is to let Bo's
+  edit win.
+- **Should a new box follow its page to a copy of its style?** We say no. If Bo adds a `body` box to
+  page 2 and returns after Ann, it keeps `body` while its neighbors have her `body-2`. In the other
+  order it gets `body-2` too. The alternative is to record which pages each copy was made for.
+- **Is it a conflict if one place removed a story, and the other only removed one of its boxes?** We
+  say yes. If the master removed a story that runs through pages that stayed, no edit at home can
+  then settle it: add the story to the master again, return the pages, and remove it. The
+  alternative is to accept the return, since both places wanted the box gone.
 
 ## Rules that must always hold
 1. Returning untouched pages leaves the book's contents exactly as they were.
@@ -55,7 +69,9 @@
 - A checkout changes the book once. Returning it again does nothing, and is refused if it was edited
   since.
 - A return is refused by another book, even one built from the same script, and by a backup that's
-  from before a page, style or object was added that the checkout knows of.
+  from before a page, style or object was added that the checkout knows of. But if as much has been
+  added to that backup since, the return may be accepted, and what differs counts as changed in the
+  master.
 - On a terminal, `story` shows a mark in place of each control code other than a tab or a line
   break. A pipe or a file gets the text as it is.
 - `build` and `checkout` never replace a file.
