@@ -258,6 +258,45 @@ test "a story that changed in both places is refused, until they agree" with sce
   })
 }
 
+const tigers: [u8] = embed "../examples/tigers.txt"
+
+// Runs a test's commands on a machine where `book` is a master of the example book.
+fn with_tigers(scene: fn()) {
+  scenarios.run(main, autostart: false, () => {
+    write_file("script", tigers)
+    _ = output_of("build script book")
+    scene()
+  })
+}
+
+// Checks pages out to a file with the student's name, and makes these edits there.
+fn take_home(student: Str, pages: Str, script: Str) {
+  _ = output_of("checkout book {pages} {student}")
+  _ = output_of("apply {student} -", script)
+}
+
+test "a box that was added to a story doesn't join a new one of that name" with scenarios {
+  with_tigers(() => {
+    take_home("cy", "2", "add-box team 2 10 caption")
+    take_home("ann", "2", "remove-story team")
+    _ = output_of("return book ann")
+    take_home("bo", "3", "add-story team \"Chess team takes state\"\nadd-box team 3 30 caption")
+    _ = output_of("return book bo")
+
+    before = read_file_bytes("book")
+    result = run_command("return book cy")
+    expect result.exit_code == 1 and read_file_bytes("book") == before
+    expect result.stdout == """
+      conflict: story team changed in both places
+        master: "Chess team takes state"
+        home:   "The team"\n
+      """
+
+    _ = output_of("edit cy {each("remove-box 7", "set-text team 'Chess team takes state'")}")
+    expect output_of("return book cy").starts_with("returned page 2")
+  })
+}
+
 test "a checkout changes the book only once" with scenarios {
   with_checkout(() => {
     _ = output_of("edit home add-picture 2 goal.jpg")
