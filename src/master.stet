@@ -7,6 +7,7 @@ import ./layout { Layout, has_every_page, holds_together, numbers_are_unique }
 import ./merge { Conflicts }
 import ./promises {
   both_chose_new_style, has_no_conflict, is_renumbered, keeps_other_pages, keeps_texts, keeps_work,
+  takes_no_other_text, text_of, texts_agree,
 }
 import ./restyle { Sources }
 
@@ -78,6 +79,27 @@ pub fn Master.take_back(edit self, checkout: Checkout) -> Returned {
       if theirs.text != was.text and mine.text != was.text and theirs.text != mine.text {
         fails Conflicts(refusal) and refusal.found.has(:story(name, theirs.text, mine.text))
       }
+    }
+  }
+
+  // So does a box that one place added to a story that the other replaced with another text.
+  claim every name, was in base.stories {
+    if is_expected
+        and before.stories.get(name) is some(theirs)
+        and work.stories.get(name) is some(mine) {
+      texts_agree(was, theirs, mine)
+        or (fails Conflicts(refusal) and refusal.found.has(:story(name, theirs.text, mine.text)))
+    }
+  }
+
+  // A box that either place added never takes the text of an unrelated story.
+  claim every name, was in base.stories {
+    if succeeds
+        and is_expected
+        and before.stories.get(name) is some(theirs)
+        and work.stories.get(name) is some(mine) {
+      takes_no_other_text(was, mine, theirs, text_of(@layout, name))
+        and takes_no_other_text(was, theirs, mine, text_of(@layout, name))
     }
   }
 

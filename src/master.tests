@@ -221,3 +221,30 @@ test "each pair of changes, one in each place, agrees with the model" {
     }
   }
 }
+
+// Scripts for all that can become of `season`: of its text, of its old boxes, and with a new box.
+fn fates_of_season() -> List<Text> {
+  var scripts: List<Text> = ["remove-story season"]
+  for text in ["", "set-text season A", "set-text season B"] {
+    for others in ["", "remove-box 2\nremove-box 4"] {
+      for box in ["", "remove-box 3", "resize-box 3 1", "restyle-box 3 caption"] {
+        for new_box in ["", "add-box season 2 1 body"] {
+          scripts.push("{text}\n{others}\n{box}\n{new_box}")
+        }
+      }
+    }
+  }
+
+  scripts
+}
+
+test "each pair of things that can become of a story, one in each place, agrees with the model" {
+  fates = fates_of_season()
+  in_master = edited(sample(), fates[each(0..fates.size)])
+  for at_home in fates {
+    var checkout = Checkout.new(uuid.nil, uuid.nil, sample(), [1, 2, 3])
+    checkout.work = edited(checkout.work, at_home)
+    var master = Master { book_id: uuid.nil, layout: in_master }
+    return_and_judge(edit master, checkout)
+  }
+}

@@ -97,6 +97,15 @@ fn Model.contested(self) -> Set<Text> {
     if all_differ(value, theirs.get(key), mine.get(key)) { subjects.add(key.0) }
   }
 
+  for name, story in @base.stories {
+    (some(first), some(second)) = (@before.stories.get(name), @home.stories.get(name)) else continue
+    if first.text == second.text { continue }
+    if (is_replaced(story, first) and has_new_box(story, second))
+        or (is_replaced(story, second) and has_new_box(story, first)) {
+      subjects.add("story {name}")
+    }
+  }
+
   // A story that one place removed answers for its boxes too.
   for name, story in @base.stories {
     left = [@before, @home].filter_map(layout => layout.stories.get(name))
@@ -107,6 +116,14 @@ fn Model.contested(self) -> Set<Text> {
 
   subjects
 }
+
+fn numbers(story: Story) -> Set<Int> { Set.of(story.chain.map(box => box.number)) }
+
+fn is_replaced(was: Story, now: Story) -> Bool {
+  now.text != was.text and not numbers(now).has_any(numbers(was))
+}
+
+fn has_new_box(was: Story, now: Story) -> Bool { not numbers(was).has_all(numbers(now)) }
 
 fn all_differ(was: Text?, theirs: Text?, mine: Text?) -> Bool {
   was != theirs and was != mine and theirs != mine

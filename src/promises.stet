@@ -1,7 +1,7 @@
 // The terms in which `Master.take_back` says what a return does. They call none of the code that
 // merges. `base` is the pages as they were checked out, `work` is what they've become at home, and
 // `before` and `after` are the book.
-import ./layout { Layout, Story, TextBox, box_at, box_in, boxes_off, chain_of }
+import ./layout { Layout, Story, TextBox, box_at, box_in, boxes_off, chain_of, uses_of }
 import ./styles { looks_alike }
 
 // Every page but these has the title, the pictures and the boxes that it had, and no others. Each
@@ -120,15 +120,37 @@ pub spec fn agree<T: Exact + Equal>(was: T, theirs: T, mine: T) -> Bool {
   theirs == was or mine == was or theirs == mine
 }
 
-// A story's text and each of its boxes can change apart, unless one place removed it.
+// A story's text and each of its boxes can change apart, unless one place removed or replaced it.
 pub spec fn stories_agree(was: Story, master: Story?, home: Story?) -> Bool {
   (some(theirs), some(mine)) = (master, home) else return agree(some(was), master, home)
-  agree(was.text, theirs.text, mine.text) and every box in was.chain {
+  texts_agree(was, theirs, mine) and every box in was.chain {
     boxes_agree(box, box_in(theirs.chain, box.number), box_in(mine.chain, box.number))
   }
 }
 
-// So can a box's size and its style.
+// The texts may differ only if just one place changed it, and didn't replace a story to which the
+// other added a box.
+pub spec fn texts_agree(was: Story, theirs: Story, mine: Story) -> Bool {
+  theirs.text == mine.text
+    or (mine.text == was.text and (keeps_a_box(was, theirs) or not gains_a_box(was, mine)))
+    or (theirs.text == was.text and (keeps_a_box(was, mine) or not gains_a_box(was, theirs)))
+}
+
+// If `story` has a new box, the book's text is the one that the box was added for, or one that the
+// other place wrote for a box that was checked out.
+pub spec fn takes_no_other_text(was: Story, story: Story, other: Story, in_book: Text?) -> Bool {
+  if gains_a_box(was, story) { in_book == story.text or keeps_a_box(was, other) }
+}
+
+pub spec fn keeps_a_box(was: Story, now: Story) -> Bool {
+  any box in now.chain { uses_of(was.chain, box.number) > 0 }
+}
+
+pub spec fn gains_a_box(was: Story, now: Story) -> Bool {
+  any box in now.chain { uses_of(was.chain, box.number) == 0 }
+}
+
+// A box's size and its style can change apart too.
 pub spec fn boxes_agree(was: TextBox, master: TextBox?, home: TextBox?) -> Bool {
   (some(theirs), some(mine)) = (master, home) else return agree(some(was), master, home)
   agree(was.capacity, theirs.capacity, mine.capacity) and agree(was.style, theirs.style, mine.style)
