@@ -10,11 +10,6 @@
 - **Does every conflict refuse the return?** The spec only says so of stories. We refuse for boxes,
   pictures and page titles too. A style that was changed in both places is reported and doesn't
   refuse, since both versions can be kept.
-- **Is a story that's removed, and then added again under its name, the same story?** We say yes, so
-  it counts as a change to its text and its boxes. A box that the other place added joins it. That
-  can happen by chance: Ann removes `team`, Bo returns an unrelated new `team` on page 3, and the
-  box that Cy added to the old one on page 2 takes the start of Bo's text. The return only says that
-  page 3 reflows. The alternative is to give each story an identity, and refuse Cy's return.
 - **Has a box changed if a return only moved it to a copy of its style?** We say yes. So once Ann's
   change to `body` has moved page 2 to `body-2`, Bo's return is refused if he removed or restyled
   one of those boxes, though in the other order both are accepted. The alternative is to let Bo's
@@ -37,6 +32,8 @@
 5. Every character of a story is in one of its boxes, in order, or is reported as overflow.
 6. A saved file is always whole: no two objects share a number, and no box names a missing style or
    page. A crash leaves the old file or the new one.
+7. A box that one place added never joins a story that the other place replaced, unless both have
+   the same text.
 
 ## Other rules
 - A character is what a reader would count as one, such as a letter with its accent. Spaces and line
@@ -56,6 +53,10 @@
   have to be made to.
 - Where both places added boxes at the same point in a chain, the earlier page goes first, and on
   one page the master's do.
+- A place has replaced a story if the story there has a different text than at the checkout, and
+  none of the boxes that it had then, whichever edits did that. If the other place added a box to
+  it, and the two texts differ, the return is refused and shows both. Making them agree settles it,
+  and so does removing the added box.
 - Removing something conflicts with any change to it in the other place. A box's size and its style
   can be changed in different places without conflict.
 - A style changed at home is changed in the master only if no page that stayed uses it or inherits

@@ -1,6 +1,6 @@
 // The changes that were made both in the master and at home, and that can't both be kept.
 import ./layout { Layout, Picture, Story, TextBox, box_in }
-import ./promises { agree, boxes_agree, has_no_conflict }
+import ./promises { agree, boxes_agree, has_no_conflict, texts_agree }
 import ./script { quote, word }
 import ./three_way { clashes }
 
@@ -15,7 +15,7 @@ pub fn find(base: Layout, master: Layout, home: Layout) -> List<Conflict> {
   claim result.is_empty() == has_no_conflict(base, master, home)
   claim every name, was in base.stories {
     if master.stories.get(name) is some(theirs) and home.stories.get(name) is some(mine) {
-      agree(was.text, theirs.text, mine.text) or result.has(:story(name, theirs.text, mine.text))
+      texts_agree(was, theirs, mine) or result.has(:story(name, theirs.text, mine.text))
     }
   }
 
@@ -48,15 +48,13 @@ fn in_stories(
 ) -> List<Conflict> {
   claim every name, was in base {
     if master.get(name) is some(theirs) and home.get(name) is some(mine) {
-      if clashes(was.text, theirs.text, mine.text) {
-        result.has(:story(name, theirs.text, mine.text))
-      }
+      texts_agree(was, theirs, mine) or result.has(:story(name, theirs.text, mine.text))
     }
   }
 
   claim result.is_empty() == every name, was in base {
     if master.get(name) is some(theirs) and home.get(name) is some(mine) {
-      agree(was.text, theirs.text, mine.text)
+      texts_agree(was, theirs, mine)
     } else {
       agree(some(was), master.get(name), home.get(name))
     }
@@ -75,10 +73,30 @@ fn in_stories(
 // Removing a story removes its boxes, so that clashes with a change to them too.
 fn story_clashes(base: Story, master: read Story?, home: read Story?) -> Bool {
   match (master, home) {
-    (some(theirs), some(mine)) => clashes(base.text, theirs.text, mine.text)
+    (some(theirs), some(mine)) => texts_clash(base, theirs, mine)
     (some(kept), none) | (none, some(kept)) => kept != base
     (none, none) => false
   }
+}
+
+// A story that was replaced only shares its name with the old one, so a box that the other place
+// added to the old one mustn't join it.
+fn texts_clash(base: Story, master: Story, home: Story) -> Bool {
+  claim result == not texts_agree(base, master, home)
+
+  if master.text == home.text { return false }
+  old_boxes = layout.by_number(base.chain)
+  clashes(base.text, master.text, home.text)
+    or (is_replaced(base.text, old_boxes, master) and has_new_box(old_boxes, home))
+    or (is_replaced(base.text, old_boxes, home) and has_new_box(old_boxes, master))
+}
+
+fn is_replaced(old_text: Str, old_boxes: Map<Int, TextBox>, story: Story) -> Bool {
+  story.text != old_text and not story.chain.any(box => old_boxes.has(box.number))
+}
+
+fn has_new_box(old_boxes: Map<Int, TextBox>, story: Story) -> Bool {
+  story.chain.any(box => not old_boxes.has(box.number))
 }
 
 fn in_chain(base: Story, master: Story, home: Story) -> List<Conflict> {

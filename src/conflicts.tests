@@ -46,6 +46,26 @@ test "removing what the other place changed is a conflict" {
   expect after(change, removal).starts_with("conflict: {subject} ")
 }
 
+test "adding a box to a story that the other place replaced is a conflict" {
+  replacement = each(
+    "remove-story team\nadd-story team Chess\nadd-box team 3 9 body",
+    "remove-story team\nadd-story team Chess",
+    "remove-box 5\nset-text team Chess",
+  )
+  addition = "add-box team 2 1 body"
+  expect after(replacement, addition).starts_with("conflict: story team ")
+  expect after(addition, replacement).starts_with("conflict: story team ")
+  expect after(replacement, "{addition}\nset-text team Chess") == ""
+}
+
+test "a story that still has its text, or one of its boxes, wasn't replaced" {
+  (change, addition) = each(
+    ("remove-story team\nadd-story team \"The team\"", "add-box team 2 1 body"),
+    ("set-text season Chess\nremove-box 3\nremove-box 4", "add-box season 2 1 body"),
+  )
+  expect after(change, addition) == "" and after(addition, change) == ""
+}
+
 test "a change in one place, or the same change in both, is no conflict" {
   change = each(
     "set-text team x",
