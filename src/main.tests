@@ -297,6 +297,19 @@ test "a box that was added to a story doesn't join a new one of that name" with 
   })
 }
 
+test "a new box has the copy of its style that its page has, whoever returns first" with scenarios {
+  with_tigers(() => {
+    take_home("ann", "2", "set-style body size=12")
+    take_home("bo", "2", "add-box season 2 10 body after 3")
+    (first, second) = each(("ann", "bo"), ("bo", "ann"))
+    _ = output_of("return book {first}")
+    _ = output_of("return book {second}")
+    page = output_of("show book 2")
+    expect page.contains("box 3: story season, 23/23, style body-2 font=Georgia size=12\n")
+    expect page.contains("box 7: story season, 10/10, style body-2 font=Georgia size=12\n")
+  })
+}
+
 test "a checkout changes the book only once" with scenarios {
   with_checkout(() => {
     _ = output_of("edit home add-picture 2 goal.jpg")
