@@ -179,6 +179,77 @@ test "returns agree with the model when home adds the very styles that the maste
   }
 }
 
+// Checks these pages out of the book, and makes a script's edits to them.
+fn taken_home(book: Layout, student: Int, pages: [Int], script: Str) -> Checkout {
+  checkout = Checkout.new(Uuid { high: 0, low: u64(student) }, uuid.nil, book, pages)
+  Checkout { ..checkout, work: edited(checkout.work, script) }
+}
+
+test "a new box keeps the style of the box that it was added beside, in any order of returns" {
+  book = edited(sample(), each("", "restyle-box 4 caption"))
+  adder = each(0..3)
+  additions = "add-box season 2 77 body\nadd-story new x\nadd-box new 2 88 caption"
+  for first in style_changes {
+    for second in style_changes {
+      for third in style_changes {
+        var master = Master { book_id: uuid.nil, layout: book }
+        for student, script in [first, second, third] {
+          all_edits = if student == adder { "{script}\n{additions}" } else { script }
+          _ = master.take_back(taken_home(book, student, [2], all_edits))
+        }
+
+        // Each of these boxes is known by its size, since a return may renumber it.
+        styles = Map.of(master.layout.boxes(), box => (box.capacity, box.style))
+        expect styles[77] == styles[11] and styles[88] == styles[10]
+      }
+    }
+  }
+}
+
+// Each can happen to `body`, or to boxes 3 and 8, which have it on page 2. With a page, it's done
+// at home and returned.
+const meanwhile: List<(Int?, Text)> = [
+  (2, "set-style body size=7"),
+  (2, "set-style body-2 size=9"),
+  (3, "set-style body color=red"),
+  (none, "restyle-box 3 body"),
+  (none, "restyle-box 3 body-2"),
+  (none, "restyle-box 8 body-2"),
+  (none, "restyle-box 3 heading\nrestyle-box 8 heading"),
+  (none, "restyle-box 2 body-2"),
+  (none, "remove-box 3"),
+  (none, "remove-box 8"),
+  (none, "add-box team 2 1 body"),
+]
+
+test "new boxes agree with the model, whatever has become of the boxes on their pages" (_run: u32) {
+  var master = Master { book_id: uuid.nil, layout: edited(sample(), "add-box team 2 1 body") }
+  var books: List<Layout> = [master.layout]
+  for step in 0..6 {
+    (page, script) = meanwhile[Sim.below(meanwhile.size)]
+    if page is some(taken) {
+      var checkout = taken_home(master.layout, step, [taken], "")
+      try_edit(edit checkout.work, script)
+      return_and_judge(edit master, checkout)
+    } else {
+      try_edit(edit master.layout, script)
+    }
+
+    books.push(master.layout)
+  }
+
+  // The pages may have left the book at any point.
+  for book in books {
+    var checkout = taken_home(book, 6, [1, 2], one_of(style_changes))
+    for style in book.styles.keys() {
+      try_edit(edit checkout.work, "add-box season 1 1 {style}\nadd-box season 2 1 {style}")
+    }
+
+    var latest = copy master
+    return_and_judge(edit latest, checkout)
+  }
+}
+
 // Each can be made on page 2, and so in either place.
 const changes: List<Text> = [
   "",

@@ -86,7 +86,21 @@ fn Model.merged_facts(self) -> Facts {
     if mine.get(key) is some(value) { merged[key] = value } else { merged.swap_remove(key) }
   }
 
+  for box in @home.boxes().filter(box => box.number >= @base.next_number) {
+    merged[("box {box.number}", "style")] = @style_for_new(box)
+  }
+
   merged
+}
+
+// A new box takes the copy of its style that the book has given to all the boxes on its page that
+// had that style.
+fn Model.style_for_new(self, box: TextBox) -> Text {
+  given = @base.boxes()
+    .filter(other => other.page == box.page and other.style == box.style)
+    .filter_map(other => find_box(@before, other.number)?.style)
+  [style] = Set.of(given).keys() else return box.style
+  if @original(style) == box.style { style } else { box.style }
 }
 
 // The subjects that both places changed, in different ways.
@@ -203,6 +217,12 @@ pub fn Model.judge_accepted(self, master: Master, notes: [Text]) {
   }
 
   expect master.style_sources == sources
+
+  // A returned box has the very style that it should, or a copy that this return made of it.
+  for box in after.boxes().filter(box => @base.pages.has(box.page)) {
+    style = if wished.has(box.style) { box.style } else { sources[box.style] }
+    expect style == merged[("box {box.number}", "style")]
+  }
 }
 
 // Whatever the styles are called, a value that home gave to a style shows in each returned box that
