@@ -14,9 +14,6 @@
   change to `body` has moved page 2 to `body-2`, Bo's return is refused if he removed or restyled
   one of those boxes, though in the other order both are accepted. The alternative is to let Bo's
   edit win.
-- **Should a new box follow its page to a copy of its style?** We say no. If Bo adds a `body` box to
-  page 2 and returns after Ann, it keeps `body` while its neighbors have her `body-2`. In the other
-  order it gets `body-2` too. The alternative is to record which pages each copy was made for.
 - **Is it a conflict if one place removed a story, and the other only removed one of its boxes?** We
   say yes. If the master removed a story that runs through pages that stayed, no edit at home can
   then settle it: add the story to the master again, return the pages, and remove it. The
@@ -66,6 +63,11 @@
   master's style keeps its value, and the returned pages get a copy with home's.
 - If another return has moved the pages to a copy of a style since the checkout, home's changes to
   that style are made to the copy too, by the same rules.
+- A box added at home follows its page to such a copy. Look at the boxes on its page that had its
+  style at the checkout and are still in the master. If there's at least one, and the master gives
+  them all the same copy of that style, made since the checkout, the new box takes it, with no line
+  of its own in the report. A copy of such a copy counts. Home's style changes then apply as usual.
+  A box that was only restyled at home doesn't follow.
 - A style changed in the master applies to the returned pages too.
 - A checkout changes the book once. Returning it again does nothing, and is refused if it was edited
   since.

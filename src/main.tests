@@ -310,6 +310,22 @@ test "a new box has the copy of its style that its page has, whoever returns fir
   })
 }
 
+test "a new box follows its page with no note, and gets home's style changes" with scenarios {
+  with_tigers(() => {
+    take_home("ann", "2", "set-style body size=12")
+    take_home("bo", "2", "add-box season 2 1 body")
+    take_home("cy", "2", "add-box season 2 1 body\nset-style body color=red")
+    others = output_of("show book 1,3")
+    _ = output_of("return book ann")
+    expect output_of("return book bo")
+      == "returned page 2\nstyles that changed in the master alter the look of page 2"
+    _ = output_of("return book cy")
+    expect output_of("show book 2")
+      .contains("box 8: story season, 0/1, style body-2 font=Georgia size=12 color=red\n")
+    expect output_of("show book 1,3") == others
+  })
+}
+
 test "a checkout changes the book only once" with scenarios {
   with_checkout(() => {
     _ = output_of("edit home add-picture 2 goal.jpg")

@@ -80,6 +80,7 @@ pub fn fit(master: Layout, take sources: Sources, base: Layout, work: Layout) ->
   }
 
   spec merged = book
+  restyle.follow_pages(edit book.stories, base, master, sources)
   style_notes = restyle.reconcile(edit book, edit sources, base, home.styles)
   proof other_pages_are_kept(base, master, home, merged, book)
   proof work_is_kept(base, master, home, merged, book)

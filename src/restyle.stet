@@ -2,7 +2,7 @@
 //
 // A style that no other page depends on is changed where it is. Any other is copied, and the
 // returned pages move to the copy. So do the styles that they inherit through.
-import ./layout { Layout, Story, TextBox }
+import ./layout { Layout, Story, TextBox, by_number }
 import ./renumber { spare_name }
 import ./script { word }
 import ./styles {
@@ -102,6 +102,45 @@ fn names_at_checkout(base: Styles, sources: Sources) -> Map<Text, Text> {
   }
 
   originals
+}
+
+// Gives each box that was added at home the copy of its style that its page has moved to since the
+// checkout, if there is one. `stories` already has the returned boxes.
+pub fn follow_pages(
+  edit stories: Map<Text, Story>,
+  base: Layout,
+  master: Layout,
+  sources: Sources,
+) {
+  claim keeps_other_boxes(old stories, stories, base.pages)
+
+  copies = copies_on_pages(base, master, sources)
+  for _, edit story in stories {
+    for edit box in story.chain {
+      is_from_home = box.number >= master.next_number and base.pages.has(box.page)
+      if is_from_home and copies.get((box.page, box.style)) is some(name) { box.style = name }
+    }
+  }
+}
+
+// By page and style, the copy that the master has given to every box there that had the style at
+// the checkout, apart from those that it removed.
+fn copies_on_pages(base: Layout, master: Layout, sources: Sources) -> Map<(Int, Text), Text> {
+  in_master = by_number(master.boxes())
+  var given = Map<(Int, Text), Set<Text>>()
+  for box in base.boxes() {
+    now = in_master.get(box.number) else continue
+    given.get_or_insert((box.page, box.style), Set()).add(now.style)
+  }
+
+  originals = names_at_checkout(base.styles, sources)
+  var copies = Map<(Int, Text), Text>()
+  for (page, style), names in given {
+    [name] = names.keys() else continue
+    if name != style and originals.get(name) == style { copies[(page, style)] = name }
+  }
+
+  copies
 }
 
 // Returns the styles of the boxes on these pages, and those of the boxes on other pages.
