@@ -326,6 +326,16 @@ test "a new box follows its page with no note, and gets home's style changes" wi
   })
 }
 
+test "a box can be removed at home from a story that the master removed" with scenarios {
+  with_tigers(() => {
+    take_home("ann", "2", "remove-box 3")
+    _ = output_of("edit book remove-story season")
+    before = read_file_bytes("book")
+    expect output_of("return book ann") == "returned page 2, which changed nothing"
+    expect read_file_bytes("book") == before
+  })
+}
+
 test "a checkout changes the book only once" with scenarios {
   with_checkout(() => {
     _ = output_of("edit home add-picture 2 goal.jpg")
