@@ -1,6 +1,6 @@
 // The changes that were made both in the master and at home, and that can't both be kept.
 import ./layout { Layout, Picture, Story, TextBox, box_in }
-import ./promises { agree, boxes_agree, has_no_conflict, texts_agree }
+import ./promises { boxes_agree, can_go, has_no_conflict, texts_agree }
 import ./script { quote, word }
 import ./three_way { clashes }
 
@@ -56,7 +56,7 @@ fn in_stories(
     if master.get(name) is some(theirs) and home.get(name) is some(mine) {
       texts_agree(was, theirs, mine)
     } else {
-      agree(some(was), master.get(name), home.get(name))
+      can_go(was, master.get(name) else home.get(name))
     }
   }
 

@@ -319,3 +319,22 @@ test "each pair of things that can become of a story, one in each place, agrees 
     return_and_judge(edit master, checkout)
   }
 }
+
+fn remove_some(edit layout: Layout) {
+  lines = layout.stories.keys().map(name => "remove-story {name}")
+    + layout.boxes().map(box => "remove-box {box.number}")
+    + layout.pictures.keys().map(number => "remove-picture {number}")
+  for line in lines {
+    if Sim.below(3) == 1 { try_edit(edit layout, line) }
+  }
+}
+
+test "a return is never refused if both places only removed things" (_run: u32) {
+  var master = Master { book_id: uuid.nil, layout: sample() }
+  var checkout = some_checkout(master, 0)
+  remove_some(edit master.layout)
+  remove_some(edit checkout.work)
+  model = Model.new(master, checkout)
+  outcome = master.take_back(checkout)
+  model.judge_accepted(master, if outcome is :changed(notes) { notes } else { [] })
+}

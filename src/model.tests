@@ -120,11 +120,16 @@ fn Model.contested(self) -> Set<Text> {
     }
   }
 
-  // A story that one place removed answers for its boxes too.
+  // A story that one place removed answers for its boxes too. The other may only remove them.
   for name, story in @base.stories {
     left = [@before, @home].filter_map(layout => layout.stories.get(name))
     if left.size == 2 { continue }
-    if left.any(kept => kept != story) { subjects.add("story {name}") }
+    is_worked_on = left.any(kept => {
+      kept.text != story.text
+        or kept.chain != story.chain.filter(box => numbers(kept).has(box.number))
+    })
+
+    if is_worked_on { subjects.add("story {name}") }
     for box in story.chain { subjects.swap_remove("box {box.number}") }
   }
 

@@ -122,9 +122,16 @@ pub spec fn agree<T: Exact + Equal>(was: T, theirs: T, mine: T) -> Bool {
 
 // A story's text and each of its boxes can change apart, unless one place removed or replaced it.
 pub spec fn stories_agree(was: Story, master: Story?, home: Story?) -> Bool {
-  (some(theirs), some(mine)) = (master, home) else return agree(some(was), master, home)
+  (some(theirs), some(mine)) = (master, home) else return can_go(was, master else home)
   texts_agree(was, theirs, mine) and every box in was.chain {
     boxes_agree(box, box_in(theirs.chain, box.number), box_in(mine.chain, box.number))
+  }
+}
+
+// Removing the story loses nothing that the other place did, which at most removed boxes from it.
+pub spec fn can_go(was: Story, other: Story?) -> Bool {
+  if other is some(kept) {
+    kept.text == was.text and every box in kept.chain { was.chain.has(box) }
   }
 }
 
