@@ -14,10 +14,6 @@
   change to `body` has moved page 2 to `body-2`, Bo's return is refused if he removed or restyled
   one of those boxes, though in the other order both are accepted. The alternative is to let Bo's
   edit win.
-- **Is it a conflict if one place removed a story, and the other only removed one of its boxes?** We
-  say yes. If the master removed a story that runs through pages that stayed, no edit at home can
-  then settle it: add the story to the master again, return the pages, and remove it. The
-  alternative is to accept the return, since both places wanted the box gone.
 
 ## Rules that must always hold
 1. Returning untouched pages leaves the book's contents exactly as they were.
@@ -54,8 +50,9 @@
   none of the boxes that it had then, whichever edits did that. If the other place added a box to
   it, and the two texts differ, the return is refused and shows both. Making them agree settles it,
   and so does removing the added box.
-- Removing something conflicts with any change to it in the other place. A box's size and its style
-  can be changed in different places without conflict.
+- Removing something conflicts with any change to it in the other place. But if one place removed a
+  story, and the other did nothing to it but remove some or all of its boxes, the story is just gone.
+- A box's size and its style can be changed in different places without conflict.
 - A style changed at home is changed in the master only if no page that stayed uses it or inherits
   from it. Otherwise the returned pages get a copy, NAME-2, and so do their styles that inherit from
   it and are shared. The copy is made even if no returned box uses it, and the return says so.

@@ -70,13 +70,20 @@ fn in_stories(
   found
 }
 
-// Removing a story removes its boxes, so that clashes with a change to them too.
 fn story_clashes(base: Story, master: read Story?, home: read Story?) -> Bool {
   match (master, home) {
     (some(theirs), some(mine)) => texts_clash(base, theirs, mine)
-    (some(kept), none) | (none, some(kept)) => kept != base
+    (some(kept), none) | (none, some(kept)) => has_new_work(base, kept)
     (none, none) => false
   }
+}
+
+// Whether removing the story would lose a new text, or a box that was added or changed.
+fn has_new_work(base: Story, story: Story) -> Bool {
+  claim result == not can_go(base, story)
+
+  old_boxes = Set.of(base.chain)
+  story.text != base.text or not story.chain.all(box => old_boxes.has(box))
 }
 
 // A story that was replaced only shares its name with the old one, so a box that the other place

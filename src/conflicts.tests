@@ -38,12 +38,19 @@ test "removing what the other place changed is a conflict" {
   (removal, change, subject) = each(
     ("remove-story team", "set-text team x", "story team"),
     ("remove-story team", "resize-box 5 1", "story team"),
+    ("remove-story team", "restyle-box 5 body", "story team"),
     ("remove-story team", "add-box team 1 1 body", "story team"),
+    ("remove-story team", "remove-box 5\nadd-box team 2 10 caption", "story team"),
     ("remove-box 3", "resize-box 3 1", "box 3"),
     ("remove-picture 6", "set-picture 6 a", "picture 6"),
   )
   expect after(removal, change).starts_with("conflict: {subject} ")
   expect after(change, removal).starts_with("conflict: {subject} ")
+}
+
+test "removing a story is no conflict with removing some or all of its boxes" {
+  boxes = each("remove-box 3", "remove-box 2\nremove-box 3\nremove-box 4")
+  expect after("remove-story season", boxes) == "" and after(boxes, "remove-story season") == ""
 }
 
 test "adding a box to a story that the other place replaced is a conflict" {

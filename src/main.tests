@@ -336,6 +336,50 @@ test "a box can be removed at home from a story that the master removed" with sc
   })
 }
 
+test "one return can remove a box of a story that's gone, and add another" with scenarios {
+  scenarios.run(main, autostart: false, () => {
+    _ = output_of(
+      "build - book",
+      """
+        add-style body font=Georgia size=10
+        add-style caption font=Futura size=8
+        add-page 1 Welcome
+        add-page 2 Soccer
+        add-story season "It rained all fall. We won the cup anyway."
+        add-box season 1 20 body
+        add-box season 2 15 body
+        add-story quote "Go Tigers!"
+        add-box quote 2 10 caption
+        add-box quote 2 10 caption
+        """,
+    )
+    take_home("ann", "2", "set-style body size=12\nremove-story quote")
+    take_home("bo", "2", "remove-box 4\nadd-box season 2 10 body")
+    expect output_of("return book ann") == """
+      returned page 2
+      style body stays as it is, and the returned pages have their own version, body-2
+      overflow: story season has 7 characters too many
+      """
+    expect output_of("return book bo")
+      == "returned page 2\nstyles that changed in the master alter the look of page 2"
+    expect output_of("show book") == """
+      master with pages 1-2
+      page 1 "Welcome"
+        box 1: story season, 20/20, style body font=Georgia size=10
+          "It rained all fall. "
+      page 2 "Soccer"
+        box 2: story season, 15/15, style body-2 font=Georgia size=12
+          "We won the cup "
+        box 5: story season, 7/10, style body-2 font=Georgia size=12
+          "anyway."
+      style body font=Georgia size=10
+      style body-2 font=Georgia size=12
+      style caption font=Futura size=8
+      story season: box 1 (page 1) > box 2 (page 2) > box 5 (page 2)
+      """
+  })
+}
+
 test "a checkout changes the book only once" with scenarios {
   with_checkout(() => {
     _ = output_of("edit home add-picture 2 goal.jpg")
