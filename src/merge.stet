@@ -10,7 +10,7 @@ import ./layout {
 }
 import ./promises {
   both_chose_new_style, boxes_agree, frame_of, has_no_conflict, is_renumbered, keeps_both,
-  keeps_other_pages, keeps_texts, keeps_work, stories_agree, text_of,
+  keeps_other_pages, keeps_texts, keeps_work, stories_agree, text_of, texts_agree,
 }
 import ./renumber { fits_beside }
 import ./restyle { Sources }
@@ -34,10 +34,10 @@ pub fn fit(master: Layout, take sources: Sources, base: Layout, work: Layout) ->
     succeeds
   }
 
-  // A story with a different new text in each place refuses the return, which gives both texts.
+  // A story whose two texts don't agree refuses the return, which gives both.
   claim every name, was in base.stories {
     if master.stories.get(name) is some(theirs) and work.stories.get(name) is some(mine) {
-      if theirs.text != was.text and mine.text != was.text and theirs.text != mine.text {
+      if not texts_agree(was, theirs, mine) {
         fails Conflicts(refusal) and refusal.found.has(:story(name, theirs.text, mine.text))
       }
     }
@@ -63,6 +63,7 @@ pub fn fit(master: Layout, take sources: Sources, base: Layout, work: Layout) ->
   renumbered = renumber.for_return(base, master, work, changing_styles)
   home = renumbered.home
   proof renumber.renumbered_fits(base, master, work, home)
+  proof renumber.hides_no_conflict(base, master, work, home)
   proof chains_line_up(base, master, home)
   proof if has_no_conflict(base, master, work) and not both_chose_new_style(base, master, work) {
     renumber.adds_no_conflict(base, master, work, home)

@@ -188,6 +188,39 @@ pub proof fn adds_no_conflict(base: Layout, master: Layout, work: Layout, home: 
   }
 }
 
+// And a story's texts disagree just as they did.
+pub proof fn hides_no_conflict(base: Layout, master: Layout, work: Layout, home: Layout) {
+  require holds_together(base), master.next_number >= base.next_number
+  require is_renumbered(base, master, work, home)
+
+  claim every name, was in base.stories {
+    if master.stories.get(name) is some(theirs) and work.stories.get(name) is some(mine) {
+      home.stories.get(name) is some(moved)
+        and moved.text == mine.text
+        and texts_agree(was, theirs, moved) == texts_agree(was, theirs, mine)
+    }
+  } by {
+    same_name(base, master, work, home, name)
+    if work.stories.get(name) is some(mine) and home.stories.get(name) is some(moved) {
+      prove every box in was.chain { box.number < base.next_number }
+      new_boxes_stay_new(base, master, was, mine, moved)
+    }
+  }
+}
+
+// Renumbering doesn't change which of a story's boxes were checked out.
+proof fn new_boxes_stay_new(base: Layout, master: Layout, was: Story, mine: Story, moved: Story) {
+  require master.next_number >= base.next_number, is_same_story(base, master, mine, moved)
+  require every box in was.chain { box.number < base.next_number }
+
+  claim keeps_a_box(was, moved) == keeps_a_box(was, mine)
+  claim gains_a_box(was, moved) == gains_a_box(was, mine)
+
+  prove every at, box in mine.chain {
+    uses_of(was.chain, box.number) == uses_of(was.chain, moved.chain[at].number)
+  }
+}
+
 proof fn story_still_agrees(
   base: Layout,
   master: Layout,
@@ -210,6 +243,7 @@ proof fn story_still_agrees(
 
   claim stories_agree(was, theirs, moved)
 
+  new_boxes_stay_new(base, master, was, mine, moved)
   if theirs is some(story) {
     prove every box in was.chain {
       boxes_agree(box, box_in(story.chain, box.number), box_in(moved.chain, box.number))
