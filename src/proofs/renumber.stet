@@ -200,9 +200,7 @@ pub proof fn hides_no_conflict(base: Layout, master: Layout, work: Layout, home:
         and texts_agree(was, theirs, moved) == texts_agree(was, theirs, mine)
     }
   } by {
-    same_name(base, master, work, home, name)
     if work.stories.get(name) is some(mine) and home.stories.get(name) is some(moved) {
-      prove every box in was.chain { box.number < base.next_number }
       new_boxes_stay_new(base, master, was, mine, moved)
     }
   }
@@ -215,10 +213,6 @@ proof fn new_boxes_stay_new(base: Layout, master: Layout, was: Story, mine: Stor
 
   claim keeps_a_box(was, moved) == keeps_a_box(was, mine)
   claim gains_a_box(was, moved) == gains_a_box(was, mine)
-
-  prove every at, box in mine.chain {
-    uses_of(was.chain, box.number) == uses_of(was.chain, moved.chain[at].number)
-  }
 }
 
 proof fn story_still_agrees(
@@ -243,7 +237,6 @@ proof fn story_still_agrees(
 
   claim stories_agree(was, theirs, moved)
 
-  new_boxes_stay_new(base, master, was, mine, moved)
   if theirs is some(story) {
     prove every box in was.chain {
       boxes_agree(box, box_in(story.chain, box.number), box_in(moved.chain, box.number))
