@@ -28,6 +28,12 @@ awk 'BEGIN {
   }
 }' | "$PROGRAM" apply home - > /dev/null
 
+# One student adds a box to each of those pages, and will return once their styles are copied.
+"$PROGRAM" checkout book 1-1000 late
+awk 'BEGIN {
+  for (page = 1; page <= 1000; page++) print "add-box t" page " " page " 1 s" page % 200
+}' | "$PROGRAM" apply late - > /dev/null
+
 # Eight more students add a picture each, and everybody returns at the same time.
 for student in 1 2 3 4 5 6 7 8; do
   "$PROGRAM" checkout book "$student" "home$student"
@@ -39,9 +45,10 @@ for file in home*; do
   returns="$returns $!"
 done
 for pid in $returns; do wait "$pid"; done
+"$PROGRAM" return book late > /dev/null
 
 "$PROGRAM" show book 1001-2000 | cmp - before
 "$PROGRAM" show book > after
 test "$(grep -c ': new.jpg' after)" = 1008
-test "$(grep -c '^  box .*font=Futura' after)" = 11000
+test "$(grep -c '^  box .*font=Futura' after)" = 12000
 test "$(grep -c '^overflow' after)" = 0
