@@ -1,19 +1,7 @@
 # Notes
 
 ## Open questions about the spec
-- **Is it a conflict if a story was changed in both places to the very same text?** We say no. There
-  are no two texts to choose between, and making them agree is how a refused return is settled.
-- **Does a story "change" when only its boxes do?** We say no: it changes when its text does, or
-  when it's removed. Two students can each add a box to one story, on their own pages.
-- **May text that was edited at home move on a page that stayed?** We say yes, since a story is one
-  text, whichever pages it runs through. The return names those pages.
-- **Does every conflict refuse the return?** The spec only says so of stories. We refuse for boxes,
-  pictures and page titles too. A style that was changed in both places is reported and doesn't
-  refuse, since both versions can be kept.
-- **Has a box changed if a return only moved it to a copy of its style?** We say yes. So once Ann's
-  change to `body` has moved page 2 to `body-2`, Bo's return is refused if he removed or restyled
-  one of those boxes, though in the other order both are accepted. The alternative is to let Bo's
-  edit win.
+None.
 
 ## Rules that must always hold
 1. Returning untouched pages leaves the book's contents exactly as they were.
@@ -46,12 +34,22 @@
   have to be made to.
 - Where both places added boxes at the same point in a chain, the earlier page goes first, and on
   one page the master's do.
+- A story changes when its text does, or when it's removed, and not when only its boxes do. So two
+  students can each add a box to one story.
+- It's no conflict if both places changed a story to the very same text.
+- A story is one text, whichever pages it runs through. So text that was edited at home may move on
+  a page that stayed, and the return names those pages.
+- A conflict over a box, a picture or a page's title refuses the return, as one over a story does. A
+  style that was changed in both places is reported and doesn't refuse, since both are kept.
+- A box that a return moved to a copy of its style has changed. So a later return that removed it,
+  or gave it another style, is refused, though in the other order both are accepted.
 - A place has replaced a story if the story there has a different text than at the checkout, and
   none of the boxes that it had then, whichever edits did that. If the other place added a box to
   it, and the two texts differ, the return is refused and shows both. Making them agree settles it,
   and so does removing the added box.
-- Removing something conflicts with any change to it in the other place. But if one place removed a
-  story, and the other did nothing to it but remove some or all of its boxes, the story is just gone.
+- Removing something conflicts with any change to it in the other place, and removing a story with
+  a box of it that was added, resized or restyled there. If the other place did nothing to the story
+  but remove some or all of its boxes, there's no conflict, and the story is gone.
 - A box's size and its style can be changed in different places without conflict.
 - A style changed at home is changed in the master only if no page that stayed uses it or inherits
   from it. Otherwise the returned pages get a copy, NAME-2, and so do their styles that inherit from
