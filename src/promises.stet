@@ -103,7 +103,7 @@ pub spec fn frame_of(layout: Layout, story: Text, number: Int) -> (Int, Int)? {
   (box.page, box.capacity)
 }
 
-// Whatever both places changed, they changed alike.
+// Whatever both places changed, they changed alike, or in ways that can both be kept.
 pub spec fn has_no_conflict(base: Layout, before: Layout, home: Layout) -> Bool {
   (every page, title in base.pages {
     agree(some(title), before.pages.get(page), home.pages.get(page))

@@ -7,8 +7,8 @@ import ./layout {
   uses_of,
 }
 import ./promises {
-  both_chose_new_style, boxes_agree, has_no_conflict, is_name_in_book, is_renumbered, is_same_box,
-  is_same_story, number_in_book, stories_agree, texts_agree, keeps_a_box, gains_a_box,
+  both_chose_new_style, boxes_agree, gains_a_box, has_no_conflict, is_name_in_book, is_renumbered,
+  is_same_box, is_same_story, keeps_a_box, number_in_book, stories_agree, texts_agree,
 }
 import ./script { word }
 import ./styles { Style, Styles }

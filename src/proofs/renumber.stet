@@ -188,7 +188,7 @@ pub proof fn adds_no_conflict(base: Layout, master: Layout, work: Layout, home: 
   }
 }
 
-// And a story's texts disagree just as they did.
+// Nor does renumbering hide a conflict between a story's two texts.
 pub proof fn hides_no_conflict(base: Layout, master: Layout, work: Layout, home: Layout) {
   require holds_together(base), master.next_number >= base.next_number
   require is_renumbered(base, master, work, home)
