@@ -1,7 +1,9 @@
 # Notes
 
 ## Open questions about the spec
-None.
+- `home` can keep a box that the master removed from a story which it replaced. That box counts as
+  added, so rule 7 applies. Today the story then becomes a conflict that needs a choice too, though
+  a return wouldn't have shown it. Should the box's choice be refused instead?
 
 ## Rules that must always hold
 1. Returning untouched pages leaves the book's contents exactly as they were.
@@ -15,6 +17,10 @@ None.
    page. A crash leaves the old file or the new one.
 7. A box that one place added never joins a story that the other place replaced, unless both have
    the same text.
+8. A refresh never changes the master, and drops nobody's work except what a choice gave up.
+9. With no conflict, refreshing and then returning gives every page the same content and look as
+   returning alone would.
+10. A return straight after a successful refresh is accepted.
 
 ## Other rules
 - A character is what a reader would count as one, such as a letter with its accent. Spaces and line
@@ -70,6 +76,27 @@ None.
   from before a page, style or object was added that the checkout knows of. But if as much has been
   added to that backup since, the return may be accepted, and what differs counts as changed in the
   master.
+- A refreshed checkout counts as checked out just now, with home's work done again on it. Changes
+  combine as in a return, and home's additions get the numbers and names that a return would give.
+- A refreshed checkout also holds any story that it had and neither place removed. A story that home
+  removed and `master` kept is held only if it has a box on the pages.
+- A refresh copies no style. Home's changes are made to the checkout's styles, and to the copies that
+  its pages have moved to. A property that both places changed keeps home's value there, and the
+  return reports it and keeps both, unless the two agree by then or home has taken the master's.
+- Each conflict that would refuse a return needs a choice in a refresh. The chosen side wins only
+  what's disputed. A story that home removed and `master` keeps has all of the master's boxes.
+- What the master removed and `home` keeps counts as added at home. Such boxes and pictures are
+  numbered after home's other additions, in the order of their old numbers. A story comes back with
+  only its boxes on the checkout's pages.
+- A box that home removed and `master` keeps is placed among home's new boxes as if the master had
+  added it.
+- `home` can't remove a story that now has a box on another page.
+- `both` makes both changes to a story's text if a space or a line break lies between their
+  stretches, which are measured in whole characters. A tab or a no-break space isn't enough.
+- A refresh is refused by another book or an older backup, as a return is, and once the checkout has
+  changed the book. A malformed or repeated choice is reported before any of those.
+- A refreshed checkout and a copy of it from before are one checkout. Once either has changed the
+  book, returning the other is refused as an edited one is, unless they hold just the same.
 - On a terminal, `story` shows a mark in place of each control code other than a tab or a line
   break. A pipe or a file gets the text as it is.
 - `build` and `checkout` never replace a file.
