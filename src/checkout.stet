@@ -33,13 +33,16 @@ pub fn Checkout.new(id: Uuid, book_id: Uuid, book: Layout, pages: [Int]) -> Chec
 }
 
 // A story that touches the pages comes whole, with its boxes on other pages too, so that its text
-// flows at home just as it does in the book. Every style comes, so that any can be used.
-fn lift(book: Layout, pages: [Int]) -> Layout {
+// flows at home just as it does in the book. Every style comes, so that any can be used. The
+// stories in `held` come wherever their boxes are.
+pub fn lift(book: Layout, pages: [Int], held: Set<Text> = Set()) -> Layout {
   chosen = Set.of(pages)
   Layout {
     pages: book.pages.filter((page, _) => chosen.has(page)),
     styles: book.styles,
-    stories: book.stories.filter((_, story) => story.chain.any(box => chosen.has(box.page))),
+    stories: book.stories.filter((name, story) => {
+      held.has(name) or story.chain.any(box => chosen.has(box.page))
+    }),
     pictures: book.pictures.filter((_, picture) => chosen.has(picture.page)),
     next_number: book.next_number,
   }

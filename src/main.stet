@@ -13,6 +13,7 @@ import ./listing
 import ./master { Master, Refusal }
 import ./merge { Conflicts }
 import ./page_list { BadPages }
+import ./refresh { Unsettled }
 import ./script { word }
 
 // Every save goes through `create` or `update`, which check the document and write it whole.
@@ -27,6 +28,7 @@ type Command =
   | change(file: cli.File, words: cli.Rest)  // make one edit. With no words, list the edits
   | apply(file: cli.File, script: cli.FileOrDash)  // make all of a script's edits, or none
   | checkout(master: cli.File, pages: Text, out: cli.File)  // copy pages to a file to take home
+  | refresh(master: cli.File, checkout: cli.File)  // bring a checkout up to date
   | give_back(master: cli.File, checkout: cli.File)  // fit checked-out pages back into the master
 
 Command is cli.Cli {
@@ -142,6 +144,20 @@ fn check_out(master_file: cli.File, chosen: Str, out: cli.File) {
   Console.print("checked out {page_list.describe(pages)} to {word(out.text())}")
 }
 
+fn refresh_file(master_file: cli.File, file: cli.File) {
+  update(file, (edit contents) => {
+    if edit contents is not :checkout(checkout) { fail wrong_kind(file, "checkout") }
+
+    // The master is read in the checkout's turn, so that it's no older than an earlier refresh saw.
+    :master(master) = load(master_file) else fail wrong_kind(master_file, "master")
+    refreshed = master.refresh(checkout)
+    checkout = refreshed.checkout
+    ["refreshed {page_list.describe(checkout.base.pages.keys())}"]
+      + refreshed.notes
+      + listing.overflows(checkout.work)
+  })
+}
+
 fn give_back(master_file: cli.File, file: cli.File) {
   :checkout(checkout) = load(file) else fail wrong_kind(file, "checkout")
   pages = page_list.describe(checkout.base.pages.keys())
@@ -165,6 +181,7 @@ fn run(command: Command) {
     :change(file, words) => edit_once(file, words.texts())
     :apply(file, script_file) => apply_script(file, script_file)
     :checkout(master, pages, out) => check_out(master, pages, out)
+    :refresh(master, checkout) => refresh_file(master, checkout)
     :give_back(master, checkout) => give_back(master, checkout)
   }
 }
@@ -174,7 +191,7 @@ fn stop(exit_code: u8, message: Str) -> u8 {
   exit_code
 }
 
-// Exits with 1 if a return is refused, and with 2 for any other failure.
+// Exits with 1 if a return or a refresh is refused, and with 2 for any other failure.
 fn main() -> u8 {
   command = cli.read<Command>("yearbook") catch e { return cli.report(e) }
   run(command) catch e {
@@ -183,7 +200,14 @@ fn main() -> u8 {
         print(conflicts.found.map(conflict => conflict.text()))
         stop(1, "the return is refused. Edit either file so that they agree, and try again")
       }
-      Refusal(refusal) => stop(1, "the return is refused: {refusal.reason}")
+      Unsettled(conflicts) => {
+        print(conflicts.found.map(conflict => conflict.text()))
+        stop(1, "the refresh is refused")
+      }
+      Refusal(refusal) => {
+        action = if command is :refresh(_, _) { "refresh" } else { "return" }
+        stop(1, "the {action} is refused: {refusal.reason}")
+      }
       Failure(failure) => stop(2, failure.message)
       BadEdit(failure) => stop(2, failure.message)
       BadPages(failure) => stop(2, failure.message)

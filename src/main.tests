@@ -422,6 +422,76 @@ test "a damaged master or checkout is refused, and nothing is saved" with scenar
   })
 }
 
+test "a refresh brings the master's changes home, and renumbers home's additions" with scenarios {
+  with_checkout(() => {
+    _ = output_of("apply book -", "set-title 2 Football\nadd-box hello 2 5 body\nremove-picture 6")
+    _ = output_of("apply home -", "add-story hello Hi!\nadd-box hello 2 2 body\nremove-box 5")
+    before = read_file_bytes("book")
+    expect output_of("refresh book home") == """
+      refreshed page 2
+      the new story hello is now hello-2, since the master has one of that name
+      box 8 is now box 9
+      overflow: story team has 8 characters too many
+      overflow: story hello-2 has 1 character too many
+      """
+    expect read_file_bytes("book") == before
+    expect output_of("show home 2") == """
+      page 2 "Football"
+        box 3: story season, 11/11, style body font=Georgia size=10
+          "the cup in "
+        box 8: story hello, 0/5, style body font=Georgia size=10
+          ""
+        box 9: story hello-2, 2/2, style body font=Georgia size=10
+          "Hi"
+      """
+    _ = output_of("return book home")
+    expect output_of("show book 2") == output_of("show home 2")
+  })
+}
+
+fn refresh_refused(reason: Str) -> CommandResult {
+  CommandResult { exit_code: 1, stderr: "yearbook: the refresh is refused: {reason}\n" }
+}
+
+test "pages are only refreshed from the master that they came from" with scenarios {
+  with_book(() => {
+    _ = output_of("build script other")
+    write_file("backup", read_file_bytes("book") else panic("it was built"))
+    _ = output_of("edit book add-picture 2 a.jpg")
+    take_home("home", "2", "set-title 2 Football")
+    before = ["book", "home"].map(name => read_file_bytes(name))
+    expect run_command("refresh other home") == refresh_refused("these pages are from another book")
+    expect run_command("refresh backup home") == refresh_refused(
+      "this master is an older or separate copy of the one that these pages came from"
+    )
+    expect run_command("refresh home book") == mistake("book: it isn't a checkout")
+    expect run_command("refresh book book") == mistake("book: it isn't a checkout")
+    expect run_command("refresh home home") == mistake("home: it isn't a master")
+    expect run_command("refresh script home") == mistake("script: it isn't a yearbook file")
+    expect ["book", "home"].map(name => read_file_bytes(name)) == before
+  })
+}
+
+test "a refreshed checkout and a copy from before change the book once" with scenarios {
+  with_checkout(() => {
+    _ = output_of("edit home add-picture 2 goal.jpg")
+    write_file("spare", read_file_bytes("home") else panic("it was saved"))
+    _ = output_of("edit book add-picture 1 crest.png")
+    _ = output_of("refresh book home")
+    (first, second) = each(("home", "spare"), ("spare", "home"))
+    _ = output_of("return book {first}")
+    before = read_file_bytes("book")
+    expect run_command("return book {second}")
+      == refused("these pages were returned before, and edited since. Check them out again")
+    for name in [first, second] {
+      expect run_command("refresh book {name}")
+        == refresh_refused("these pages have already changed the book. Check them out again")
+    }
+
+    expect read_file_bytes("book") == before
+  })
+}
+
 // Runs a test's commands once two students have each added a box to `season`, on their own pages.
 fn with_two_students(scene: fn()) {
   with_book(() => {

@@ -9,6 +9,7 @@ import ./promises {
   both_chose_new_style, has_no_conflict, is_renumbered, keeps_other_pages, keeps_texts, keeps_work,
   takes_no_other_text, text_of, texts_agree,
 }
+import ./refresh { Refreshed }
 import ./restyle { Sources }
 
 pub data Master {
@@ -26,6 +27,7 @@ pub table Refusal | reason: Str {
   other_book      | "these pages are from another book"
   older_copy      | "this master is an older or separate copy of the one that these pages came from"
   spent           | "these pages were returned before, and edited since. Check them out again"
+  returned        | "these pages have already changed the book. Check them out again"
 }
 
 // Says what's wrong with a master that doesn't hold together.
@@ -124,8 +126,7 @@ pub fn Master.take_back(edit self, checkout: Checkout) -> Returned {
   claim identical(self, old self) or @returned.has(checkout.id)
   claim every id, _ in old @returned { @returned.has(id) }
 
-  if checkout.book_id != @book_id { fail Refusal.other_book }
-  if not checkout.could_be_from(@layout) { fail Refusal.older_copy }
+  @check_origin(checkout)
 
   checksum = crc.crc32(0, bytes.encode(checkout.work))
   if @returned.get(checkout.id) is some(earlier) {
@@ -148,4 +149,18 @@ pub fn Master.take_back(edit self, checkout: Checkout) -> Returned {
   @style_sources = merged.sources
   @returned[checkout.id] = checksum
   :changed(merged.notes)
+}
+
+pub fn Master.refresh(self, checkout: Checkout) -> Refreshed {
+  // Both were checked as they were read.
+  proved require holds_together(@layout), is_home_work(checkout.base, checkout.work)
+
+  @check_origin(checkout)
+  if @returned.has(checkout.id) { fail Refusal.returned }
+  refresh.redo(@layout, @style_sources, checkout)
+}
+
+fn Master.check_origin(self, checkout: Checkout) {
+  if checkout.book_id != @book_id { fail Refusal.other_book }
+  if not checkout.could_be_from(@layout) { fail Refusal.older_copy }
 }

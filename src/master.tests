@@ -3,8 +3,10 @@
 import sim
 import ./edit_syntax
 import ./edits
+import ./listing
 import ./merge { Conflicts }
 import ./model { Model }
+import ./refresh { Unsettled }
 import ./samples { edited, sample }
 
 // Returns a random edit. It picks among the things that exist, so that most edits are accepted, and
@@ -93,7 +95,28 @@ fn return_and_judge(edit master: Master, checkout: Checkout) {
   expect master == after
 }
 
-fn play_rounds(next_edit: fn(Layout, Int) -> Text) {
+// Returns the refreshed checkout, or the old one if it has conflicts.
+fn refresh_and_judge(master: Master, checkout: Checkout) -> Checkout {
+  model = Model.new(master, checkout)
+  refreshed = master.refresh(checkout) catch Unsettled(unsettled) {
+    model.judge_refused(Conflicts { found: unsettled.found })
+    return checkout
+  }
+
+  fresh = refreshed.checkout
+  model.judge_refreshed(fresh)
+  expect master.refresh(fresh) == Refreshed { checkout: fresh, notes: [] }
+
+  // Every page ends up as it would have without the refresh.
+  var direct = copy master, after = copy master
+  _ = direct.take_back(checkout)
+  _ = after.take_back(fresh)
+  pages = master.layout.pages.keys()
+  expect listing.pages(after.layout, pages) == listing.pages(direct.layout, pages)
+  fresh
+}
+
+fn play_rounds(next_edit: fn(Layout, Int) -> Text, has_refreshes: Bool = false) {
   var master = Master { book_id: uuid.nil, layout: sample() }
   var students = [some_checkout(master, 0), some_checkout(master, 1)]
   for step in 2..60 {
@@ -102,6 +125,7 @@ fn play_rounds(next_edit: fn(Layout, Int) -> Text) {
       0 => try_edit(edit master.layout, "add-page {master.layout.pages.size + 1} New")
       1..=4 => try_edit(edit master.layout, next_edit(master.layout, step))
       5..=15 => try_edit(edit checkout.work, next_edit(checkout.work, step))
+      16..=18 if has_refreshes => checkout = refresh_and_judge(master, checkout)
       else => {
         return_and_judge(edit master, checkout)
         checkout = some_checkout(master, step)
@@ -118,6 +142,14 @@ test "returns agree with the model when everybody changes styles" (_run: u32) {
 
 test "returns agree with the model when everybody wants the same story names" (_run: u32) {
   play_rounds((_, step) => some_story_edit(step))
+}
+
+test "every refresh agrees with the model" (_run: u32) {
+  play_rounds(some_edit, has_refreshes: true)
+}
+
+test "refreshes agree with the model when everybody wants the same story names" (_run: u32) {
+  play_rounds((_, step) => some_story_edit(step), has_refreshes: true)
 }
 
 test "a style that was added at home isn't taken for the master's copy of its name" {

@@ -64,7 +64,6 @@ pub fn fit(master: Layout, take sources: Sources, base: Layout, work: Layout) ->
   home = renumbered.home
   proof renumber.renumbered_fits(base, master, work, home)
   proof renumber.hides_no_conflict(base, master, work, home)
-  proof chains_line_up(base, master, home)
   proof if has_no_conflict(base, master, work) and not both_chose_new_style(base, master, work) {
     renumber.adds_no_conflict(base, master, work, home)
   }
@@ -72,14 +71,7 @@ pub fn fit(master: Layout, take sources: Sources, base: Layout, work: Layout) ->
   found = conflicts.find(base, master, home)
   if not found.is_empty() { fail Conflicts { found } }
 
-  var book = Layout {
-    pages: merge_titles(base.pages, master.pages, home.pages),
-    styles: with_new_styles(master.styles, home.styles),
-    stories: merge_stories(base.stories, master.stories, home.stories),
-    pictures: merge_pictures(base.pictures, master.pictures, home.pictures),
-    next_number: home.next_number,
-  }
-
+  var book = combine(base, master, home)
   spec merged = book
   restyle.follow_pages(edit book.stories, base, master, sources)
   style_notes = restyle.reconcile(edit book, edit sources, base, home.styles)
@@ -88,6 +80,21 @@ pub fn fit(master: Layout, take sources: Sources, base: Layout, work: Layout) ->
   proof numbers_stay_unique(base, master, home, merged, book)
   notes = renumbered.notes + style_notes + side_effects.find(master, home, book)
   Merged { book, sources, notes }
+}
+
+// Returns the book with all of home's work but its changes to styles. `home` is renumbered. If
+// there is a conflict, a removal in a story wins, and otherwise home does.
+pub fn combine(base: Layout, master: Layout, home: Layout) -> Layout {
+  proved require holds_together(master), fits_beside(base, master, home)
+
+  proof chains_line_up(base, master, home)
+  Layout {
+    pages: merge_titles(base.pages, master.pages, home.pages),
+    styles: with_new_styles(master.styles, home.styles),
+    stories: merge_stories(base.stories, master.stories, home.stories),
+    pictures: merge_pictures(base.pictures, master.pictures, home.pictures),
+    next_number: home.next_number,
+  }
 }
 
 fn with_new_styles(master: Styles, home: Styles) -> Styles {

@@ -1,4 +1,5 @@
-// A plain model of a return, written from NOTES.md. It calls none of the code that merges.
+// A plain model of a return and a refresh, written from NOTES.md. It calls none of the code that
+// merges.
 import bytes
 import ./checkout { Checkout }
 import ./layout { Layout, Story, TextBox }
@@ -227,6 +228,35 @@ pub fn Model.judge_accepted(self, master: Master, notes: [Text]) {
   for box in after.boxes().filter(box => @base.pages.has(box.page)) {
     style = if wished.has(box.style) { box.style } else { sources[box.style] }
     expect style == merged[("box {box.number}", "style")]
+  }
+}
+
+// The refreshed checkout is a new checkout of the book, with home's work done again on it.
+pub fn Model.judge_refreshed(self, fresh: Checkout) {
+  Checkout { base, work, .. } = fresh
+  expect @contested().is_empty() and fresh.flaw() is none
+  expect base.styles == @before.styles and base.next_number == @before.next_number
+  expect base.pages == @before.pages.filter((page, _) => @base.pages.has(page))
+  expect base.pictures == @before.pictures.filter((_, picture) => @base.pages.has(picture.page))
+  expect base.stories.all((name, story) => @before.stories.get(name) == story)
+
+  merged = @merged_facts()
+  held = @before.stories.filter((name, story) => {
+    @home.stories.has(name) or story.chain.any(box => @base.pages.has(box.page))
+  })
+
+  expect work.stories.keys().filter(name => @before.stories.has(name))
+    == held.keys().filter(name => merged.has(("story {name}", "text")))
+
+  // What the checkout doesn't hold is as the book has it.
+  (was, now) = (facts(base), facts(work))
+  expect now.all((key, value) => merged.get(key) == value)
+  expect merged.filter((key, _) => not now.has(key))
+    == facts(@before).filter((key, _) => not was.has(key))
+  expect work.styles == @wished_styles() and work.next_number == @home.next_number
+  for name, story in work.stories {
+    expect_same_order(story.chain, @before.stories.get(name)?.chain else [])
+    expect_same_order(story.chain, @home.stories.get(name)?.chain else [])
   }
 }
 

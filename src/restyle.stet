@@ -41,8 +41,7 @@ pub fn reconcile(
 
   wishes = find_wishes(base.styles, book.styles, home, sources)
   (returning, staying) = styles_in_use(book.stories, base.pages)
-  edited = home.keys().filter(name => wishes.has(name) or not base.styles.has(name))
-  wanted = with_ancestors(book.styles, returning.union(Set.of(edited)))
+  wanted = with_ancestors(book.styles, returning.union(edited_at_home(base.styles, home, wishes)))
   protected = with_ancestors(book.styles, staying)
 
   outcome = grant(book.styles, wishes, wanted, protected)
@@ -53,6 +52,21 @@ pub fn reconcile(
 
   disputes = wishes.filter((name, _) => wanted.has(name)).values().flat_map(wish => wish.disputes)
   disputes + describe_copies(book, base.pages, outcome.copies)
+}
+
+// Makes home's changes to each style that a return would change or copy, and copies none. That
+// alters other pages too, so `book` is only fit to have the pages lifted out of it again.
+pub fn keep_pending(edit book: Layout, sources: Sources, base: Layout, home: Styles) {
+  wishes = find_wishes(base.styles, book.styles, home, sources)
+  (returning, _) = styles_in_use(book.stories, base.pages)
+  wanted = with_ancestors(book.styles, returning.union(edited_at_home(base.styles, home, wishes)))
+  for name, wish in wishes {
+    if wanted.has(name) { book.styles[name].settings = wish.settings }
+  }
+}
+
+fn edited_at_home(base: Styles, home: Styles, wishes: Map<Text, Wish>) -> Set<Text> {
+  Set.of(home.keys().filter(name => wishes.has(name) or not base.has(name)))
 }
 
 fn describe_copies(book: Layout, pages: Map<Int, Text>, copies: Map<Text, Text>) -> List<Text> {
