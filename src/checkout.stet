@@ -4,10 +4,21 @@ import ./layout {
   Layout, TextBox, box_at, box_in, chain_of, found_by_number, holds_together, numbers_are_unique,
   uses_of,
 }
+import ./styles { Property }
+
+// The styles' properties that a refresh found changed in both places. Its `base` has the master's
+// values for them, so it can't show that those are new.
+pub type Disputed = Set<(Text, Property)>
 
 // `base` is the pages as they left the master, and `work` is the copy that's edited. A return
 // compares both with the master, to tell who changed what.
-pub data Checkout { id: Uuid, book_id: Uuid, base: Layout, work: Layout }
+pub data Checkout {
+  id: Uuid,
+  book_id: Uuid,
+  base: Layout,
+  work: Layout,
+  disputed: Disputed = Set(),
+}
 
 pub fn Checkout.new(id: Uuid, book_id: Uuid, book: Layout, pages: [Int]) -> Checkout {
   claim result.work == result.base

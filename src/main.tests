@@ -449,6 +449,43 @@ test "a refresh brings the master's changes home, and renumbers home's additions
   })
 }
 
+// Runs a test's commands once `home` has been refreshed, after each place gave `caption` a size.
+fn with_disputed_size(scene: fn()) {
+  with_checkout(() => {
+    _ = output_of("edit book set-style caption size=9 color=red")
+    _ = output_of("edit home set-style caption size=7")
+    expect output_of("refresh book home") == "refreshed page 2"
+    expect output_of("show home").contains("style caption from body size=7 color=red\n")
+    scene()
+  })
+}
+
+test "a property that both places changed is reported by the return after a refresh"
+    with scenarios {
+  with_disputed_size(() => {
+    // Even the size that it had at the first checkout is a change now.
+    size = each(7, 6, 8)
+    _ = output_of("edit home set-style caption size={size}")
+    if each(false, true) { _ = output_of("refresh book home") }
+    expect output_of("return book home") == """
+      returned page 2
+      conflict: style caption's size is 9 in the master and {size} at home, so both are kept
+      style caption stays as it is, and the returned pages have their own version, caption-2
+      """
+    expect output_of("show book").contains(
+      "style caption from body size=9 color=red\nstyle caption-2 from body size={size} color=red\n"
+    )
+  })
+}
+
+test "a disputed property is settled once home takes the master's value" with scenarios {
+  with_disputed_size(() => {
+    _ = output_of("edit home set-style caption size=9")
+    _ = output_of("edit book set-style caption size={each(9, 10)}")
+    expect output_of("return book home") == "returned page 2, which changed nothing"
+  })
+}
+
 fn refresh_refused(reason: Str) -> CommandResult {
   CommandResult { exit_code: 1, stderr: "yearbook: the refresh is refused: {reason}\n" }
 }

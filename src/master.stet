@@ -134,7 +134,7 @@ pub fn Master.take_back(edit self, checkout: Checkout) -> Returned {
     return :repeated
   }
 
-  merged = merge.fit(@layout, @style_sources, checkout.base, checkout.work)
+  merged = merge.fit(@layout, @style_sources, checkout.base, checkout.work, checkout.disputed)
   if merged.book == @layout {
     prove every home: Layout {
       if keeps_work(base, before, home, merged.book) { keeps_work(base, before, home, before) }

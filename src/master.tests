@@ -107,13 +107,17 @@ fn refresh_and_judge(master: Master, checkout: Checkout) -> Checkout {
   model.judge_refreshed(fresh)
   expect master.refresh(fresh) == Refreshed { checkout: fresh, notes: [] }
 
-  // Every page ends up as it would have without the refresh.
+  // Every page ends up as it would have without the refresh, and the same styles are disputed.
   var direct = copy master, after = copy master
-  _ = direct.take_back(checkout)
-  _ = after.take_back(fresh)
+  expect style_conflicts(direct.take_back(checkout)) == style_conflicts(after.take_back(fresh))
   pages = master.layout.pages.keys()
   expect listing.pages(after.layout, pages) == listing.pages(direct.layout, pages)
   fresh
+}
+
+fn style_conflicts(outcome: Returned) -> List<Text> {
+  :changed(notes) = outcome else return []
+  notes.filter(note => note.starts_with("conflict:")).sorted()
 }
 
 fn play_rounds(next_edit: fn(Layout, Int) -> Text, has_refreshes: Bool = false) {
@@ -146,6 +150,10 @@ test "returns agree with the model when everybody wants the same story names" (_
 
 test "every refresh agrees with the model" (_run: u32) {
   play_rounds(some_edit, has_refreshes: true)
+}
+
+test "refreshes agree with the model when everybody changes styles" (_run: u32) {
+  play_rounds((layout, _) => some_style_edit(layout), has_refreshes: true)
 }
 
 test "refreshes agree with the model when everybody wants the same story names" (_run: u32) {
@@ -234,6 +242,23 @@ test "a new box keeps the style of the box that it was added beside, in any orde
         styles = Map.of(master.layout.boxes(), box => (box.capacity, box.style))
         expect styles[77] == styles[11] and styles[88] == styles[10]
       }
+    }
+  }
+}
+
+test "style changes stay pending through a refresh before or after each of two other returns" {
+  book = edited(sample(), each("", "restyle-box 4 caption"))
+  at_home = "{style_changes[each(0..style_changes.size)]}\nadd-box season 2 1 body"
+  for first in style_changes {
+    for second in style_changes {
+      var master = Master { book_id: uuid.nil, layout: book }
+      var checkout = taken_home(book, 2, [2], at_home)
+      for student, script in [first, second] {
+        _ = master.take_back(taken_home(book, student, [2], script))
+        checkout = refresh_and_judge(master, checkout)
+      }
+
+      return_and_judge(edit master, checkout)
     }
   }
 }

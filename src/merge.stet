@@ -2,7 +2,7 @@
 part proofs/merge
 
 import ./chains
-import ./checkout { is_allowed_at_home, is_home_work, is_later_state }
+import ./checkout { Disputed, is_allowed_at_home, is_home_work, is_later_state }
 import ./conflicts { Conflict }
 import ./layout {
   Layout, Picture, Story, TextBox, box_at, box_in, boxes_off, chain_of, found_by_number,
@@ -24,7 +24,13 @@ pub data Merged { book: Layout, sources: Sources, notes: List<Text> }
 pub data Conflicts { found: List<Conflict> }
 
 // `base` is the pages as they were checked out, and `work` is what they've become at home.
-pub fn fit(master: Layout, take sources: Sources, base: Layout, work: Layout) -> Merged {
+pub fn fit(
+  master: Layout,
+  take sources: Sources,
+  base: Layout,
+  work: Layout,
+  disputed: Disputed = Set(),
+) -> Merged {
   proved require holds_together(master), is_home_work(base, work), is_later_state(base, master)
 
   // Untouched pages change nothing, whatever has happened to the master.
@@ -74,7 +80,7 @@ pub fn fit(master: Layout, take sources: Sources, base: Layout, work: Layout) ->
   var book = combine(base, master, home)
   spec merged = book
   restyle.follow_pages(edit book.stories, base, master, sources)
-  style_notes = restyle.reconcile(edit book, edit sources, base, home.styles)
+  style_notes = restyle.reconcile(edit book, edit sources, base, home.styles, disputed)
   proof other_pages_are_kept(base, master, home, merged, book)
   proof work_is_kept(base, master, home, merged, book)
   proof numbers_stay_unique(base, master, home, merged, book)

@@ -1,7 +1,7 @@
 // A plain model of a return and a refresh, written from NOTES.md. It calls none of the code that
 // merges.
 import bytes
-import ./checkout { Checkout }
+import ./checkout { Checkout, Disputed }
 import ./layout { Layout, Story, TextBox }
 import ./master { Master }
 import ./merge { Conflicts }
@@ -10,8 +10,14 @@ import ./styles { Property, Settings, Style, Styles }
 
 // The book before the return, the pages as they left it, and the pages as they've become, with the
 // numbers and names that they should have in the book. `sources` is what each copied style came
-// from.
-pub data Model { before: Layout, base: Layout, home: Layout, sources: Map<Text, Text> }
+// from, and `disputed` is what both places had changed at the last refresh.
+pub data Model {
+  before: Layout,
+  base: Layout,
+  home: Layout,
+  sources: Map<Text, Text>,
+  disputed: Disputed,
+}
 
 pub fn Model.new(master: Master, checkout: Checkout) -> Model {
   before = master.layout
@@ -50,7 +56,7 @@ pub fn Model.new(master: Master, checkout: Checkout) -> Model {
     home.pictures[if number < base.next_number { number } else { number + shift }] = picture
   }
 
-  Model { before, base, home, sources: master.style_sources }
+  Model { before, base, home, sources: master.style_sources, disputed: checkout.disputed }
 }
 
 fn next_free(name: Str, taken: [Text]) -> Text {
@@ -372,7 +378,11 @@ fn Model.disputed_properties(self, name: Str) -> List<Property> {
   original = @original(name) else return []
   (was, mine) = (@base.styles[original].settings, @home.styles[original].settings)
   theirs = @before.styles[name].settings
-  Property.all.filter(it => all_differ(was.get(it), theirs.get(it), mine.get(it)))
+  Property.all.filter(it => {
+    is_pending = mine.get(it) != was.get(it) and mine.get(it) != theirs.get(it)
+    all_differ(was.get(it), theirs.get(it), mine.get(it))
+      or (is_pending and @disputed.has((original, it)))
+  })
 }
 
 fn Model.judge_styles(self, after: Styles, notes: [Text]) {

@@ -25,7 +25,7 @@ pub fn redo(master: Layout, sources: Sources, checkout: Checkout) -> Refreshed {
   proof renumber.renumbered_fits(base, master, work, home)
   var book = merge.combine(base, master, home)
   restyle.follow_pages(edit book.stories, base, master, sources)
-  restyle.keep_pending(edit book, sources, base, home.styles)
+  disputed = restyle.keep_pending(edit book, sources, base, home.styles, checkout.disputed)
 
   pages = base.pages.keys()
   held = Set.of(base.stories.keys() + home.stories.keys())
@@ -34,6 +34,7 @@ pub fn redo(master: Layout, sources: Sources, checkout: Checkout) -> Refreshed {
       ..checkout,
       base: lift(master, pages, held),
       work: lift(book, pages, held),
+      disputed,
     },
     notes: renumbered.notes,
   }

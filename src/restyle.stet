@@ -2,17 +2,18 @@
 //
 // A style that no other page depends on is changed where it is. Any other is copied, and the
 // returned pages move to the copy. So do the styles that they inherit through.
+import ./checkout { Disputed }
 import ./layout { Layout, Story, TextBox, by_number }
 import ./renumber { spare_name }
 import ./script { word }
 import ./styles {
   Property, Settings, Style, Styles, family_looks_alike, looks_alike, parents_come_first,
 }
-import ./three_way { clashes, pick }
+import ./three_way { pick }
 
 // What a style should become on the returned pages. There's a line in `disputes` for each property
 // to which the master gave a different new value.
-data Wish { settings: Settings, disputes: List<Text> }
+data Wish { settings: Settings, disputes: Map<Property, Text> }
 
 // `copies` has the name of each copy, by the name of its original.
 data Outcome { styles: Styles, copies: Map<Text, Text> }
@@ -26,6 +27,7 @@ pub fn reconcile(
   edit sources: Sources,
   base: Layout,
   home: Styles,
+  disputed: Disputed = Set(),
 ) -> List<Text> {
   // A box on a page that stayed is left alone, and its text looks as it did.
   claim keeps_other_boxes(old book.stories, book.stories, base.pages)
@@ -39,7 +41,7 @@ pub fn reconcile(
 
   claim every name, story in old book.stories { book.stories.get(name)?.text == story.text }
 
-  wishes = find_wishes(base.styles, book.styles, home, sources)
+  wishes = find_wishes(base.styles, book.styles, home, sources, disputed)
   (returning, staying) = styles_in_use(book.stories, base.pages)
   wanted = with_ancestors(book.styles, returning.union(edited_at_home(base.styles, home, wishes)))
   protected = with_ancestors(book.styles, staying)
@@ -50,19 +52,32 @@ pub fn reconcile(
   move_to_copies(edit book.stories, base.pages, outcome.copies)
   for name, copy_name in outcome.copies { sources[copy_name] = name }
 
-  disputes = wishes.filter((name, _) => wanted.has(name)).values().flat_map(wish => wish.disputes)
+  disputes =
+    wishes.filter((name, _) => wanted.has(name)).values().flat_map(wish => wish.disputes.values())
   disputes + describe_copies(book, base.pages, outcome.copies)
 }
 
 // Makes home's changes to each style that a return would change or copy, and copies none. That
-// alters other pages too, so `book` is only fit to have the pages lifted out of it again.
-pub fn keep_pending(edit book: Layout, sources: Sources, base: Layout, home: Styles) {
-  wishes = find_wishes(base.styles, book.styles, home, sources)
+// alters other pages too, so `book` is only fit to have the pages lifted out of it again. Returns
+// what the return will have to report.
+pub fn keep_pending(
+  edit book: Layout,
+  sources: Sources,
+  base: Layout,
+  home: Styles,
+  disputed: Disputed,
+) -> Disputed {
+  wishes = find_wishes(base.styles, book.styles, home, sources, disputed)
   (returning, _) = styles_in_use(book.stories, base.pages)
   wanted = with_ancestors(book.styles, returning.union(edited_at_home(base.styles, home, wishes)))
+  var still_disputed = Disputed()
   for name, wish in wishes {
-    if wanted.has(name) { book.styles[name].settings = wish.settings }
+    if not wanted.has(name) { continue }
+    book.styles[name].settings = wish.settings
+    for property, _ in wish.disputes { still_disputed.add((name, property)) }
   }
+
+  still_disputed
 }
 
 fn edited_at_home(base: Styles, home: Styles, wishes: Map<Text, Wish>) -> Set<Text> {
@@ -86,7 +101,13 @@ fn describe_copies(book: Layout, pages: Map<Int, Text>, copies: Map<Text, Text>)
 // Returns a wish for each style that was changed at home, unless the master has that change too.
 // Another return may have moved these pages to a copy of it meanwhile, so each such copy gets a
 // wish too.
-fn find_wishes(base: Styles, master: Styles, home: Styles, sources: Sources) -> Map<Text, Wish> {
+fn find_wishes(
+  base: Styles,
+  master: Styles,
+  home: Styles,
+  sources: Sources,
+  disputed: Disputed,
+) -> Map<Text, Wish> {
   var wishes = Map<Text, Wish>()
   for name, original in names_at_checkout(base, sources) {
     was = base[original]
@@ -94,7 +115,11 @@ fn find_wishes(base: Styles, master: Styles, home: Styles, sources: Sources) -> 
     mine = home[original].settings
     settings = merge_settings(was.settings, theirs, mine)
     if settings != theirs {
-      wishes[name] = Wish { settings, disputes: disputes_in(name, was.settings, theirs, mine) }
+      earlier = Property.all.filter(property => disputed.has((original, property)))
+      wishes[name] = Wish {
+        settings,
+        disputes: disputes_in(name, was.settings, theirs, mine, earlier),
+      }
     }
   }
 
@@ -284,13 +309,23 @@ fn merge_settings(base: Settings, master: Settings, home: Settings) -> Settings 
   merged
 }
 
-fn disputes_in(name: Str, base: Settings, master: Settings, home: Settings) -> List<Text> {
-  Property.all.filter_map(property => {
-    theirs = master.get(property)
-    mine = home.get(property)
-    if not clashes(base.get(property), theirs, mine) { return none }
+// The master had already changed the properties in `earlier` when the checkout was refreshed.
+fn disputes_in(
+  name: Str,
+  base: Settings,
+  master: Settings,
+  home: Settings,
+  earlier: [Property],
+) -> Map<Property, Text> {
+  var lines = Map<Property, Text>()
+  for property in Property.all {
+    (was, theirs, mine) = (base.get(property), master.get(property), home.get(property))
+    master_changed_it = theirs != was or earlier.has(property)
+    if not master_changed_it or mine == was or mine == theirs { continue }
     values =
       "{theirs.map(word) else "unset"} in the master and {mine.map(word) else "unset"} at home"
-    "conflict: style {word(name)}'s {property.name} is {values}, so both are kept"
-  })
+    lines[property] = "conflict: style {word(name)}'s {property.name} is {values}, so both are kept"
+  }
+
+  lines
 }
