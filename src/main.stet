@@ -5,6 +5,7 @@ import printf
 import system
 import uuid { Uuid }
 import ./checkout { Checkout }
+import ./choices { BadChoice }
 import ./document { BadFile, Document }
 import ./edit_syntax
 import ./edits { BadEdit }
@@ -13,8 +14,8 @@ import ./listing
 import ./master { Master, Refusal }
 import ./merge { Conflicts }
 import ./page_list { BadPages }
-import ./refresh { Unsettled }
 import ./script { word }
+import ./settle { Unsettled }
 
 // Every save goes through `create` or `update`, which check the document and write it whole.
 claim never uses files except [load, read_script, create, update]
@@ -28,7 +29,7 @@ type Command =
   | change(file: cli.File, words: cli.Rest)  // make one edit. With no words, list the edits
   | apply(file: cli.File, script: cli.FileOrDash)  // make all of a script's edits, or none
   | checkout(master: cli.File, pages: Text, out: cli.File)  // copy pages to a file to take home
-  | refresh(master: cli.File, checkout: cli.File)  // bring a checkout up to date
+  | refresh(master: cli.File, checkout: cli.File, choices: List<cli.AnyText>)  // update a checkout
   | give_back(master: cli.File, checkout: cli.File)  // fit checked-out pages back into the master
 
 Command is cli.Cli {
@@ -144,13 +145,14 @@ fn check_out(master_file: cli.File, chosen: Str, out: cli.File) {
   Console.print("checked out {page_list.describe(pages)} to {word(out.text())}")
 }
 
-fn refresh_file(master_file: cli.File, file: cli.File) {
+fn refresh_file(master_file: cli.File, file: cli.File, words: [Text]) {
+  chosen = choices.parse(words)
   update(file, (edit contents) => {
     if edit contents is not :checkout(checkout) { fail wrong_kind(file, "checkout") }
 
     // The master is read in the checkout's turn, so that it's no older than an earlier refresh saw.
     :master(master) = load(master_file) else fail wrong_kind(master_file, "master")
-    refreshed = master.refresh(checkout)
+    refreshed = master.refresh(checkout, chosen)
     checkout = refreshed.checkout
     ["refreshed {page_list.describe(checkout.base.pages.keys())}"]
       + refreshed.notes
@@ -181,7 +183,7 @@ fn run(command: Command) {
     :change(file, words) => edit_once(file, words.texts())
     :apply(file, script_file) => apply_script(file, script_file)
     :checkout(master, pages, out) => check_out(master, pages, out)
-    :refresh(master, checkout) => refresh_file(master, checkout)
+    :refresh(master, checkout, words) => refresh_file(master, checkout, words.map(it => it.text()))
     :give_back(master, checkout) => give_back(master, checkout)
   }
 }
@@ -198,18 +200,19 @@ fn main() -> u8 {
     return match e {
       Conflicts(conflicts) => {
         print(conflicts.found.map(conflict => conflict.text()))
-        stop(1, "the return is refused. Edit either file so that they agree, and try again")
+        stop(1, "the return is refused. Settle these with `yearbook refresh`, and try again")
       }
       Unsettled(conflicts) => {
         print(conflicts.found.map(conflict => conflict.text()))
-        stop(1, "the refresh is refused")
+        stop(1, "the refresh is refused. Each of these needs a choice, such as: title 2 home")
       }
       Refusal(refusal) => {
-        action = if command is :refresh(_, _) { "refresh" } else { "return" }
+        action = if command is :refresh(_, _, _) { "refresh" } else { "return" }
         stop(1, "the {action} is refused: {refusal.reason}")
       }
       Failure(failure) => stop(2, failure.message)
       BadEdit(failure) => stop(2, failure.message)
+      BadChoice(failure) => stop(2, failure.message)
       BadPages(failure) => stop(2, failure.message)
       io.Error(failure) => stop(2, "{failure.unquoted()}")
     }

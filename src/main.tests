@@ -248,7 +248,7 @@ test "a story that changed in both places is refused, until they agree" with sce
           master: "Our team"
           home:   "Champions"\n
         """,
-      stderr: "yearbook: the return is refused. Edit either file so that they agree, and try again\n",
+      stderr: "yearbook: the return is refused. Settle these with `yearbook refresh`, and try again\n",
     }
 
     expect read_file_bytes("book") == before
@@ -483,6 +483,30 @@ test "a disputed property is settled once home takes the master's value" with sc
     _ = output_of("edit home set-style caption size=9")
     _ = output_of("edit book set-style caption size={each(9, 10)}")
     expect output_of("return book home") == "returned page 2, which changed nothing"
+  })
+}
+
+test "a refresh needs a choice for each conflict, and saves nothing until then" with scenarios {
+  with_book(() => {
+    _ = output_of("apply book -", "add-story -a Old\nadd-box -a 2 3 body")
+    take_home("home", "2", "set-text -a Bo\nset-title 2 B")
+    _ = output_of("apply book -", "set-text -a Ann\nset-title 2 A")
+    before = read_file_bytes("home")
+    story = "conflict: story -a changed in both places\n  master: \"Ann\"\n  home:   \"Bo\"\n"
+    title = "conflict: page 2's title changed in both places\n  master: \"A\"\n  home:   \"B\"\n"
+    unsettled = run_command("refresh book home story -a home")
+    expect unsettled.exit_code == 1 and unsettled.stdout == title
+    expect run_command("refresh book home").stdout == story + title
+    expect run_command("refresh book home title 2 both")
+      == mistake("expected master or home, not both")
+    expect run_command("refresh book home title 1 home")
+      == mistake("there's no conflict over title 1")
+    expect read_file_bytes("home") == before
+
+    expect output_of("refresh book home title 2 master story -a home")
+      == "refreshed page 2\n{story}  kept:   home\n{title}  kept:   master"
+    expect output_of("return book home") == "returned page 2"
+    expect output_of("story book -- -a") == "Bo"
   })
 }
 

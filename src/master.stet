@@ -3,6 +3,7 @@ import bytes { Bytes }
 import crc
 import uuid { Uuid }
 import ./checkout { Checkout, is_home_work, is_later_state }
+import ./choices { Choices }
 import ./layout { Layout, has_every_page, holds_together, numbers_are_unique }
 import ./merge { Conflicts }
 import ./promises {
@@ -151,13 +152,13 @@ pub fn Master.take_back(edit self, checkout: Checkout) -> Returned {
   :changed(merged.notes)
 }
 
-pub fn Master.refresh(self, checkout: Checkout) -> Refreshed {
+pub fn Master.refresh(self, checkout: Checkout, choices: Choices) -> Refreshed {
   // Both were checked as they were read.
   proved require holds_together(@layout), is_home_work(checkout.base, checkout.work)
 
   @check_origin(checkout)
   if @returned.has(checkout.id) { fail Refusal.returned }
-  refresh.redo(@layout, @style_sources, checkout)
+  refresh.redo(@layout, @style_sources, checkout, choices)
 }
 
 fn Master.check_origin(self, checkout: Checkout) {

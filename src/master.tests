@@ -6,8 +6,8 @@ import ./edits
 import ./listing
 import ./merge { Conflicts }
 import ./model { Model }
-import ./refresh { Unsettled }
 import ./samples { edited, sample }
+import ./settle { Unsettled }
 
 // Returns a random edit. It picks among the things that exist, so that most edits are accepted, and
 // among a few new names, so that both places often take the same one.
@@ -98,14 +98,14 @@ fn return_and_judge(edit master: Master, checkout: Checkout) {
 // Returns the refreshed checkout, or the old one if it has conflicts.
 fn refresh_and_judge(master: Master, checkout: Checkout) -> Checkout {
   model = Model.new(master, checkout)
-  refreshed = master.refresh(checkout) catch Unsettled(unsettled) {
+  refreshed = master.refresh(checkout, Choices()) catch Unsettled(unsettled) {
     model.judge_refused(Conflicts { found: unsettled.found })
     return checkout
   }
 
   fresh = refreshed.checkout
   model.judge_refreshed(fresh)
-  expect master.refresh(fresh) == Refreshed { checkout: fresh, notes: [] }
+  expect master.refresh(fresh, Choices()) == Refreshed { checkout: fresh, notes: [] }
 
   // Every page ends up as it would have without the refresh, and the same styles are disputed.
   var direct = copy master, after = copy master

@@ -1,30 +1,33 @@
 // Checks a checkout's pages out again, and does home's work again on them.
 import ./checkout { Checkout, is_home_work, is_later_state, lift }
+import ./choices { Choices, subject_of }
 import ./conflicts { Conflict }
 import ./layout { Layout, holds_together }
 import ./merge
 import ./renumber
 import ./restyle { Sources }
+import ./settle
 
-// `notes` tells the user of each new number and name.
+// `notes` tells the user of each conflict that was settled, and each new number and name.
 pub data Refreshed { checkout: Checkout, notes: List<Text> }
 
-pub data Unsettled { found: List<Conflict> }
+pub fn redo(master: Layout, sources: Sources, checkout: Checkout, choices: Choices) -> Refreshed {
+  proved require holds_together(master), is_later_state(checkout.base, master)
 
-pub fn redo(master: Layout, sources: Sources, checkout: Checkout) -> Refreshed {
-  proved require holds_together(master), is_home_work(checkout.base, checkout.work)
-  proved require is_later_state(checkout.base, master)
+  changing_styles = restyle.changed_at_home(checkout.base.styles, checkout.work.styles, sources)
+  found = find_conflicts(master, checkout, changing_styles)
+  var settled = copy checkout
+  settle.apply(edit settled, master, found, choices)
+  if settled.flaw() is some(flaw) { panic("settling spoiled the checkout: {flaw}") }
 
-  Checkout { base, work, .. } = checkout
-  changing_styles = restyle.changed_at_home(base.styles, work.styles, sources)
+  Checkout { base, work, .. } = settled
   renumbered = renumber.for_return(base, master, work, changing_styles)
   home = renumbered.home
-  found = conflicts.find(base, master, home)
-  if not found.is_empty() { fail Unsettled { found } }
-
   proof renumber.renumbered_fits(base, master, work, home)
   var book = merge.combine(base, master, home)
-  restyle.follow_pages(edit book.stories, base, master, sources)
+
+  // New boxes follow those that were really checked out, which `base` may no longer show.
+  restyle.follow_pages(edit book.stories, checkout.base, master, sources)
   disputed = restyle.keep_pending(edit book, sources, base, home.styles, checkout.disputed)
 
   pages = base.pages.keys()
@@ -36,6 +39,21 @@ pub fn redo(master: Layout, sources: Sources, checkout: Checkout) -> Refreshed {
       work: lift(book, pages, held),
       disputed,
     },
-    notes: renumbered.notes,
+    notes: found.map(conflict => describe(conflict, choices)) + renumbered.notes,
   }
+}
+
+fn find_conflicts(
+  master: Layout,
+  checkout: Checkout,
+  changing_styles: Set<Text>,
+) -> List<Conflict> {
+  proved require master.next_number >= checkout.base.next_number
+
+  renumbered = renumber.for_return(checkout.base, master, checkout.work, changing_styles)
+  conflicts.find(checkout.base, master, renumbered.home)
+}
+
+fn describe(conflict: Conflict, choices: Choices) -> Text {
+  "{conflict.text()}\n  kept:   {choices[subject_of(conflict)].name}"
 }
