@@ -510,6 +510,18 @@ test "a refresh needs a choice for each conflict, and saves nothing until then" 
   })
 }
 
+test "a box that home keeps follows its page to a copy of its style" with scenarios {
+  with_book(() => {
+    _ = output_of("edit book add-box team 2 1 body")
+    take_home("ann", "2", "set-style body size=12\nremove-box 3")
+    take_home("bo", "2", "resize-box 3 6")
+    _ = output_of("return book ann")
+    expect output_of("refresh book bo box 3 home").contains("  kept:   home\nbox 3 is now box 9\n")
+    expect output_of("show bo 2")
+      .contains("box 9: story season, 6/6, style body-2 font=Georgia size=12\n")
+  })
+}
+
 fn refresh_refused(reason: Str) -> CommandResult {
   CommandResult { exit_code: 1, stderr: "yearbook: the refresh is refused: {reason}\n" }
 }

@@ -15,13 +15,18 @@ pub fn redo(master: Layout, sources: Sources, checkout: Checkout, choices: Choic
   proved require holds_together(master), is_later_state(checkout.base, master)
 
   changing_styles = restyle.changed_at_home(checkout.base.styles, checkout.work.styles, sources)
-  found = find_conflicts(master, checkout, changing_styles)
   var settled = copy checkout
+  old_numbers =
+    settle.add_again(edit settled, find_conflicts(master, checkout, changing_styles), choices)
+
+  // A box that was added again conflicts with a story that the master replaced, as any new box
+  // does.
+  found = find_conflicts(master, settled, changing_styles)
   settle.apply(edit settled, master, found, choices)
   if settled.flaw() is some(flaw) { panic("settling spoiled the checkout: {flaw}") }
 
   Checkout { base, work, .. } = settled
-  renumbered = renumber.for_return(base, master, work, changing_styles)
+  renumbered = renumber.for_return(base, master, work, changing_styles, old_numbers)
   home = renumbered.home
   proof renumber.renumbered_fits(base, master, work, home)
   var book = merge.combine(base, master, home)

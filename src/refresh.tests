@@ -84,3 +84,56 @@ test "a mistaken choice is reported before a missing one" {
     found: [:title(2, "A", "B")],
   }
 }
+
+test "what the master removed and home keeps is numbered after home's other additions" {
+  refreshed = after(
+    "remove-picture 6\nremove-box 3\nremove-story team\nadd-picture 1 a.jpg",
+    "set-picture 6 b.jpg\nresize-box 3 1\nadd-box team 2 1 body\nadd-picture 2 c.jpg",
+    "picture 6 home story team home box 3 home",
+  )
+  work = refreshed.checkout.work
+  expect chain_numbers(work, "season") == [2, 11, 4] and chain_numbers(work, "team") == [12, 9]
+  expect work.pictures.map((number, picture) => "{number} {picture.file}")
+    == ["10 c.jpg", "13 b.jpg"]
+  expect refreshed.notes[3..] == [
+    "box 3 is now box 11",
+    "box 5 is now box 12",
+    "box 8 is now box 9",
+    "picture 9 is now picture 10",
+    "picture 6 is now picture 13",
+  ]
+}
+
+test "a story comes back with only its boxes on the checkout's pages" {
+  refreshed = after("remove-story season", "set-text season Won", "story season home")
+  expect refreshed.checkout.work.stories["season"].text == "Won"
+  expect chain_numbers(refreshed.checkout.work, "season") == [8]
+  expect refreshed.notes[1..] == ["box 3 is now box 8"]
+}
+
+test "a choice can't bring back what home never touched" {
+  (in_master, chosen) = each(
+    ("remove-story team", "story team home"),
+    ("remove-box 3", "box 3 home"),
+    ("remove-picture 6", "picture 6 home"),
+  )
+  expect after(in_master, "", chosen) fails BadChoice { .. }
+}
+
+test "a box that home keeps doesn't join a story that the master replaced, without a choice" {
+  replacing = "remove-story team\nadd-story team Chess"
+  expect after(replacing, "resize-box 5 9", "box 5 home") fails Unsettled {
+    found: [:story("team", "Chess", "The team")],
+  }
+
+  work = after(replacing, "resize-box 5 9", "box 5 home story team home").checkout.work
+  expect work.stories["team"].text == "The team" and chain_numbers(work, "team") == [8]
+  expect after(replacing, "resize-box 5 9", "box 5 master").checkout.work.stories["team"].text
+    == "Chess"
+}
+
+test "keeping a story's only old box doesn't count as replacing the story" {
+  refreshed =
+    after("remove-box 5\nadd-box team 2 1 body", "set-text team A\nresize-box 5 9", "box 5 home")
+  expect chain_numbers(refreshed.checkout.work, "team") == [8, 9]
+}

@@ -41,12 +41,14 @@ pub spec fn fits_beside(base: Layout, master: Layout, home: Layout) -> Bool {
     }
 }
 
-// `changing_styles` names the master's styles that home's changes will be made to.
+// `changing_styles` names the master's styles that home's changes will be made to. The notes
+// call an object that a refresh added again by its number in `old_numbers`.
 pub fn for_return(
   base: Layout,
   master: Layout,
   home: Layout,
   changing_styles: Set<Text>,
+  old_numbers: Map<Int, Int> = Map(),
 ) -> Renumbered {
   proved require master.next_number >= base.next_number
 
@@ -65,8 +67,8 @@ pub fn for_return(
   var notes = List<Text>()
   (styles, style_names) =
     rename_styles(base.styles, master.styles, home.styles, changing_styles, edit notes)
-  stories = move_stories(base, master, home.stories, style_names, edit notes)
-  pictures = move_pictures(base, master, home.pictures, edit notes)
+  stories = move_stories(base, master, home.stories, style_names, old_numbers, edit notes)
+  pictures = move_pictures(base, master, home.pictures, old_numbers, edit notes)
   next_number = new_number(home.next_number, base.next_number, master.next_number)
   Renumbered { home: Layout { pages: home.pages, styles, stories, pictures, next_number }, notes }
 }
@@ -104,6 +106,7 @@ fn move_stories(
   master: Layout,
   home: Map<Text, Story>,
   style_names: Map<Text, Text>,
+  old_numbers: Map<Int, Int>,
   edit notes: List<Text>,
 ) -> Map<Text, Story> {
   proved require every name, new_name in style_names {
@@ -140,7 +143,8 @@ fn move_stories(
     new_name: Text = if is_taken { spare_name(name, taken) } else { name }
     if is_taken { notes.push(renamed("story", name, new_name)) }
     taken.add(new_name)
-    fitted[new_name] = move_boxes(base, master, home.value_at(at), style_names, edit notes)
+    fitted[new_name] =
+      move_boxes(base, master, home.value_at(at), style_names, old_numbers, edit notes)
   }
 
   fitted
@@ -151,6 +155,7 @@ fn move_boxes(
   master: Layout,
   story: Story,
   style_names: Map<Text, Text>,
+  old_numbers: Map<Int, Int>,
   edit notes: List<Text>,
 ) -> Story {
   proved require every name, new_name in style_names {
@@ -161,7 +166,8 @@ fn move_boxes(
 
   chain = story.chain.map(box => {
     number = new_number(box.number, base.next_number, master.next_number)
-    if number != box.number { notes.push("box {box.number} is now box {number}") }
+    known_as = old_numbers.get(box.number) else box.number
+    if number != known_as { notes.push("box {known_as} is now box {number}") }
     TextBox { ..box, number, style: style_names[box.style] }
   })
 
@@ -172,6 +178,7 @@ fn move_pictures(
   base: Layout,
   master: Layout,
   home: Map<Int, Picture>,
+  old_numbers: Map<Int, Int>,
   edit notes: List<Text>,
 ) -> Map<Int, Picture> {
   proved require master.next_number >= base.next_number
@@ -190,9 +197,9 @@ fn move_pictures(
         and fitted.value_at(done) == home.value_at(done)
     }
 
-    old_number = home.key_at(at)
-    number = new_number(old_number, base.next_number, master.next_number)
-    if number != old_number { notes.push("picture {old_number} is now picture {number}") }
+    number = new_number(home.key_at(at), base.next_number, master.next_number)
+    known_as = old_numbers.get(home.key_at(at)) else home.key_at(at)
+    if number != known_as { notes.push("picture {known_as} is now picture {number}") }
     fitted[number] = home.value_at(at)
   }
 

@@ -10,6 +10,44 @@ import ./script { word }
 
 pub data Unsettled { found: List<Conflict> }
 
+// Adds a second of each box and picture that the master removed and a choice keeps, so that all the
+// rules for additions apply to it. The merge drops the first. Returns the old numbers, by the new.
+pub fn add_again(edit checkout: Checkout, found: [Conflict], choices: Choices) -> Map<Int, Int> {
+  kept = found
+    .filter(conflict => choices.get(subject_of(conflict)) == Side.home)
+    .flat_map(conflict => removed_objects(checkout, conflict))
+  edit work = checkout.work
+  var new_numbers = Map<Int, Int>()
+  for number in kept.sorted() {
+    new_numbers[number] = work.next_number
+    if work.pictures.get(number) is some(picture) { work.pictures[work.next_number] = picture }
+    work.next_number += 1
+  }
+
+  for _, edit story in work.stories {
+    story.chain = story.chain.flat_map(box => {
+      number = new_numbers.get(box.number) else return List.filled(1, box)
+      [box, TextBox { ..box, number }]
+    })
+  }
+
+  Map.of_pairs(new_numbers.map((old_number, number) => (number, old_number)))
+}
+
+// Returns the numbers of home's objects that the master's side of this conflict removed.
+fn removed_objects(checkout: Checkout, conflict: Conflict) -> List<Int> {
+  match conflict {
+    :box(number, none, _) | :picture(number, none, _) => [number]
+    :story(name, none, _) => {
+      checkout.work.stories[name].chain
+        .filter(box => box.number < checkout.base.next_number and checkout.base.pages.has(box.page))
+        .map(box => box.number)
+    }
+    else => []
+  }
+}
+
+// `add_again` has to come first.
 pub fn apply(edit checkout: Checkout, master: Layout, found: [Conflict], choices: Choices) {
   subjects = Set.of(found.map(subject_of))
   for subject, _ in choices {
@@ -27,17 +65,14 @@ pub fn apply(edit checkout: Checkout, master: Layout, found: [Conflict], choices
     }
 
     match (conflict, side) {
-      (:story(_, none, _) | :box(_, none, _) | :picture(_, none, _), :home) => {
-        unsettled.push(conflict)
-      }
       (:story(name, _, _), _) => settle_story(edit checkout, master, name, side)
       (:box(number, some(theirs), _), :master) => prefer_box(edit checkout, stories[number], theirs)
-      (:picture(number, _, _), :master) => {
+      // A picture that the master removed goes either way, since home's has been added again.
+      (:picture(number, _, _), :master) | (:picture(number, none, _), :home) => {
         checkout.work.pictures[number] = checkout.base.pictures[number]
       }
       (:title(page, _, _), :master) => checkout.work.pages[page] = checkout.base.pages[page]
-      (:box(_, none, _), :master)
-        | (:box(_, _, _) | :picture(_, _, _) | :title(_, _, _), :home) => {}
+      (:box(_, none, _), _) | (:box(_, _, _) | :picture(_, _, _) | :title(_, _, _), :home) => {}
     }
   }
 
@@ -54,11 +89,7 @@ fn stories_by_box(layout: Layout) -> Map<Int, Text> {
 }
 
 fn settle_story(edit checkout: Checkout, master: Layout, name: Text, side: Side) {
-  theirs = master.stories.get(name) else {
-    checkout.work.stories[name] = checkout.base.stories[name]
-    return
-  }
-
+  theirs = master.stories.get(name) else return settle_removed_story(edit checkout, name, side)
   if edit checkout.work.stories.get(name) is some(mine) {
     // Home's text has to win even where it's the old one, which the master replaced.
     checkout.base.stories[name].text = theirs.text
@@ -69,6 +100,16 @@ fn settle_story(edit checkout: Checkout, master: Layout, name: Text, side: Side)
     fail BadChoice {
       message: "story {word(name)} can't be removed, since it now has a box on page {box.page}",
     }
+  }
+}
+
+// A story that the master removed and home keeps is a new one, with just its new boxes.
+fn settle_removed_story(edit checkout: Checkout, name: Text, side: Side) {
+  if side == :master {
+    checkout.work.stories[name] = checkout.base.stories[name]
+  } else {
+    checkout.base.stories.retain((other, _) => other != name)
+    checkout.work.stories[name].chain.retain(box => box.number >= checkout.base.next_number)
   }
 }
 
