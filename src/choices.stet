@@ -3,7 +3,7 @@ import ./conflicts { Conflict }
 import ./script { word }
 
 pub type Subject = story(Text) | box(Int) | picture(Int) | title(Int)
-pub type Side = master | home
+pub type Side = master | home | both
 pub type Choices = Map<Subject, Side>
 
 pub data BadChoice { message: Text }
@@ -18,8 +18,7 @@ pub fn parse(words: [Text]) -> Choices {
       fail BadChoice { message: "{subject.text()} has two choices" }
     }
 
-    choices[subject] = Side.from_name(side)
-      else fail BadChoice { message: "expected master or home, not {word(side)}" }
+    choices[subject] = parse_side(subject, side)
   }
 
   choices
@@ -33,6 +32,13 @@ fn parse_subject(kind: Str, name: Str) -> Subject {
     "title" => :title(number(name))
     else => fail BadChoice { message: "expected story, box, picture or title, not {word(kind)}" }
   }
+}
+
+fn parse_side(subject: Subject, name: Str) -> Side {
+  is_story = subject is :story(_)
+  if Side.from_name(name) is some(side) and (is_story or side != :both) { return side }
+  expected = if is_story { "master, home or both" } else { "master or home" }
+  fail BadChoice { message: "expected {expected}, not {word(name)}" }
 }
 
 fn number(digits: Str) -> Int {

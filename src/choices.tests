@@ -15,6 +15,7 @@ test "a malformed or repeated choice is refused" {
     ("box two home", "expected a number, not two"),
     ("box -2 home", "expected a number, not -2"),
     ("box 2 mine", "expected master or home, not mine"),
+    ("story a mine", "expected master, home or both, not mine"),
     ("box 2 both", "expected master or home, not both"),
     ("box 2 home box 02 home", "box 2 has two choices"),
     ("story a home title 1 home story a master", "story a has two choices"),

@@ -27,7 +27,7 @@ pub fn fill(length: Size, chain: [TextBox]) -> Filling {
 
 pub spec fn joined(parts: [Str]) -> [u8] { parts.flat_map(part => part.bytes) }
 
-fn characters(text: Str) -> List<Str> {
+pub fn characters(text: Str) -> List<Str> {
   // Where one character ends is the library's choice, but none of the text is left out.
   claim joined(result) == text.bytes
 

@@ -522,6 +522,100 @@ test "a box that home keeps follows its page to a copy of its style" with scenar
   })
 }
 
+test "two students who each fixed a word of one story both keep their fix" with scenarios {
+  scenarios.run(main, autostart: false, () => {
+    write_file(
+      "book.txt",
+      """
+        add-style body font=Georgia size=10
+        add-page 1 Welcome
+        add-page 2 Soccer
+        add-story season "It rained all fall. We won the cup anyway."
+        add-box season 1 20 body
+        add-box season 2 25 body
+        add-picture 2 team.jpg
+        """,
+    )
+    expect output_of("build book.txt book.yb") == "built book.yb with pages 1-2"
+    expect output_of("checkout book.yb 2 bo.yb") == "checked out page 2 to bo.yb"
+    write_file(
+      "editor.txt",
+      """
+        set-text season "It poured all fall. We won the cup anyway."
+        set-title 2 "Varsity Soccer"
+        resize-box 2 15
+        remove-picture 3
+        add-picture 1 school.jpg
+        """,
+    )
+    expect output_of("apply book.yb editor.txt") == """
+      added picture 4 to page 1
+      overflow: story season has 7 characters too many
+      """
+    write_file(
+      "bo.txt",
+      """
+        set-text season "It rained all fall. We won the shield anyway."
+        set-title 2 Football
+        add-box season 2 8 body
+        set-picture 3 final.jpg
+        set-style body size=12
+        """,
+    )
+    expect output_of("apply bo.yb bo.txt") == "added box 4 to page 2"
+    unsettled = run_command("refresh book.yb bo.yb title 2 master")
+    expect unsettled.exit_code == 1
+    expect unsettled.stdout == """
+      conflict: story season changed in both places
+        master: "It poured all fall. We won the cup anyway."
+        home:   "It rained all fall. We won the shield anyway."
+      conflict: picture 3 changed in both places
+        master: removed
+        home:   "final.jpg"\n
+      """
+    expect output_of("refresh book.yb bo.yb title 2 master picture 3 home story season both") == """
+      refreshed page 2
+      conflict: story season changed in both places
+        master: "It poured all fall. We won the cup anyway."
+        home:   "It rained all fall. We won the shield anyway."
+        kept:   both
+      conflict: picture 3 changed in both places
+        master: removed
+        home:   "final.jpg"
+        kept:   home
+      conflict: page 2's title changed in both places
+        master: "Varsity Soccer"
+        home:   "Football"
+        kept:   master
+      box 4 is now box 5
+      picture 3 is now picture 6
+      overflow: story season has 2 characters too many
+      """
+    expect output_of("return book.yb bo.yb") == """
+      returned page 2
+      style body stays as it is, and the returned pages have their own version, body-2
+      overflow: story season has 2 characters too many
+      """
+    expect output_of("show book.yb") == """
+      master with pages 1-2
+      page 1 "Welcome"
+        box 1: story season, 20/20, style body font=Georgia size=10
+          "It poured all fall. "
+        picture 4: school.jpg
+      page 2 "Varsity Soccer"
+        box 2: story season, 15/15, style body-2 font=Georgia size=12
+          "We won the shie"
+        box 5: story season, 8/8, style body-2 font=Georgia size=12
+          "ld anywa"
+        picture 6: final.jpg
+      style body font=Georgia size=10
+      style body-2 font=Georgia size=12
+      story season: box 1 (page 1) > box 2 (page 2) > box 5 (page 2)
+      overflow: story season has 2 characters too many
+      """
+  })
+}
+
 fn refresh_refused(reason: Str) -> CommandResult {
   CommandResult { exit_code: 1, stderr: "yearbook: the refresh is refused: {reason}\n" }
 }

@@ -137,3 +137,15 @@ test "keeping a story's only old box doesn't count as replacing the story" {
     after("remove-box 5\nadd-box team 2 1 body", "set-text team A\nresize-box 5 9", "box 5 home")
   expect chain_numbers(refreshed.checkout.work, "team") == [8, 9]
 }
+
+test "both leaves a story unsettled unless it can make two changes to the text" {
+  (in_master, at_home) = each(
+    ("set-text team The", "set-text team Them"),
+    ("remove-story team", "set-text team Ours"),
+    ("set-text team Ours", "remove-story team"),
+    ("remove-box 5\nset-text team Ours", "add-box team 2 1 body"),
+  )
+  expect after(in_master, at_home, "story team both") fails Unsettled {
+    found: [:story("team", _, _)],
+  }
+}

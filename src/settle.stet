@@ -7,6 +7,7 @@ import ./choices { BadChoice, Choices, Side, subject_of }
 import ./conflicts { Conflict }
 import ./layout { Layout, TextBox }
 import ./script { word }
+import ./stretches
 
 pub data Unsettled { found: List<Conflict> }
 
@@ -65,6 +66,14 @@ pub fn apply(edit checkout: Checkout, master: Layout, found: [Conflict], choices
     }
 
     match (conflict, side) {
+      (:story(name, some(theirs), some(mine)), :both) => {
+        if stretches.combine(checkout.base.stories[name].text, theirs, mine) is some(text) {
+          choose_text(edit checkout, name, theirs, text)
+        } else {
+          unsettled.push(conflict)
+        }
+      }
+      (_, :both) => unsettled.push(conflict)
       (:story(name, _, _), _) => settle_story(edit checkout, master, name, side)
       (:box(number, some(theirs), _), :master) => prefer_box(edit checkout, stories[number], theirs)
       // A picture that the master removed goes either way, since home's has been added again.
@@ -90,10 +99,13 @@ fn stories_by_box(layout: Layout) -> Map<Int, Text> {
 
 fn settle_story(edit checkout: Checkout, master: Layout, name: Text, side: Side) {
   theirs = master.stories.get(name) else return settle_removed_story(edit checkout, name, side)
-  if edit checkout.work.stories.get(name) is some(mine) {
-    // Home's text has to win even where it's the old one, which the master replaced.
-    checkout.base.stories[name].text = theirs.text
-    if side == :master { mine.text = theirs.text }
+  if checkout.work.stories.get(name) is some(mine) {
+    choose_text(
+      edit checkout,
+      name,
+      theirs.text,
+      if side == :master { theirs.text } else { mine.text },
+    )
   } else if side == :master {
     checkout.base.stories.retain((other, _) => other != name)
   } else if theirs.chain.first_where(box => not checkout.base.pages.has(box.page)) is some(box) {
@@ -101,6 +113,12 @@ fn settle_story(edit checkout: Checkout, master: Layout, name: Text, side: Side)
       message: "story {word(name)} can't be removed, since it now has a box on page {box.page}",
     }
   }
+}
+
+// The chosen text has to win even if it's the old one, which the master replaced.
+fn choose_text(edit checkout: Checkout, name: Str, in_master: Str, chosen: Str) {
+  checkout.base.stories[name].text = in_master
+  checkout.work.stories[name].text = chosen
 }
 
 // A story that the master removed and home keeps is a new one, with just its new boxes.
