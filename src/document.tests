@@ -1,6 +1,8 @@
 import uuid
+import ./choices { Choices, Side, subject_of }
 import ./listing
 import ./samples { edited, sample }
+import ./settle { Unsettled }
 
 fn sample_master() -> Document { :master(Master { book_id: uuid.nil, layout: sample() }) }
 
@@ -52,7 +54,21 @@ fn mutants(document: Document) -> List<Document> {
   found
 }
 
-test "any files that pass the checks can be shown and returned, and the result can be saved" {
+fn expect_savable_refresh(master: Master, checkout: Checkout) {
+  for side in [Side.master, Side.home] {
+    var chosen = Choices()
+    _ = master.refresh(checkout, chosen) catch e {
+      if e is Unsettled(unsettled) {
+        for conflict in unsettled.found { chosen[subject_of(conflict)] = side }
+      }
+    }
+
+    refreshed = master.refresh(checkout, chosen) catch _ { continue }
+    expect encode(:checkout(refreshed.checkout)) succeeds
+  }
+}
+
+test "any files that pass the checks can be shown, refreshed and returned, and the result can be saved" {
   var home = Checkout.new(uuid.nil, uuid.nil, sample(), [2])
   home.work = edited(home.work, "set-style body size=7\nadd-style a from body\nadd-box team 2 1 a")
   pairs = mutants(sample_master()).map(book => (book, Document.checkout(home)))
@@ -62,6 +78,7 @@ test "any files that pass the checks can be shown and returned, and the result c
   for (book, pages) in pairs {
     expect not (listing.whole(book.layout()) + listing.whole(pages.layout())).is_empty()
     (:master(saved), :checkout(checkout)) = (book, pages) else continue
+    expect_savable_refresh(saved, checkout)
     var master = copy saved
     _ = master.take_back(checkout) catch _ { continue }
     expect encode(:master(master)) succeeds

@@ -1,6 +1,7 @@
 // Several students check pages out, edit them and return them in any order, while the master is
 // edited too. Each return is judged by the plain model in model.tests.
 import sim
+import ./choices { BadChoice, Side }
 import ./edit_syntax
 import ./edits
 import ./listing
@@ -95,24 +96,72 @@ fn return_and_judge(edit master: Master, checkout: Checkout) {
   expect master == after
 }
 
-// Returns the refreshed checkout, or the old one if it has conflicts.
-fn refresh_and_judge(master: Master, checkout: Checkout) -> Checkout {
-  model = Model.new(master, checkout)
-  refreshed = master.refresh(checkout, Choices()) catch Unsettled(unsettled) {
-    model.judge_refused(Conflicts { found: unsettled.found })
-    return checkout
+// Refreshes the checkout, with the side that `choose` gives for each conflict that's shown. Returns
+// the old checkout if that asks for what's impossible.
+fn refresh_and_judge(master: Master, checkout: Checkout, choose: fn() -> Side) -> Checkout {
+  var model = Model.new(master, checkout), chosen = Choices()
+  loop {
+    refreshed = master.refresh(checkout, chosen) catch e {
+      match e {
+        Unsettled(unsettled) => {
+          expect not model.has_impossible_choice()
+          model.judge_refused(Conflicts { found: unsettled.found })
+        }
+        BadChoice(_) => {
+          expect model.has_impossible_choice()
+          return checkout
+        }
+        Refusal(refusal) => fail refusal
+      }
+
+      subject = model.unsettled()[0]
+      model.sides[subject] = choose()
+      words: List<Text> = subject.replace("page", "title").words().map(part => "{part}")
+      for key, side in choices.parse(words + ["{model.sides[subject].name}"]) { chosen[key] = side }
+      continue
+    }
+
+    fresh = refreshed.checkout
+    model.judge_refreshed(fresh)
+    expect master.refresh(fresh, Choices()) == Refreshed { checkout: fresh, notes: [] }
+    if chosen.is_empty() { expect_same_return(master, checkout, refreshed) }
+    expect_return_as_shown(master, fresh)
+    return fresh
+  }
+}
+
+// Every page ends up as it would have without the refresh, and the same things are reported.
+fn expect_same_return(master: Master, checkout: Checkout, refreshed: Refreshed) {
+  var direct = copy master, after = copy master
+  outcome = direct.take_back(checkout)
+  expect style_conflicts(outcome) == style_conflicts(after.take_back(refreshed.checkout))
+  if outcome is :changed(notes) {
+    expect refreshed.notes == notes.filter(note => note.contains(" is now "))
   }
 
-  fresh = refreshed.checkout
-  model.judge_refreshed(fresh)
-  expect master.refresh(fresh, Choices()) == Refreshed { checkout: fresh, notes: [] }
-
-  // Every page ends up as it would have without the refresh, and the same styles are disputed.
-  var direct = copy master, after = copy master
-  expect style_conflicts(direct.take_back(checkout)) == style_conflicts(after.take_back(fresh))
   pages = master.layout.pages.keys()
   expect listing.pages(after.layout, pages) == listing.pages(direct.layout, pages)
-  fresh
+}
+
+// The return is accepted, and gives the pages the text and the look that they have at home.
+fn expect_return_as_shown(take master: Master, fresh: Checkout) {
+  _ = master.take_back(fresh)
+  pages = fresh.work.pages.keys()
+  expect as_printed(master.layout, pages) == as_printed(fresh.work, pages)
+}
+
+// Lists the pages without their styles' names, since a return may move them to copies.
+fn as_printed(layout: Layout, pages: [Int]) -> List<Text> {
+  listing.pages(layout, pages).map(line => {
+    (before, some(style)) = line.cut_text(", style ") else return line
+    before + style[style.find_in(style_end) else style.size..]
+  })
+}
+
+const style_end = ascii_set(" \n")
+
+fn some_side() -> Side {
+  if Sim.below(2) == 0 { :master } else { :home }
 }
 
 fn style_conflicts(outcome: Returned) -> List<Text> {
@@ -129,7 +178,7 @@ fn play_rounds(next_edit: fn(Layout, Int) -> Text, has_refreshes: Bool = false) 
       0 => try_edit(edit master.layout, "add-page {master.layout.pages.size + 1} New")
       1..=4 => try_edit(edit master.layout, next_edit(master.layout, step))
       5..=15 => try_edit(edit checkout.work, next_edit(checkout.work, step))
-      16..=18 if has_refreshes => checkout = refresh_and_judge(master, checkout)
+      16..=18 if has_refreshes => checkout = refresh_and_judge(master, checkout, some_side)
       else => {
         return_and_judge(edit master, checkout)
         checkout = some_checkout(master, step)
@@ -255,7 +304,7 @@ test "style changes stay pending through a refresh before or after each of two o
       var checkout = taken_home(book, 2, [2], at_home)
       for student, script in [first, second] {
         _ = master.take_back(taken_home(book, student, [2], script))
-        checkout = refresh_and_judge(master, checkout)
+        checkout = refresh_and_judge(master, checkout, some_side)
       }
 
       return_and_judge(edit master, checkout)
@@ -350,6 +399,15 @@ test "each pair of changes, one in each place, agrees with the model" {
   }
 }
 
+test "each pair of changes can be refreshed, whichever side is chosen" {
+  side: Side = each(:master, :home)
+  in_master = edited(sample(), changes[each(0..changes.size)])
+  master = Master { book_id: uuid.nil, layout: in_master }
+  for at_home in changes {
+    _ = refresh_and_judge(master, taken_home(sample(), 0, [2], at_home), () => side)
+  }
+}
+
 // Scripts for all that can become of `season`: of its text, of its old boxes, and with a new box.
 fn fates_of_season() -> List<Text> {
   var scripts: List<Text> = ["remove-story season"]
@@ -374,6 +432,17 @@ test "each pair of things that can become of a story, one in each place, agrees 
     checkout.work = edited(checkout.work, at_home)
     var master = Master { book_id: uuid.nil, layout: in_master }
     return_and_judge(edit master, checkout)
+  }
+}
+
+test "each pair of things that can become of a story can be refreshed" {
+  fates = fates_of_season()
+  master = Master { book_id: uuid.nil, layout: edited(sample(), fates[each(0..fates.size)]) }
+  pages: List<Int> = each([2], [1, 2, 3])
+  for at_home in fates {
+    var checkout = taken_home(sample(), 0, pages, "")
+    for line in at_home.lines() { try_edit(edit checkout.work, line) }
+    for side in [Side.master, Side.home] { _ = refresh_and_judge(master, checkout, () => side) }
   }
 }
 

@@ -2,6 +2,7 @@
 // merges.
 import bytes
 import ./checkout { Checkout, Disputed }
+import ./choices { Side }
 import ./layout { Layout, Story, TextBox }
 import ./master { Master }
 import ./merge { Conflicts }
@@ -10,13 +11,15 @@ import ./styles { Property, Settings, Style, Styles }
 
 // The book before the return, the pages as they left it, and the pages as they've become, with the
 // numbers and names that they should have in the book. `sources` is what each copied style came
-// from, and `disputed` is what both places had changed at the last refresh.
+// from, and `disputed` is what both places had changed at the last refresh. `sides` has a refresh's
+// choices, by subject.
 pub data Model {
   before: Layout,
   base: Layout,
   home: Layout,
   sources: Map<Text, Text>,
   disputed: Disputed,
+  sides: Map<Text, Side> = Map(),
 }
 
 pub fn Model.new(master: Master, checkout: Checkout) -> Model {
@@ -97,7 +100,84 @@ fn Model.merged_facts(self) -> Facts {
     merged[("box {box.number}", "style")] = @style_for_new(box)
   }
 
+  for subject, side in @sides { @settle(edit merged, subject, side) }
   merged
+}
+
+// The side wins just what's disputed: some of the subject's facts, or whether it's there at all.
+fn Model.settle(self, edit merged: Facts, subject: Str, side: Side) {
+  (was, theirs, mine) = (facts(@base), facts(@before), facts(@home))
+  winner = if side == :master { theirs } else { mine }
+  keys = was.keys().filter(key => key.0 == subject)
+  if theirs.has(keys[0]) and mine.has(keys[0]) {
+    for key in keys {
+      if key.1 == "text" or all_differ(was[key], theirs[key], mine[key]) {
+        merged[key] = winner[key]
+      }
+    }
+
+    return
+  }
+
+  parts = ["{subject}"] + [@base, @before, @home].flat_map(layout => boxes_of(layout, subject))
+  merged.retain((key, _) => not parts.has(key.0))
+  added_again = @added_again()
+  for key, value in winner.filter((key, _) => parts.has(key.0)) {
+    if side == :master or key.1 == "text" or not was.has(key) {
+      is_new_box = side == :home and key.1 == "style"
+      merged[key] = if is_new_box { @style_for_new(@box_at_home(key.0)) } else { value }
+    } else if added_again.get(key.0) is some(new_subject) {
+      merged[(new_subject, key.1)] = if key.1 == "style" {
+        @style_for_new(@box_at_home(key.0))
+      } else {
+        value
+      }
+    }
+  }
+}
+
+fn boxes_of(layout: Layout, subject: Str) -> List<Text> {
+  name = subject.strip_prefix("story ") else return []
+  (layout.stories.get(name)?.chain else []).map(box => "box {box.number}")
+}
+
+fn Model.box_at_home(self, subject: Str) -> TextBox {
+  @home.boxes().first_where(box => "box {box.number}" == subject) else panic("home has it")
+}
+
+// The new subject of each box and picture on the pages that the master removed and home keeps.
+fn Model.added_again(self) -> Map<Text, Text> {
+  kept = @sides.filter((_, side) => side == :home).keys().flat_map(subject => {
+    is_gone = not @before.stories.has(subject.trim_prefix("story "))
+    ["{subject}"] + if is_gone { boxes_of(@home, subject) } else { [] }
+  })
+
+  var subjects = Map<Text, Text>()
+  for number in 1..@base.next_number {
+    box = find_box(@home, number)
+    is_here = @home.pictures.has(number) or (box is some(it) and @base.pages.has(it.page))
+    is_gone = not @before.pictures.has(number) and find_box(@before, number) is none
+    kind = if box is none { "picture" } else { "box" }
+    if is_here and is_gone and kept.has("{kind} {number}") {
+      subjects["{kind} {number}"] = "{kind} {@home.next_number + subjects.size}"
+    }
+  }
+
+  subjects
+}
+
+// Whether a choice has home remove a story that has a box on another page.
+pub fn Model.has_impossible_choice(self) -> Bool {
+  @before.stories.any((name, story) => {
+    @sides.get("story {name}") == Side.home
+      and not @home.stories.has(name)
+      and story.chain.any(box => not @base.pages.has(box.page))
+  })
+}
+
+// The subjects that still need a choice.
+pub fn Model.unsettled(self) -> List<Text> {
+  @contested().keys().filter(subject => not @sides.has(subject))
 }
 
 // A new box takes the copy of its style that the book has given to all the boxes on its page that
@@ -121,7 +201,8 @@ fn Model.contested(self) -> Set<Text> {
   for name, story in @base.stories {
     (some(first), some(second)) = (@before.stories.get(name), @home.stories.get(name)) else continue
     if first.text == second.text { continue }
-    if (is_replaced(story, first) and has_new_box(story, second))
+    adds_again = boxes_of(@home, "story {name}").any(box => @sides.get(box) == Side.home)
+    if (is_replaced(story, first) and (has_new_box(story, second) or adds_again))
         or (is_replaced(story, second) and has_new_box(story, first)) {
       subjects.add("story {name}")
     }
@@ -176,7 +257,7 @@ pub fn Model.judge_refused(self, refusal: Conflicts) {
     }
   })
 
-  expect not subjects.is_empty() and subjects.sorted() == @contested().keys().sorted()
+  expect not subjects.is_empty() and subjects.sorted() == @unsettled().sorted()
 }
 
 fn find_box(layout: Layout, number: Int) -> TextBox? {
@@ -240,7 +321,7 @@ pub fn Model.judge_accepted(self, master: Master, notes: [Text]) {
 // The refreshed checkout is a new checkout of the book, with home's work done again on it.
 pub fn Model.judge_refreshed(self, fresh: Checkout) {
   Checkout { base, work, .. } = fresh
-  expect @contested().is_empty() and fresh.flaw() is none
+  expect @unsettled().is_empty() and not @has_impossible_choice() and fresh.flaw() is none
   expect base.styles == @before.styles and base.next_number == @before.next_number
   expect base.pages == @before.pages.filter((page, _) => @base.pages.has(page))
   expect base.pictures == @before.pictures.filter((_, picture) => @base.pages.has(picture.page))
@@ -259,7 +340,8 @@ pub fn Model.judge_refreshed(self, fresh: Checkout) {
   expect now.all((key, value) => merged.get(key) == value)
   expect merged.filter((key, _) => not now.has(key))
     == facts(@before).filter((key, _) => not was.has(key))
-  expect work.styles == @wished_styles() and work.next_number == @home.next_number
+  expect work.styles == @wished_styles()
+  expect work.next_number == @home.next_number + @added_again().size
   for name, story in work.stories {
     expect_same_order(story.chain, @before.stories.get(name)?.chain else [])
     expect_same_order(story.chain, @home.stories.get(name)?.chain else [])
@@ -321,8 +403,9 @@ fn Model.wished_styles(self) -> Styles {
     if not @base.styles.has(name) or wished[name] != @before.styles[name] { came_back.push(name) }
   }
 
-  for key, value in @merged_facts() {
-    if key.1 == "style" and @is_on_returned_page(key.0) { came_back.push(value) }
+  merged = @merged_facts()
+  for key, value in merged {
+    if key.1 == "style" and @base.pages.has(page_of(merged, key.0)) { came_back.push(value) }
   }
 
   for name in came_back.flat_map(name => lineage(wished, name)) {
@@ -332,10 +415,8 @@ fn Model.wished_styles(self) -> Styles {
   wished
 }
 
-fn Model.is_on_returned_page(self, subject: Str) -> Bool {
-  (@before.boxes() + @home.boxes()).any(
-    box => "box {box.number}" == subject and @base.pages.has(box.page)
-  )
+fn page_of(found: Facts, box: Text) -> Int {
+  found[(box, "size")].words().get(1)?.to_int() else panic("a box's size names its page")
 }
 
 // The checked-out style that the book's style is, or has since been copied from.
