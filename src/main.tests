@@ -686,10 +686,27 @@ test "two commands at once act as if one ran after the other" (
   with_two_students(() => check_concurrent(first.arguments, second.arguments))
 }
 
+test "a refresh and another command at once act as if one ran after the other" with scenarios {
+  set_time_limit(120s)
+  other = each("edit bo add-picture 2 goal.jpg", "refresh book bo", "return book ann")
+  with_two_students(() => {
+    _ = output_of("edit book add-picture 2 crest.png")
+    check_concurrent("refresh book bo", other)
+  })
+}
+
 test "whatever fails, the master is the old one or the new one" with scenarios {
   set_time_limit(120s)
   command = each("return book ann", "edit book set-text team Winners")
   with_two_students(() => check_all_or_nothing(command, reads: ["show book"]))
+}
+
+test "whatever fails in a refresh, the checkout is the old one or the new one" with scenarios {
+  set_time_limit(120s)
+  with_two_students(() => {
+    _ = output_of("apply book -", "set-text team Winners\nadd-picture 2 goal.jpg")
+    check_all_or_nothing("refresh book bo story team home", reads: ["show book", "show bo"])
+  })
 }
 
 test "story gives a pipe the exact text, and a terminal no control characters" with scenarios {

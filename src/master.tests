@@ -372,6 +372,7 @@ const changes: List<Text> = [
   "resize-box 5 2",
   "restyle-box 5 body",
   "restyle-box 5 heading",
+  "resize-box 5 3\nrestyle-box 5 heading",
   "remove-box 5",
   "add-picture 2 a.jpg",
   "set-picture 6 a.jpg",

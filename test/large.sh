@@ -34,6 +34,45 @@ awk 'BEGIN {
   for (page = 1; page <= 1000; page++) print "add-box t" page " " page " 1 s" page % 200
 }' | "$PROGRAM" apply late - > /dev/null
 
+# Another refreshes the other half of the book, and has 4,002 conflicts to settle.
+cp book rival
+"$PROGRAM" checkout rival 1001-2000 stale
+awk 'BEGIN {
+  print "append-text long !"
+  for (page = 1001; page <= 2000; page++) {
+    print "set-title " page " Home"
+    print "append-text t" page " !"
+    print "resize-box " page * 12 - 2 " 151"
+    print "set-picture " page * 12 " kept.jpg"
+  }
+  print "resize-box 23999 9"
+}' | "$PROGRAM" apply stale - > /dev/null
+awk -v text="$("$PROGRAM" story book long)" 'BEGIN {
+  print "set-text long \"Oh, " text "\""
+  for (page = 1001; page <= 2000; page++) {
+    print "set-title " page " Master"
+    print "set-text t" page " \"Oh, " text "\""
+    print "remove-box " page * 12 - 2
+    print "remove-picture " page * 12
+  }
+  print "resize-box 23999 2"
+}' | "$PROGRAM" apply rival - > /dev/null
+choices=$(awk 'BEGIN {
+  print "story long both box 23999 home"
+  for (page = 1001; page <= 2000; page++) {
+    print "title " page " master story t" page " both box " page * 12 - 2 " home"
+    print "picture " page * 12 " home"
+  }
+}')
+"$PROGRAM" refresh rival stale $choices > report
+test "$(grep -c '^  kept: ' report)" = 4002
+test "$(grep -c ' is now ' report)" = 2000
+"$PROGRAM" return rival stale > /dev/null
+"$PROGRAM" show stale 1001-2000 > refreshed
+"$PROGRAM" show rival 1001-2000 | cmp - refreshed
+test "$(grep -c '^    "Oh, Go Tigers' refreshed)" = 1000
+test "$(grep -c ': kept.jpg' refreshed)" = 1000
+
 # Eight more students add a picture each, and everybody returns at the same time.
 for student in 1 2 3 4 5 6 7 8; do
   "$PROGRAM" checkout book "$student" "home$student"
