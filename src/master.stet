@@ -7,8 +7,8 @@ import ./choices { Choices }
 import ./layout { Layout, has_every_page, holds_together, numbers_are_unique }
 import ./merge { Conflicts }
 import ./promises {
-  both_chose_new_style, has_no_conflict, is_renumbered, keeps_other_pages, keeps_texts, keeps_work,
-  takes_no_other_text, text_of, texts_agree,
+  both_chose_new_style, has_no_conflict, is_lifted_from, is_renumbered, keeps_other_pages,
+  keeps_texts, keeps_work, takes_no_other_text, text_of, texts_agree,
 }
 import ./refresh { Refreshed }
 import ./restyle { Sources }
@@ -156,9 +156,42 @@ pub fn Master.refresh(self, checkout: Checkout, choices: Choices) -> Refreshed {
   // Both were checked as they were read.
   proved require holds_together(@layout), is_home_work(checkout.base, checkout.work)
 
+  // Only pages from this book that haven't changed it can be refreshed.
+  claim if checkout.book_id != @book_id
+      or not is_later_state(checkout.base, @layout)
+      or @returned.has(checkout.id) {
+    fails Refusal(_)
+  }
+
+  // It's still the same checkout, so it can only change the book once.
+  claim if succeeds {
+    result.checkout.id == checkout.id and result.checkout.book_id == @book_id
+  }
+
+  claim if succeeds {
+    is_lifted_from(result.checkout.base, @layout, checkout.base.pages)
+  }
+
   @check_origin(checkout)
   if @returned.has(checkout.id) { fail Refusal.returned }
   refresh.redo(@layout, @style_sources, checkout, choices)
+}
+
+// States a rule about two commands: a return straight after a successful refresh is accepted. Each
+// `flaw` is the check that a file gets as it's read or saved.
+pub fn is_accepted_after_refresh(
+  take master: Master,
+  checkout: Checkout,
+  choices: Choices,
+) -> Bool {
+  claim result
+
+  if master.flaw() is not none or checkout.flaw() is not none { return true }
+  fresh = (master.refresh(checkout, choices).checkout) catch _ { return true }
+  if fresh.flaw() is not none { return true }
+  proof refresh.has_nothing_to_settle(master.layout, checkout.base.pages, fresh.base, fresh.work)
+  _ = master.take_back(fresh) catch _ { return false }
+  true
 }
 
 fn Master.check_origin(self, checkout: Checkout) {

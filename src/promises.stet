@@ -219,3 +219,21 @@ pub spec fn both_chose_new_style(base: Layout, before: Layout, work: Layout) -> 
     }
   }
 }
+
+// `base` is these pages as the book has them now: their titles and pictures, every style, and the
+// whole of each story that has a box on them. Any other story that it has is as in the book too.
+pub spec fn is_lifted_from(base: Layout, book: Layout, pages: Map<Int, Text>) -> Bool {
+  identical(base.styles, book.styles)
+    and base.next_number == book.next_number
+    and (every page: Int {
+      base.pages.get(page) == if pages.has(page) { book.pages.get(page) } else { none }
+    })
+    and (every number, picture in base.pictures { book.pictures.get(number) == picture })
+    and (every number, picture in book.pictures {
+      base.pictures.has(number) == pages.has(picture.page)
+    })
+    and (every name, story in base.stories { book.stories.get(name) == story })
+    and every name, story in book.stories {
+      if any box in story.chain { pages.has(box.page) } { base.stories.has(name) }
+    }
+}

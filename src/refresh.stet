@@ -2,8 +2,9 @@
 import ./checkout { Checkout, is_home_work, is_later_state, lift }
 import ./choices { Choices, subject_of }
 import ./conflicts { Conflict }
-import ./layout { Layout, holds_together }
+import ./layout { Layout, found_by_number, holds_together }
 import ./merge
+import ./promises { both_chose_new_style, has_no_conflict, is_lifted_from, stories_agree }
 import ./renumber
 import ./restyle { Sources }
 import ./settle
@@ -13,6 +14,12 @@ pub data Refreshed { checkout: Checkout, notes: List<Text> }
 
 pub fn redo(master: Layout, sources: Sources, checkout: Checkout, choices: Choices) -> Refreshed {
   proved require holds_together(master), is_later_state(checkout.base, master)
+
+  claim if succeeds {
+    result.checkout.id == checkout.id
+      and result.checkout.book_id == checkout.book_id
+      and is_lifted_from(result.checkout.base, master, checkout.base.pages)
+  }
 
   changing_styles = restyle.changed_at_home(checkout.base.styles, checkout.work.styles, sources)
   var settled = copy checkout
@@ -35,17 +42,23 @@ pub fn redo(master: Layout, sources: Sources, checkout: Checkout, choices: Choic
   restyle.follow_pages(edit book.stories, checkout.base, master, sources)
   disputed = restyle.keep_pending(edit book, sources, base, home.styles, checkout.disputed)
 
-  pages = base.pages.keys()
+  pages = checkout.base.pages
   held = Set.of(base.stories.keys() + home.stories.keys())
   Refreshed {
     checkout: Checkout {
       ..checkout,
-      base: lift(master, pages, held),
-      work: lift(book, pages, held),
+      base: lift_again(master, pages, held),
+      work: lift_again(book, pages, held),
       disputed,
     },
     notes: found.map(conflict => describe(conflict, choices)) + renumbered.notes,
   }
+}
+
+fn lift_again(book: Layout, pages: Map<Int, Text>, held: Set<Text>) -> Layout {
+  claim is_lifted_from(result, book, pages)
+
+  lift(book, pages.keys(), held)
 }
 
 fn find_conflicts(
@@ -61,4 +74,24 @@ fn find_conflicts(
 
 fn describe(conflict: Conflict, choices: Choices) -> Text {
   "{conflict.text()}\n  kept:   {choices[subject_of(conflict)].name}"
+}
+
+// The book hasn't changed since these pages left it, so nothing done at home can conflict.
+pub proof fn has_nothing_to_settle(
+  book: Layout,
+  pages: Map<Int, Text>,
+  base: Layout,
+  work: Layout,
+) {
+  require holds_together(book), holds_together(base), is_lifted_from(base, book, pages)
+
+  claim is_later_state(base, book)
+  claim has_no_conflict(base, book, work)
+  claim not both_chose_new_style(base, book, work)
+
+  prove every name, story in base.stories {
+    stories_agree(story, book.stories.get(name), work.stories.get(name))
+  } by {
+    found_by_number(story.chain)
+  }
 }
