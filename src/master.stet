@@ -8,7 +8,7 @@ import ./layout { Layout, has_every_page, holds_together, numbers_are_unique }
 import ./merge { Conflicts }
 import ./promises {
   both_chose_new_style, has_no_conflict, is_lifted_from, is_renumbered, keeps_other_pages,
-  keeps_texts, keeps_work, takes_no_other_text, text_of, texts_agree,
+  keeps_texts, keeps_work, keeps_writing, takes_no_other_text, text_of, texts_agree,
 }
 import ./refresh { Refreshed }
 import ./restyle { Sources }
@@ -170,6 +170,13 @@ pub fn Master.refresh(self, checkout: Checkout, choices: Choices) -> Refreshed {
 
   claim if succeeds {
     is_lifted_from(result.checkout.base, @layout, checkout.base.pages)
+  }
+
+  // No writing is lost from a story that wasn't given a choice.
+  claim every name: Text {
+    if succeeds and not choices.has(:story(name)) {
+      keeps_writing(checkout.base, @layout, checkout.work, result.checkout.work, name)
+    }
   }
 
   @check_origin(checkout)

@@ -237,3 +237,22 @@ pub spec fn is_lifted_from(base: Layout, book: Layout, pages: Map<Int, Text>) ->
       if any box in story.chain { pages.has(box.page) } { base.stories.has(name) }
     }
 }
+
+// If the story was checked out and both places still have it, `after` has the text of each place
+// that changed it, and otherwise the old one.
+pub spec fn keeps_writing(
+  base: Layout,
+  before: Layout,
+  work: Layout,
+  after: Layout,
+  name: Text,
+) -> Bool {
+  if base.stories.has(name) and before.stories.has(name) and work.stories.has(name) {
+    keeps_both(
+      text_of(base, name),
+      text_of(before, name),
+      text_of(work, name),
+      text_of(after, name),
+    )
+  }
+}

@@ -4,7 +4,10 @@ import ./choices { Choices, subject_of }
 import ./conflicts { Conflict }
 import ./layout { Layout, found_by_number, holds_together }
 import ./merge
-import ./promises { both_chose_new_style, has_no_conflict, is_lifted_from, stories_agree }
+import ./promises {
+  both_chose_new_style, has_no_conflict, agree, is_lifted_from, keeps_writing, stories_agree,
+  text_of,
+}
 import ./renumber
 import ./restyle { Sources }
 import ./settle
@@ -21,6 +24,12 @@ pub fn redo(master: Layout, sources: Sources, checkout: Checkout, choices: Choic
       and is_lifted_from(result.checkout.base, master, checkout.base.pages)
   }
 
+  claim every name: Text {
+    if succeeds and not choices.has(:story(name)) {
+      keeps_writing(checkout.base, master, checkout.work, result.checkout.work, name)
+    }
+  }
+
   changing_styles = restyle.changed_at_home(checkout.base.styles, checkout.work.styles, sources)
   var settled = copy checkout
   old_numbers =
@@ -33,6 +42,16 @@ pub fn redo(master: Layout, sources: Sources, checkout: Checkout, choices: Choic
   if settled.flaw() is some(flaw) { panic("settling spoiled the checkout: {flaw}") }
 
   Checkout { base, work, .. } = settled
+  prove every name, was in checkout.base.stories {
+    if not choices.has(:story(name)) {
+      text_of(base, name) == was.text
+        and text_of(work, name) == text_of(checkout.work, name)
+        and if text_of(master, name) is some(theirs) and text_of(work, name) is some(mine) {
+          agree(was.text, theirs, mine)
+        }
+    }
+  }
+
   renumbered = renumber.for_return(base, master, work, changing_styles, old_numbers)
   home = renumbered.home
   proof renumber.renumbered_fits(base, master, work, home)
@@ -41,6 +60,12 @@ pub fn redo(master: Layout, sources: Sources, checkout: Checkout, choices: Choic
   // New boxes follow those that were really checked out, which `base` may no longer show.
   restyle.follow_pages(edit book.stories, checkout.base, master, sources)
   disputed = restyle.keep_pending(edit book, sources, base, home.styles, checkout.disputed)
+
+  prove every name, was in base.stories {
+    if text_of(master, name) is some(theirs) and text_of(work, name) is some(mine) {
+      text_of(book, name) == if mine == was.text { theirs } else { mine }
+    }
+  }
 
   pages = checkout.base.pages
   held = Set.of(base.stories.keys() + home.stories.keys())
@@ -57,6 +82,7 @@ pub fn redo(master: Layout, sources: Sources, checkout: Checkout, choices: Choic
 
 fn lift_again(book: Layout, pages: Map<Int, Text>, held: Set<Text>) -> Layout {
   claim is_lifted_from(result, book, pages)
+  claim every name in held { text_of(result, name) == text_of(book, name) }
 
   lift(book, pages.keys(), held)
 }
@@ -67,6 +93,12 @@ fn find_conflicts(
   changing_styles: Set<Text>,
 ) -> List<Conflict> {
   proved require master.next_number >= checkout.base.next_number
+
+  claim every name, was in checkout.base.stories {
+    if text_of(master, name) is some(theirs) and text_of(checkout.work, name) is some(mine) {
+      agree(was.text, theirs, mine) or result.has(:story(name, theirs, mine))
+    }
+  }
 
   renumbered = renumber.for_return(checkout.base, master, checkout.work, changing_styles)
   conflicts.find(checkout.base, master, renumbered.home)

@@ -67,6 +67,8 @@ pub fn keep_pending(
   home: Styles,
   disputed: Disputed,
 ) -> Disputed {
+  claim identical(book.stories, old book.stories)
+
   wishes = find_wishes(base.styles, book.styles, home, sources, disputed)
   (returning, _) = styles_in_use(book.stories, base.pages)
   wanted = with_ancestors(book.styles, returning.union(edited_at_home(base.styles, home, wishes)))
@@ -152,6 +154,7 @@ pub fn follow_pages(
   sources: Sources,
 ) {
   claim keeps_other_boxes(old stories, stories, base.pages)
+  claim every name: Text { stories.get(name)?.text == (old stories).get(name)?.text }
 
   copies = copies_on_pages(base, master, sources)
   for _, edit story in stories {

@@ -6,6 +6,7 @@ import ./checkout { Checkout }
 import ./choices { BadChoice, Choices, Side, subject_of }
 import ./conflicts { Conflict }
 import ./layout { Layout, TextBox }
+import ./promises { text_of }
 import ./script { word }
 import ./stretches
 
@@ -14,6 +15,11 @@ pub data Unsettled { found: List<Conflict> }
 // Adds a second of each box and picture that the master removed and a choice keeps, so that all the
 // rules for additions apply to it. The merge drops the first. Returns the old numbers, by the new.
 pub fn add_again(edit checkout: Checkout, found: [Conflict], choices: Choices) -> Map<Int, Int> {
+  claim identical(checkout.base, old checkout.base)
+  claim every name: Text {
+    text_of(checkout.work, name) == text_of(old checkout.work, name)
+  }
+
   kept = found
     .filter(conflict => choices.get(subject_of(conflict)) == Side.home)
     .flat_map(conflict => removed_objects(checkout, conflict))
@@ -50,6 +56,15 @@ fn removed_objects(checkout: Checkout, conflict: Conflict) -> List<Int> {
 
 // `add_again` has to come first.
 pub fn apply(edit checkout: Checkout, master: Layout, found: [Conflict], choices: Choices) {
+  claim checkout.base.next_number == old checkout.base.next_number
+  claim if succeeds {
+    every conflict in found { choices.has(subject_of(conflict)) }
+  }
+
+  claim every name: Text {
+    choices.has(:story(name)) or has_same_texts(old checkout, checkout, name)
+  }
+
   subjects = Set.of(found.map(subject_of))
   for subject, _ in choices {
     if not subjects.has(subject) {
@@ -59,7 +74,14 @@ pub fn apply(edit checkout: Checkout, master: Layout, found: [Conflict], choices
 
   stories = stories_by_box(checkout.base)
   var unsettled = List<Conflict>()
-  for conflict in found {
+  for at, conflict in found {
+    invariant checkout.base.next_number == old checkout.base.next_number
+    invariant not unsettled.is_empty()
+      or every done in found[..at] { choices.has(subject_of(done)) }
+    invariant every name: Text {
+      choices.has(:story(name)) or has_same_texts(old checkout, checkout, name)
+    }
+
     side = choices.get(subject_of(conflict)) else {
       unsettled.push(conflict)
       continue
@@ -86,6 +108,11 @@ pub fn apply(edit checkout: Checkout, master: Layout, found: [Conflict], choices
   }
 
   if not unsettled.is_empty() { fail Unsettled { found: unsettled } }
+}
+
+spec fn has_same_texts(before: Checkout, after: Checkout, story: Text) -> Bool {
+  text_of(after.base, story) == text_of(before.base, story)
+    and text_of(after.work, story) == text_of(before.work, story)
 }
 
 fn stories_by_box(layout: Layout) -> Map<Int, Text> {
