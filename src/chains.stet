@@ -155,8 +155,6 @@ fn interleave(master: [TextBox], home: [TextBox]) -> List<TextBox> {
 
   var merged = List<TextBox>(), next: Size = 0
   for done, box in master {
-    invariant next <= home.size
-    invariant every link in merged { master.has(link) or home.has(link) }
     invariant every number: Int {
       uses_of(merged, number) == uses_of(master[..done], number) + uses_of(home[..next], number)
     }

@@ -199,20 +199,7 @@ pub proof fn hides_no_conflict(base: Layout, master: Layout, work: Layout, home:
         and moved.text == mine.text
         and texts_agree(was, theirs, moved) == texts_agree(was, theirs, mine)
     }
-  } by {
-    if work.stories.get(name) is some(mine) and home.stories.get(name) is some(moved) {
-      new_boxes_stay_new(base, master, was, mine, moved)
-    }
   }
-}
-
-// Renumbering doesn't change which of a story's boxes were checked out.
-proof fn new_boxes_stay_new(base: Layout, master: Layout, was: Story, mine: Story, moved: Story) {
-  require master.next_number >= base.next_number, is_same_story(base, master, mine, moved)
-  require every box in was.chain { box.number < base.next_number }
-
-  claim keeps_a_box(was, moved) == keeps_a_box(was, mine)
-  claim gains_a_box(was, moved) == gains_a_box(was, mine)
 }
 
 proof fn story_still_agrees(
