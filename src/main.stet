@@ -29,7 +29,8 @@ type Command =
   | change(file: cli.File, words: cli.Rest)  // make one edit. With no words, list the edits
   | apply(file: cli.File, script: cli.FileOrDash)  // make all of a script's edits, or none
   | checkout(master: cli.File, pages: Text, out: cli.File)  // copy pages to a file to take home
-  | refresh(master: cli.File, checkout: cli.File, choices: List<cli.AnyText>)  // update a checkout
+  // update a checkout. A choice is KIND NAME SIDE
+  | refresh(master: cli.File, checkout: cli.File, choices: List<cli.AnyText>)
   | give_back(master: cli.File, checkout: cli.File)  // fit checked-out pages back into the master
 
 Command is cli.Cli {
@@ -204,7 +205,7 @@ fn main() -> u8 {
       }
       Unsettled(conflicts) => {
         print(conflicts.found.map(conflict => conflict.text()))
-        stop(1, "the refresh is refused. Each of these needs a choice, such as: title 2 home")
+        stop(1, "the refresh is refused. Choose master or home for each, as in: title 2 home")
       }
       Refusal(refusal) => {
         action = if command is :refresh(_, _, _) { "refresh" } else { "return" }

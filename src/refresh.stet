@@ -5,7 +5,7 @@ import ./conflicts { Conflict }
 import ./layout { Layout, found_by_number, holds_together }
 import ./merge
 import ./promises {
-  both_chose_new_style, has_no_conflict, agree, is_lifted_from, keeps_writing, stories_agree,
+  agree, both_chose_new_style, has_no_conflict, is_lifted_from, keeps_writing, stories_agree,
   text_of,
 }
 import ./renumber
@@ -35,8 +35,7 @@ pub fn redo(master: Layout, sources: Sources, checkout: Checkout, choices: Choic
   old_numbers =
     settle.add_again(edit settled, find_conflicts(master, checkout, changing_styles), choices)
 
-  // A box that was added again conflicts with a story that the master replaced, as any new box
-  // does.
+  // Like any new box, one that was added again conflicts with a story that the master replaced.
   found = find_conflicts(master, settled, changing_styles)
   settle.apply(edit settled, master, found, choices)
   if settled.flaw() is some(flaw) { panic("settling spoiled the checkout: {flaw}") }

@@ -127,12 +127,8 @@ fn stories_by_box(layout: Layout) -> Map<Int, Text> {
 fn settle_story(edit checkout: Checkout, master: Layout, name: Text, side: Side) {
   theirs = master.stories.get(name) else return settle_removed_story(edit checkout, name, side)
   if checkout.work.stories.get(name) is some(mine) {
-    choose_text(
-      edit checkout,
-      name,
-      theirs.text,
-      if side == :master { theirs.text } else { mine.text },
-    )
+    text = if side == :master { theirs.text } else { mine.text }
+    choose_text(edit checkout, name, theirs.text, text)
   } else if side == :master {
     checkout.base.stories.retain((other, _) => other != name)
   } else if theirs.chain.first_where(box => not checkout.base.pages.has(box.page)) is some(box) {
