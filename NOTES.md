@@ -80,9 +80,9 @@
   combine as in a return, and home's additions get the numbers and names that a return would give.
 - A refreshed checkout also holds any story that it had and neither place removed. A story that home
   removed and `master` kept is held only if it has a box on the pages.
-- A refresh copies no style. Home's changes are made to the checkout's styles, and to the copies that
-  its pages have moved to. A property that both places changed keeps home's value there, and the
-  return reports it and keeps both, unless the two agree by then or home has taken the master's.
+- A refresh copies no style. Home's changes are made to the checkout's styles, and to the copies
+  that its pages have moved to. A property that both places changed keeps home's value there, and
+  the return reports it and keeps both, unless the two agree by then or home has taken the master's.
 - Each conflict that would refuse a return needs a choice in a refresh. The chosen side wins only
   what's disputed. A story that home removed and `master` keeps has all of the master's boxes.
 - What the master removed and `home` keeps counts as added at home. Such boxes and pictures are
