@@ -1,9 +1,11 @@
 # Notes
 
 ## Open questions about the spec
-- `home` can keep a box that the master removed from a story which it replaced. That box counts as
-  added, so rule 7 applies. Today the story then becomes a conflict that needs a choice too, though
-  a return wouldn't have shown it. Should the box's choice be refused instead?
+- What should a fold mean for pages that are checked out? Today they still come back, and home's
+  changes to a style reach only the boxes that had it at home, so a return can copy a style that was
+  just folded. Should those changes reach all the returned boxes that now share the style instead?
+- The very first saved format didn't record which styles are copies. Today a copy that was made then
+  counts as added, and isn't folded into its original. Should `fold` guess from its name?
 
 ## Rules that must always hold
 1. Returning untouched pages leaves the book's contents exactly as they were.
@@ -21,13 +23,17 @@
 9. With no conflict, refreshing and then returning gives every page the same content and look as
    returning alone would.
 10. A return straight after a successful refresh is accepted.
+11. Folding changes no box's text or look.
+12. Straight after a fold, there's nothing to fold.
+13. Pages that were checked out before a fold can still be returned and refreshed.
 
 ## Other rules
 - A character is what a reader would count as one, such as a letter with its accent. Spaces and line
   breaks count, and a box may end in the middle of a word.
 - A style belongs to a box, so a story can look different from page to page.
-- Pages are numbered from 1, and are only added at the end of the master. Pages and styles are never
-  removed, a style's parent never changes by an edit, and a box or picture stays on its page.
+- Pages are numbered from 1, and are only added at the end of the master. Pages are never removed,
+  and styles only by `fold`. A style's parent never changes by an edit, and a box or picture stays
+  on its page.
 - A picture is only a file's name. That file is never opened or copied.
 - Removing a box keeps the story's text, even if no box is left. Removing a story removes its boxes.
 - A checkout doesn't change or lock the master, so two students may take the same page.
@@ -80,9 +86,12 @@
   combine as in a return, and home's additions get the numbers and names that a return would give.
 - A refreshed checkout also holds any story that it had and neither place removed. A story that home
   removed and `master` kept is held only if it has a box on the pages.
-- A refresh copies no style. Home's changes are made to the checkout's styles, and to the copies
-  that its pages have moved to. A property that both places changed keeps home's value there, and
-  the return reports it and keeps both, unless the two agree by then or home has taken the master's.
+- A refresh makes home's changes to the checkout's styles, and to the copies that its pages have
+  moved to. A property that both places changed keeps home's value there, and the return reports it
+  and keeps both, unless the two agree by then or home has taken the master's.
+- A refresh copies a style only to keep apart what a fold joined and home made different, with the
+  styles that inherit from it. It reports those copies and their conflicts as a return would. They
+  then count as added at home, but stay in their families.
 - Each conflict that would refuse a return needs a choice in a refresh. The chosen side wins only
   what's disputed. A story that home removed and `master` keeps has all of the master's boxes.
 - What the master removed and `home` keeps counts as added at home. Such boxes and pictures are
@@ -90,6 +99,7 @@
   only its boxes on the checkout's pages.
 - A box that home removed and `master` keeps is placed among home's new boxes as if the master had
   added it.
+- When `home` keeps a box of a story that the master replaced, the story needs a choice too.
 - `home` can't remove a story that now has a box on another page.
 - `both` makes both changes to a story's text if a space or a line break lies between their
   stretches, which are measured in whole characters. A tab or a no-break space isn't enough.
@@ -97,6 +107,17 @@
   changed the book. A malformed or repeated choice is reported before any of those.
 - A refreshed checkout and a copy of it from before are one checkout. Once either has changed the
   book, returning the other is refused as an edited one is, unless they hold just the same.
+- `fold` compares settings as they're written, so size 10 isn't size 10.0.
+- A folded style's name is free again. A later style of that name is another style, even to a
+  checkout that has the old one.
+- To a checkout from before a fold, a folded style is the one that it was folded into. A box that
+  only the fold moved hasn't changed, and a copy that was folded still counts as a copy.
+- Home's changes to one of the styles that a fold joined reach the boxes and styles that had it at
+  home, by the usual rules. Where that makes them differ again, each version gets its own copy.
+- A box or a style that only the master gave such a joined style gets home's changes to the first of
+  them that the pages use at home, starting with the one that remains, which is also the fallback.
+- A backup from before a fold takes pages from after it, unless they know of a style that has reused
+  a folded name.
 - On a terminal, `story` shows a mark in place of each control code other than a tab or a line
   break. A pipe or a file gets the text as it is.
 - `build` and `checkout` never replace a file.
