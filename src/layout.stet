@@ -1,6 +1,6 @@
 // The contents of a book, or of the pages that were lifted out of one.
 import bytes { Bytes }
-import ./styles { Styles }
+import ./styles { Names, Styles, name_in }
 
 pub type Capacity = Int where it >= 1
 
@@ -29,6 +29,14 @@ pub fn by_number(boxes: [TextBox]) -> Map<Int, TextBox> {
 }
 
 pub fn Layout.boxes(self) -> List<TextBox> { @stories.values().flat_map(story => story.chain) }
+
+pub fn with_styles_renamed(take stories: Map<Text, Story>, names: Names) -> Map<Text, Story> {
+  for _, edit story in stories {
+    for edit box in story.chain { box.style = name_in(names, box.style) }
+  }
+
+  stories
+}
 
 // How many of the chain's boxes have this number.
 pub spec fn uses_of(chain: [TextBox], number: Int) -> Int {

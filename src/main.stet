@@ -32,6 +32,7 @@ type Command =
   // update a checkout. A choice is KIND NAME SIDE
   | refresh(master: cli.File, checkout: cli.File, choices: List<cli.AnyText>)
   | give_back(master: cli.File, checkout: cli.File)  // fit checked-out pages back into the master
+  | fold(master: cli.File)                           // fold style copies that have become alike
 
 Command is cli.Cli {
   change as "edit"
@@ -176,6 +177,15 @@ fn give_back(master_file: cli.File, file: cli.File) {
   })
 }
 
+fn fold(file: cli.File) {
+  update(file, (edit contents) => {
+    if edit contents is not :master(master) { fail wrong_kind(file, "master") }
+    folded = master.fold()
+    if folded.is_empty() { return ["nothing to fold"] }
+    folded.map((name, into) => "folded {word(name)} into {word(into)}")
+  })
+}
+
 fn run(command: Command) {
   match command {
     :build(script_file, master) => build(script_file, master)
@@ -186,6 +196,7 @@ fn run(command: Command) {
     :checkout(master, pages, out) => check_out(master, pages, out)
     :refresh(master, checkout, words) => refresh_file(master, checkout, words.map(it => it.text()))
     :give_back(master, checkout) => give_back(master, checkout)
+    :fold(master) => fold(master)
   }
 }
 

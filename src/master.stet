@@ -4,6 +4,7 @@ import crc
 import uuid { Uuid }
 import ./checkout { Checkout, is_home_work, is_later_state }
 import ./choices { Choices }
+import ./folding
 import ./layout { Layout, has_every_page, holds_together, numbers_are_unique }
 import ./merge { Conflicts }
 import ./promises {
@@ -12,6 +13,7 @@ import ./promises {
 }
 import ./refresh { Refreshed }
 import ./restyle { Sources }
+import ./styles { Names }
 
 pub data Master {
   book_id: Uuid,
@@ -199,6 +201,17 @@ pub fn is_accepted_after_refresh(
   proof refresh.has_nothing_to_settle(master.layout, checkout.base.pages, fresh.base, fresh.work)
   _ = master.take_back(fresh) catch _ { return false }
   true
+}
+
+// Returns what each folded style was folded into, in order.
+pub fn Master.fold(edit self) -> Names {
+  folded = folding.fold(@layout, @style_sources)
+  if not folded.into.is_empty() {
+    @layout = folded.book
+    @style_sources = folded.sources
+  }
+
+  folded.into
 }
 
 fn Master.check_origin(self, checkout: Checkout) {

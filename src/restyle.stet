@@ -18,7 +18,8 @@ data Wish { settings: Settings, disputes: Map<Property, Text> }
 // `copies` has the name of each copy, by the name of its original.
 data Outcome { styles: Styles, copies: Map<Text, Text> }
 
-// For each copy that a return has made, the name of the style that it was copied from.
+// For each copy that a return has made, the name of the style that it was copied from. A fold
+// replaces that with the style that started its family.
 pub type Sources = Map<Text, Text>
 
 // `book` already has the returned boxes and home's new styles. Returns notes for the user.

@@ -35,6 +35,12 @@ pub data Style { parent: Text? = none, settings: Settings = Map() }
 // Styles by name. A parent comes before its children, so no style can inherit from itself.
 pub type Styles = Map<Text, Style>
 
+// Another style's name for each of some styles.
+pub type Names = Map<Text, Text>
+
+// A style that isn't listed stands for itself.
+pub fn name_in(names: Names, name: Text) -> Text { names.get(name) else name }
+
 pub fn parents_come_first(styles: Styles) -> Bool {
   claim if result {
     every _, style in styles {
