@@ -5,6 +5,7 @@ import uuid { Uuid }
 import ./checkout { Checkout, is_home_work, is_later_state }
 import ./choices { Choices }
 import ./folding
+import ./home_styles { HomeStyles }
 import ./layout { Layout, has_every_page, holds_together, numbers_are_unique }
 import ./merge { Conflicts }
 import ./promises {
@@ -137,7 +138,8 @@ pub fn Master.take_back(edit self, checkout: Checkout) -> Returned {
     return :repeated
   }
 
-  merged = merge.fit(@layout, @style_sources, checkout.base, checkout.work, checkout.disputed)
+  at_home = HomeStyles(@layout, @style_sources, checkout)
+  merged = merge.fit(@layout, @style_sources, checkout.base, checkout.work, at_home)
   if merged.book == @layout {
     prove every home: Layout {
       if keeps_work(base, before, home, merged.book) { keeps_work(base, before, home, before) }
@@ -183,7 +185,7 @@ pub fn Master.refresh(self, checkout: Checkout, choices: Choices) -> Refreshed {
 
   @check_origin(checkout)
   if @returned.has(checkout.id) { fail Refusal.returned }
-  refresh.redo(@layout, @style_sources, checkout, choices)
+  refresh.redo(@layout, checkout, HomeStyles(@layout, @style_sources, checkout), choices)
 }
 
 // States a rule about two commands: a return straight after a successful refresh is accepted. Each

@@ -2,8 +2,9 @@
 part proofs/merge
 
 import ./chains
-import ./checkout { Disputed, is_allowed_at_home, is_home_work, is_later_state }
+import ./checkout { is_allowed_at_home, is_home_work, is_later_state }
 import ./conflicts { Conflict }
+import ./home_styles { HomeStyles }
 import ./layout {
   Layout, Picture, Story, TextBox, box_at, box_in, boxes_off, chain_of, found_by_number,
   holds_together, numbers_are_unique, uses_of,
@@ -29,7 +30,7 @@ pub fn fit(
   take sources: Sources,
   base: Layout,
   work: Layout,
-  disputed: Disputed = Set(),
+  at_home: HomeStyles,
 ) -> Merged {
   proved require holds_together(master), is_home_work(base, work), is_later_state(base, master)
 
@@ -65,8 +66,7 @@ pub fn fit(
 
   if work == base { return Merged { book: master, sources, notes: [] } }
 
-  changing_styles = restyle.changed_at_home(base.styles, work.styles, sources)
-  renumbered = renumber.for_return(base, master, work, changing_styles)
+  renumbered = renumber.for_return(base, master, work, at_home.changing)
   home = renumbered.home
   proof renumber.renumbered_fits(base, master, work, home)
   proof renumber.hides_no_conflict(base, master, work, home)
@@ -79,8 +79,8 @@ pub fn fit(
 
   var book = combine(base, master, home)
   spec merged = book
-  restyle.follow_pages(edit book.stories, base, master, sources)
-  style_notes = restyle.reconcile(edit book, edit sources, base, home.styles, disputed)
+  restyle.follow_pages(edit book.stories, base, master, at_home)
+  style_notes = restyle.reconcile(edit book, edit sources, base, at_home)
   proof other_pages_are_kept(base, master, home, merged, book)
   proof work_is_kept(base, master, home, merged, book)
   proof numbers_stay_unique(base, master, home, merged, book)

@@ -4,8 +4,10 @@ import ./samples { chain_numbers, edited, sample }
 
 // Checks out page 2, applies a script in each place, and fits the page back in.
 fn after(in_master: Str, at_home: Str) -> Merged {
-  base = Checkout.new(uuid.nil, uuid.nil, sample(), [2]).base
-  fit(edited(sample(), in_master), Sources(), base, edited(base, at_home))
+  var checkout = Checkout.new(uuid.nil, uuid.nil, sample(), [2])
+  checkout.work = edited(checkout.work, at_home)
+  master = edited(sample(), in_master)
+  fit(master, Sources(), checkout.base, checkout.work, HomeStyles(master, Sources(), checkout))
 }
 
 const changes: List<Text> = [

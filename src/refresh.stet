@@ -2,6 +2,7 @@
 import ./checkout { Checkout, is_home_work, is_later_state, lift }
 import ./choices { Choices, subject_of }
 import ./conflicts { Conflict }
+import ./home_styles { HomeStyles }
 import ./layout { Layout, found_by_number, holds_together }
 import ./merge
 import ./promises {
@@ -9,13 +10,18 @@ import ./promises {
   text_of,
 }
 import ./renumber
-import ./restyle { Sources }
+import ./restyle
 import ./settle
 
 // `notes` tells the user of each conflict that was settled, and each new number and name.
 pub data Refreshed { checkout: Checkout, notes: List<Text> }
 
-pub fn redo(master: Layout, sources: Sources, checkout: Checkout, choices: Choices) -> Refreshed {
+pub fn redo(
+  master: Layout,
+  checkout: Checkout,
+  take at_home: HomeStyles,
+  choices: Choices,
+) -> Refreshed {
   proved require holds_together(master), is_later_state(checkout.base, master)
 
   claim if succeeds {
@@ -30,13 +36,12 @@ pub fn redo(master: Layout, sources: Sources, checkout: Checkout, choices: Choic
     }
   }
 
-  changing_styles = restyle.changed_at_home(checkout.base.styles, checkout.work.styles, sources)
   var settled = copy checkout
   old_numbers =
-    settle.add_again(edit settled, find_conflicts(master, checkout, changing_styles), choices)
+    settle.add_again(edit settled, find_conflicts(master, checkout, at_home.changing), choices)
 
   // Like any new box, one that was added again conflicts with a story that the master replaced.
-  found = find_conflicts(master, settled, changing_styles)
+  found = find_conflicts(master, settled, at_home.changing)
   settle.apply(edit settled, master, found, choices)
   if settled.flaw() is some(flaw) { panic("settling spoiled the checkout: {flaw}") }
 
@@ -51,14 +56,19 @@ pub fn redo(master: Layout, sources: Sources, checkout: Checkout, choices: Choic
     }
   }
 
-  renumbered = renumber.for_return(base, master, work, changing_styles, old_numbers)
+  renumbered = renumber.for_return(base, master, work, at_home.changing, old_numbers)
   home = renumbered.home
   proof renumber.renumbered_fits(base, master, work, home)
   var book = merge.combine(base, master, home)
 
-  // New boxes follow those that were really checked out, which `base` may no longer show.
-  restyle.follow_pages(edit book.stories, checkout.base, master, sources)
-  disputed = restyle.keep_pending(edit book, sources, base, home.styles, checkout.disputed)
+  // A box that was added again is known by its new number from here on.
+  for number, old_number in old_numbers {
+    style = at_home.box_styles.get(old_number) else continue
+    at_home.box_styles[renumber.new_number(number, base.next_number, master.next_number)] = style
+  }
+
+  restyle.follow_pages(edit book.stories, base, master, at_home)
+  disputed = restyle.keep_pending(edit book, base.pages, at_home)
 
   prove every name, was in base.stories {
     if text_of(master, name) is some(theirs) and text_of(work, name) is some(mine) {

@@ -8,7 +8,8 @@ fn after(in_master: Str, at_home: Str, chosen: Str) -> Refreshed {
   var checkout = Checkout.new(uuid.nil, uuid.nil, sample(), [2])
   checkout.work = edited(checkout.work, at_home)
   words: List<Text> = chosen.words().map(part => "{part}")
-  redo(edited(sample(), in_master), Sources(), checkout, choices.parse(words))
+  master = edited(sample(), in_master)
+  redo(master, checkout, HomeStyles(master, Map(), checkout), choices.parse(words))
 }
 
 // Page 2, as it would be checked out after these edits to the book.

@@ -74,7 +74,7 @@ pub fn for_return(
 }
 
 // Returns the styles under their new names, and the new name of each.
-fn rename_styles(
+pub fn rename_styles(
   base: Styles,
   master: Styles,
   home: Styles,

@@ -3,6 +3,7 @@
 // A style that no other page depends on is changed where it is. Any other is copied, and the
 // returned pages move to the copy. So do the styles that they inherit through.
 import ./checkout { Disputed }
+import ./home_styles { HomeStyles, Version }
 import ./layout { Layout, Story, TextBox, by_number }
 import ./renumber { spare_name }
 import ./script { word }
@@ -11,12 +12,15 @@ import ./styles {
 }
 import ./three_way { pick }
 
-// What a style should become on the returned pages. There's a line in `disputes` for each property
-// to which the master gave a different new value.
-data Wish { settings: Settings, disputes: Map<Property, Text> }
+// What a version of a style should become on the returned pages. There's a line in `disputes` for
+// each property to which the master gave a different new value.
+data Wish { version: Version, parent: Version?, settings: Settings, disputes: Map<Property, Text> }
 
-// `copies` has the name of each copy, by the name of its original.
-data Outcome { styles: Styles, copies: Map<Text, Text> }
+// The wishes for each of the book's styles.
+type Wishes = Map<Text, List<Wish>>
+
+// `copies` has the name of the copy for each version that needed one.
+data Outcome { styles: Styles, copies: Map<Version, Text> }
 
 // For each copy that a return has made, the name of the style that it was copied from. A fold
 // replaces that with the style that started its family.
@@ -27,8 +31,7 @@ pub fn reconcile(
   edit book: Layout,
   edit sources: Sources,
   base: Layout,
-  home: Styles,
-  disputed: Disputed = Set(),
+  home: HomeStyles,
 ) -> List<Text> {
   // A box on a page that stayed is left alone, and its text looks as it did.
   claim keeps_other_boxes(old book.stories, book.stories, base.pages)
@@ -42,55 +45,47 @@ pub fn reconcile(
 
   claim every name, story in old book.stories { book.stories.get(name)?.text == story.text }
 
-  wishes = find_wishes(base.styles, book.styles, home, sources, disputed)
-  (returning, staying) = styles_in_use(book.stories, base.pages)
-  wanted = with_ancestors(book.styles, returning.union(edited_at_home(base.styles, home, wishes)))
+  wishes = find_wishes(book, base.pages, home)
+  (_, staying) = styles_in_use(book.stories, base.pages)
   protected = with_ancestors(book.styles, staying)
+  disputed = wishes.filter((_, asked) => asked.any(wish => not wish.disputes.is_empty()))
 
-  outcome = grant(book.styles, wishes, wanted, protected)
+  outcome = grant(book.styles, wishes, Set.of(disputed.keys()).union(protected))
   proof family_looks_alike(book.styles, outcome.styles, protected)
   book.styles = outcome.styles
-  move_to_copies(edit book.stories, base.pages, outcome.copies)
-  for name, copy_name in outcome.copies { sources[copy_name] = name }
+  move_to_copies(edit book.stories, base.pages, home, outcome.copies)
+  for copy_name, name in outcome.sources() { sources[copy_name] = name }
 
-  disputes =
-    wishes.filter((name, _) => wanted.has(name)).values().flat_map(wish => wish.disputes.values())
-  disputes + describe_copies(book, base.pages, outcome.copies)
+  disputes = disputed.values().flat_map(asked => asked.flat_map(wish => wish.disputes.values()))
+  Set.of(disputes).keys() + describe_copies(book, base.pages, outcome.sources())
 }
 
 // Makes home's changes to each style that a return would change or copy, and copies none. That
 // alters other pages too, so `book` is only fit to have the pages lifted out of it again. Returns
 // what the return will have to report.
-pub fn keep_pending(
-  edit book: Layout,
-  sources: Sources,
-  base: Layout,
-  home: Styles,
-  disputed: Disputed,
-) -> Disputed {
+pub fn keep_pending(edit book: Layout, pages: Map<Int, Text>, home: HomeStyles) -> Disputed {
   claim identical(book.stories, old book.stories)
 
-  wishes = find_wishes(base.styles, book.styles, home, sources, disputed)
-  (returning, _) = styles_in_use(book.stories, base.pages)
-  wanted = with_ancestors(book.styles, returning.union(edited_at_home(base.styles, home, wishes)))
+  wishes = find_wishes(book, pages, home)
+  book.styles = grant(book.styles, wishes, Set()).styles
   var still_disputed = Disputed()
-  for name, wish in wishes {
-    if not wanted.has(name) { continue }
-    book.styles[name].settings = wish.settings
-    for property, _ in wish.disputes { still_disputed.add((name, property)) }
+  for name, asked in wishes {
+    for wish in asked {
+      for property, _ in wish.disputes { still_disputed.add((name, property)) }
+    }
   }
 
   still_disputed
 }
 
-fn edited_at_home(base: Styles, home: Styles, wishes: Map<Text, Wish>) -> Set<Text> {
-  Set.of(home.keys().filter(name => wishes.has(name) or not base.has(name)))
+fn Outcome.sources(self) -> Sources {
+  Map.of_pairs(@copies.map((version, copy_name) => (copy_name, version.0)))
 }
 
-fn describe_copies(book: Layout, pages: Map<Int, Text>, copies: Map<Text, Text>) -> List<Text> {
+fn describe_copies(book: Layout, pages: Map<Int, Text>, copies: Sources) -> List<Text> {
   (returned, _) = styles_in_use(book.stories, pages)
   in_use = with_ancestors(book.styles, returned)
-  copies.map((name, copy_name) => {
+  copies.map((copy_name, name) => {
     fate = if in_use.has(copy_name) {
       "the returned pages have their own version, {word(copy_name)}"
     } else {
@@ -101,49 +96,52 @@ fn describe_copies(book: Layout, pages: Map<Int, Text>, copies: Map<Text, Text>)
   })
 }
 
-// Returns a wish for each style that was changed at home, unless the master has that change too.
-// Another return may have moved these pages to a copy of it meanwhile, so each such copy gets a
-// wish too.
-fn find_wishes(
-  base: Styles,
-  master: Styles,
-  home: Styles,
-  sources: Sources,
-  disputed: Disputed,
-) -> Map<Text, Wish> {
-  var wishes = Map<Text, Wish>()
-  for name, original in names_at_checkout(base, sources) {
-    was = base[original]
-    theirs = master[name].settings
-    mine = home[original].settings
-    settings = merge_settings(was.settings, theirs, mine)
-    if settings != theirs {
-      earlier = Property.all.filter(property => disputed.has((original, property)))
-      wishes[name] = Wish {
-        settings,
-        disputes: disputes_in(name, was.settings, theirs, mine, earlier),
-      }
+// Returns a wish for each version that the pages use or that home edited, and for their ancestors.
+fn find_wishes(book: Layout, pages: Map<Int, Text>, home: HomeStyles) -> Wishes {
+  var wanted = Set<Version>()
+  for _, story in book.stories {
+    for box in story.chain {
+      if pages.has(box.page) { wanted.add(version_for(box, home)) }
     }
+  }
+
+  for name, in_book in home.names_in_book {
+    is_changed =
+      wish_for((in_book, name), book.styles, home).settings != book.styles[in_book].settings
+    if is_changed or not home.base.has(name) { wanted.add((in_book, name)) }
+  }
+
+  // Conflicts are reported in the order of these keys.
+  var wishes: Wishes = Map.of(home.originals.keys(), name => (name, []))
+  for _, name in reverse book.styles.keys() {
+    asked = home.versions(name)
+      .filter(version => wanted.has(version))
+      .map(version => wish_for(version, book.styles, home))
+    wanted.extend(asked.filter_map(wish => wish.parent))
+    wishes[name] = asked
   }
 
   wishes
 }
 
-// Returns the master's names for the styles that were changed at home, with those of their copies.
-pub fn changed_at_home(base: Styles, home: Styles, sources: Sources) -> Set<Text> {
-  changed = names_at_checkout(base, sources)
-    .filter((_, original) => home[original].settings != base[original].settings)
-  Set.of(changed.keys())
+fn version_for(box: TextBox, home: HomeStyles) -> Version {
+  home.version(box.style, home.box_styles.get(box.number))
 }
 
-// Maps each style that was checked out, and each copy that's been made of it since, to that style.
-fn names_at_checkout(base: Styles, sources: Sources) -> Map<Text, Text> {
-  var originals = Map.of(base.keys(), name => (name, name))
-  for name, source in sources {
-    if not base.has(name) and originals.get(source) is some(original) { originals[name] = original }
+fn wish_for(version: Version, book: Styles, home: HomeStyles) -> Wish {
+  (name, original) = version
+  theirs = book[name].settings
+  parent_at_home: Text? = if original is some(it) { home.work[it].parent } else { none }
+  parent = book[name].parent.map(it => home.version(it, parent_at_home))
+  var wish = Wish { version, parent, settings: theirs, disputes: Map() }
+  if original is some(at_home) and home.base.get(at_home) is some(was) {
+    mine = home.work[at_home].settings
+    earlier = Property.all.filter(property => home.disputed.has((at_home, property)))
+    wish.settings = merge_settings(was.settings, theirs, mine)
+    wish.disputes = disputes_in(name, was.settings, theirs, mine, earlier)
   }
 
-  originals
+  wish
 }
 
 // Gives each box that was added at home the copy of its style that its page has moved to since the
@@ -152,35 +150,36 @@ pub fn follow_pages(
   edit stories: Map<Text, Story>,
   base: Layout,
   master: Layout,
-  sources: Sources,
+  home: HomeStyles,
 ) {
   claim keeps_other_boxes(old stories, stories, base.pages)
   claim every name: Text { stories.get(name)?.text == (old stories).get(name)?.text }
 
-  copies = copies_on_pages(base, master, sources)
+  copies = copies_on_pages(master, home)
   for _, edit story in stories {
     for edit box in story.chain {
       is_from_home = box.number >= master.next_number and base.pages.has(box.page)
-      if is_from_home and copies.get((box.page, box.style)) is some(name) { box.style = name }
+      if is_from_home and copies.get((box.page, home.box_styles[box.number])) is some(name) {
+        box.style = name
+      }
     }
   }
 }
 
 // By page and style, the copy that the master has given to every box there that had the style at
 // the checkout, apart from those that it removed.
-fn copies_on_pages(base: Layout, master: Layout, sources: Sources) -> Map<(Int, Text), Text> {
+fn copies_on_pages(master: Layout, home: HomeStyles) -> Map<(Int, Text), Text> {
   in_master = by_number(master.boxes())
   var given = Map<(Int, Text), Set<Text>>()
-  for box in base.boxes() {
+  for box in home.base_boxes {
     now = in_master.get(box.number) else continue
     given.get_or_insert((box.page, box.style), Set()).add(now.style)
   }
 
-  originals = names_at_checkout(base.styles, sources)
   var copies = Map<(Int, Text), Text>()
   for (page, style), names in given {
     [name] = names.keys() else continue
-    if name != style and originals.get(name) == style { copies[(page, style)] = name }
+    if home.version(name, style).1 == style { copies[(page, style)] = name }
   }
 
   copies
@@ -202,12 +201,19 @@ fn styles_in_use(stories: Map<Text, Story>, pages: Map<Int, Text>) -> (Set<Text>
   (on_pages, elsewhere)
 }
 
-fn move_to_copies(edit stories: Map<Text, Story>, pages: Map<Int, Text>, copies: Map<Text, Text>) {
+fn move_to_copies(
+  edit stories: Map<Text, Story>,
+  pages: Map<Int, Text>,
+  home: HomeStyles,
+  copies: Map<Version, Text>,
+) {
   claim keeps_other_boxes(old stories, stories, pages)
 
   for _, edit story in stories {
     for edit box in story.chain {
-      if pages.has(box.page) and copies.get(box.style) is some(name) { box.style = name }
+      if pages.has(box.page) and copies.get(version_for(box, home)) is some(name) {
+        box.style = name
+      }
     }
   }
 }
@@ -237,22 +243,17 @@ pub spec fn is_restyled(before: TextBox, after: TextBox, pages: Map<Int, Text>) 
     and (pages.has(before.page) or after.style == before.style)
 }
 
-// Changes or copies each style in `wanted` that has a wish, or whose parent was copied. Those in
+// Changes or copies each style that's wished to differ, or whose parent was copied. Those in
 // `protected` are left as they are.
-fn grant(
-  before: Styles,
-  wishes: Map<Text, Wish>,
-  wanted: Set<Text>,
-  protected: Set<Text>,
-) -> Outcome {
+fn grant(before: Styles, wishes: Wishes, protected: Set<Text>) -> Outcome {
   claim every name, style in before {
     if protected.has(name) {
       result.styles.has(name) and identical(result.styles[name], style)
     }
   }
 
-  taken = Set.of(before.keys())
-  var after = Styles(), copies = Map<Text, Text>()
+  var taken = Set.of(before.keys())
+  var after = Styles(), copies = Map<Version, Text>()
   for name, style in before {
     invariant every other, was in before {
       if protected.has(other) and not _rest.has(other) {
@@ -261,23 +262,28 @@ fn grant(
     }
 
     after[name] = style
-    if not wanted.has(name) { continue }
+    asked = wishes[name]
+    changed = asked.map(wish => Style {
+      parent: wish.parent.map(parent => copies.get(parent) else parent.0),
+      settings: wish.settings,
+    })
 
-    wish = wishes.get(name)
-    changed = Style {
-      parent: style.parent.map(parent => copies.get(parent) else parent),
-      settings: wish?.settings else style.settings,
+    // One version can have the style itself, and one that's unchanged comes first.
+    if not protected.has(name) and not changed.has(style) and changed.first() is some(first) {
+      after[name] = first
     }
 
-    if changed == style { continue }
-    is_disputed = wish is some(asked) and not asked.disputes.is_empty()
-    if protected.has(name) or is_disputed {
+    var made = List<Text>()
+    for at, wish in asked {
+      if changed[at] == after[name] { continue }
+
       // The copy comes straight after its original, and so before any child that moves to it.
-      copy_name = spare_name(name, taken)
-      after[copy_name] = changed
-      copies[name] = copy_name
-    } else {
-      after[name] = changed
+      copy_name: Text =
+        made.first_where(it => after[it] == changed[at]) else spare_name(name, taken)
+      taken.add(copy_name)
+      made.push_unique(copy_name)
+      after[copy_name] = changed[at]
+      copies[wish.version] = copy_name
     }
   }
 

@@ -1,3 +1,5 @@
+import uuid
+import ./checkout { Checkout }
 import ./listing
 import ./samples { edited, sample }
 
@@ -5,7 +7,9 @@ import ./samples { edited, sample }
 fn after(pages: [Int], in_master: Str, at_home: Str) -> (Layout, List<Text>) {
   base = Layout { ..sample(), pages: sample().pages.filter((page, _) => pages.has(page)) }
   var book = edited(sample(), in_master), sources = Sources()
-  notes = reconcile(edit book, edit sources, base, edited(base, at_home).styles)
+  checkout = Checkout { id: uuid.nil, book_id: uuid.nil, base, work: edited(base, at_home) }
+  home = HomeStyles(book, sources, checkout)
+  notes = reconcile(edit book, edit sources, base, home)
   expect book.flaw(is_whole_book: true) is none
   (book, notes)
 }
