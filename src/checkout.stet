@@ -1,5 +1,6 @@
 // Pages that were lifted out of a master, to be edited at home.
 import uuid { Uuid }
+import ./folding { Fold }
 import ./layout {
   Layout, TextBox, box_at, box_in, chain_of, found_by_number, holds_together, numbers_are_unique,
   uses_of,
@@ -18,9 +19,17 @@ pub data Checkout {
   base: Layout,
   work: Layout,
   disputed: Disputed = Set(),
+  // The folds that the book had been through, which tell what each style's name meant then.
+  folds: List<Fold> = [],
 }
 
-pub fn Checkout.new(id: Uuid, book_id: Uuid, book: Layout, pages: [Int]) -> Checkout {
+pub fn Checkout.new(
+  id: Uuid,
+  book_id: Uuid,
+  book: Layout,
+  pages: [Int],
+  folds: List<Fold> = [],
+) -> Checkout {
   claim result.work == result.base
 
   // It has the pages' titles and pictures, and the whole of each story that has a box on them.
@@ -40,7 +49,7 @@ pub fn Checkout.new(id: Uuid, book_id: Uuid, book: Layout, pages: [Int]) -> Chec
   claim identical(result.base.styles, book.styles) and result.base.next_number == book.next_number
 
   lifted = lift(book, pages)
-  Checkout { id, book_id, base: lifted, work: lifted }
+  Checkout { id, book_id, base: lifted, work: lifted, folds }
 }
 
 // A story that touches the pages comes whole, with its boxes on other pages too, so that its text

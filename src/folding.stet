@@ -6,6 +6,10 @@ import ./styles { Names, Property, Style, Styles, name_in }
 // `into` has the style that took each folded one's place, in the order of the folds.
 pub data Folded { book: Layout, sources: Sources, into: Names }
 
+// What the master remembers of one run of `fold`, for pages that were checked out before it.
+// `sources` is as it was just before.
+pub data Fold { sources: Sources, into: Names }
+
 pub fn fold(book: Layout, sources: Sources) -> Folded {
   founders = find_founders(sources)
   (styles, into) = fold_styles(book.styles, founders)

@@ -1,11 +1,14 @@
 // What home did to the styles, and which of the book's styles that concerns.
 import ./checkout { Checkout, Disputed }
-import ./layout { Layout, TextBox }
+import ./folding { Fold }
+import ./layout { Layout, TextBox, with_styles_renamed }
+import ./merge { with_new_styles }
 import ./renumber { new_number }
-import ./restyle { Sources }
-import ./styles { Names, Styles }
+import ./restyle { Sources, styles_in_use, with_ancestors }
+import ./styles { Names, Styles, name_in }
 
-// For each of the book's styles, those of the checkout that it stands for.
+// For each of the book's styles, those of the checkout that it stands for: any that it is, or has
+// since been copied from, or that were folded into it.
 type Originals = Map<Text, List<Text>>
 
 // Styles have their names in the checkout here, unless a comment says otherwise.
@@ -22,11 +25,98 @@ pub data HomeStyles {
   changing: Set<Text>,
 }
 
-pub fn HomeStyles.new(master: Layout, sources: Sources, checkout: Checkout) -> HomeStyles {
-  Checkout { base, work, disputed, .. } = checkout
+// A checkout that's ready to merge, and a note for each style that had to be renamed for that.
+pub data CaughtUp { checkout: Checkout, at_home: HomeStyles, notes: List<Text> = [] }
+
+// If there's been a fold since the checkout, gives it the book's styles and their names, so that a
+// box which was only moved by a fold hasn't changed. Home's changes to styles are in `at_home`.
+// Returns none if the book never had a style that was checked out.
+pub fn catch_up(
+  master: Layout,
+  sources: Sources,
+  folds: List<Fold>,
+  checkout: Checkout,
+) -> CaughtUp? {
+  var seen = 0
+  while seen < folds.size and checkout.folds.get(seen) == folds[seen] { seen += 1 }
+
+  // A backup that's from before a fold has another style under any name that was used again.
+  Checkout { base, work, .. } = checkout
+  if checkout.folds[seen..].any(fold => fold.into.any((name, _) => base.styles.has(name))) {
+    return none
+  }
+
+  names = names_after(base.styles, folds[seen..])
+  if names.any((_, name) => not master.styles.has(name)) { return none }
+
+  originals = find_originals(checkout, folds[seen..], sources)
+  var notes = List<Text>()
+  (at_home, styles) = describe(master, checkout, names, originals, edit notes)
+  if seen == folds.size {
+    return CaughtUp { checkout: Checkout { ..checkout, folds }, at_home }
+  }
+
+  renamed = Checkout {
+    ..checkout,
+    base: Layout {
+      ..base,
+      styles: master.styles,
+      stories: with_styles_renamed(base.stories, names),
+    },
+    work: Layout {
+      ..work,
+      styles: with_new_styles(master.styles, styles),
+      stories: with_styles_renamed(work.stories, at_home.names_in_book),
+    },
+    folds,
+  }
+
+  if renamed.flaw() is some(flaw) { panic("renaming its styles spoiled the checkout: {flaw}") }
+  CaughtUp { checkout: renamed, at_home, notes }
+}
+
+// Returns what each of these styles is called after the folds.
+fn names_after(styles: Styles, folds: [Fold]) -> Names {
+  var names = Map.of(styles.keys(), name => (name, name))
+  for fold in folds {
+    for _, edit name in names { name = name_in(fold.into, name) }
+  }
+
+  names
+}
+
+// Goes through the copies and folds that have been made since the checkout, in order.
+fn find_originals(checkout: Checkout, folds: [Fold], sources: Sources) -> Originals {
+  Checkout { base, work, .. } = checkout
   var originals: Originals = Map.of(base.styles.keys(), name => (name, [name]))
+  for fold in folds {
+    add_copies(edit originals, fold.sources)
+    for name, into in fold.into {
+      for original in copy (originals.get(name) else continue) {
+        originals.get_or_insert(into, []).push_unique(original)
+      }
+    }
+
+    originals.retain((name, _) => not fold.into.has(name))
+  }
+
   add_copies(edit originals, sources)
 
+  // A box that home doesn't know goes by the first, which had better be one that its neighbors use.
+  in_use = with_ancestors(work.styles, styles_in_use(work.stories, base.pages).0)
+  for _, edit names in originals { names.sort_by(name => not in_use.has(name)) }
+  originals
+}
+
+// Also returns home's styles under the names that they're to have in the book.
+fn describe(
+  master: Layout,
+  checkout: Checkout,
+  old_names: Names,
+  take originals: Originals,
+  edit notes: List<Text>,
+) -> (HomeStyles, Styles) {
+  Checkout { base, work, disputed, .. } = checkout
   changing = Set.of(
     originals
       .filter((_, names) => {
@@ -34,9 +124,8 @@ pub fn HomeStyles.new(master: Layout, sources: Sources, checkout: Checkout) -> H
       })
       .keys()
   )
-  var notes = List<Text>()
-  (_, names_in_book) =
-    renumber.rename_styles(base.styles, master.styles, work.styles, changing, edit notes)
+  (styles, names_in_book) =
+    renumber.rename_styles(base.styles, master.styles, work.styles, changing, edit notes, old_names)
   for name, in_book in names_in_book {
     if not base.styles.has(name) { originals.get_or_insert(in_book, []).push(name) }
   }
@@ -46,7 +135,7 @@ pub fn HomeStyles.new(master: Layout, sources: Sources, checkout: Checkout) -> H
     (new_number(box.number, base.next_number, master.next_number), box.style)
   })
 
-  HomeStyles {
+  at_home = HomeStyles {
     base: base.styles,
     work: work.styles,
     disputed,
@@ -56,6 +145,8 @@ pub fn HomeStyles.new(master: Layout, sources: Sources, checkout: Checkout) -> H
     originals,
     changing,
   }
+
+  (at_home, styles)
 }
 
 // A copy that's been made since the checkout stands for whatever its source does.

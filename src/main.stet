@@ -143,7 +143,8 @@ fn wrong_kind(file: cli.File, expected: Str) -> Failure {
 fn check_out(master_file: cli.File, chosen: Str, out: cli.File) {
   :master(master) = load(master_file) else fail wrong_kind(master_file, "master")
   pages = page_list.parse(chosen, master.layout)
-  create(out, :checkout(Checkout.new(new_id(), master.book_id, master.layout, pages)))
+  checkout = Checkout.new(new_id(), master.book_id, master.layout, pages, master.folds)
+  create(out, :checkout(checkout))
   Console.print("checked out {page_list.describe(pages)} to {word(out.text())}")
 }
 

@@ -766,6 +766,128 @@ test "fold takes only a master, and reports no overflow" with scenarios {
   })
 }
 
+// Runs a test's commands once box 3, and the style of box 5, have a copy of `body` that's just like
+// it. Box 8 is on page 2 with them, and has `body` itself.
+fn with_like_copy(scene: fn()) {
+  with_book(() => {
+    take_home("first", "2", "set-style body font=Futura")
+    _ = output_of("return book first")
+    _ = output_of("apply book -", "set-style body font=Futura\nadd-box team 2 1 body")
+    scene()
+  })
+}
+
+// Takes page 2 home, makes a script's edits to it, and folds the book.
+fn with_page_from_before_fold(script: Str, scene: fn()) {
+  with_like_copy(() => {
+    take_home("home", "2", script)
+    expect output_of("fold book") == "folded body-2 into body"
+    scene()
+  })
+}
+
+// The style and the look of each box on these pages.
+fn looks_in(file: Str, pages: Str) -> List<Text> {
+  output_of("show {file} {pages}").lines().filter_map(line => "{try line.cut_text(", style ").1}")
+}
+
+test "untouched pages from before a fold change nothing, and returned ones are known"
+    with scenarios {
+  with_page_from_before_fold("", () => {
+    before = read_file_bytes("book")
+    expect output_of("return book home") == "returned page 2, which changed nothing"
+    expect output_of("return book first") == "already returned page 2, so nothing was done"
+    expect read_file_bytes("book") == before
+  })
+}
+
+test "a fold causes no conflict, and what home added follows it" with scenarios {
+  change = each("remove-box 3", "restyle-box 3 heading")
+  additions = "add-style pull from body-2\nadd-box season 2 20 body-2"
+  with_page_from_before_fold("{change}\n{additions}", () => {
+    _ = output_of("return book home")
+    expect looks_in("book", "2").last() == "body font=Futura size=10"
+    shown = output_of("show book")
+    expect shown.contains("style pull from body\n") and not shown.contains("body-2")
+  })
+}
+
+test "home's change to a folded style reaches just the boxes that had it" with scenarios {
+  with_page_from_before_fold("set-style body-2 color=red", () => {
+    _ = output_of("edit book set-style body size=11")
+    others = output_of("show book 1,3")
+    expect output_of("return book home") == """
+      returned page 2
+      style body stays as it is, and the returned pages have their own version, body-2
+      styles that changed in the master alter the look of page 2
+      """
+    expect looks_in("book", "2") == [
+      "body-2 font=Futura size=11 color=red",
+      "caption font=Futura size=8 color=red",
+      "body font=Futura size=11",
+    ]
+    expect output_of("show book 1,3") == others
+  })
+}
+
+test "home's change to the style that remains doesn't spread to the folded one's boxes"
+    with scenarios {
+  with_page_from_before_fold("set-style body color=red", () => {
+    _ = output_of("return book home")
+    expect looks_in("book", "2") == [
+      "body font=Futura size=10",
+      "caption font=Futura size=8",
+      "body-2 font=Futura size=10 color=red",
+    ]
+  })
+}
+
+test "the same change to both styles of a fold makes one copy" with scenarios {
+  with_page_from_before_fold("set-style body size=9\nset-style body-2 size=9", () => {
+    _ = output_of("edit book set-style body size=11")
+    expect output_of("return book home") == """
+      returned page 2
+      conflict: style body's size is 11 in the master and 9 at home, so both are kept
+      style body stays as it is, and the returned pages have their own version, body-2
+      """
+  })
+}
+
+test "a box that the master added after a fold goes with the boxes beside it" with scenarios {
+  with_page_from_before_fold("remove-box 8\nset-style body-2 size=9", () => {
+    _ = output_of("edit book add-box team 2 1 body")
+    _ = output_of("return book home")
+    expect looks_in("book", "2").last() == "body-2 font=Futura size=9"
+  })
+}
+
+test "a style that reuses a folded name isn't taken for the old one" with scenarios {
+  with_page_from_before_fold("set-style body-2 size=9\nadd-box team 2 1 body-2", () => {
+    _ = output_of("apply book -", "add-style body-2 font=Didot\nrestyle-box 8 body-2")
+    _ = output_of("return book home")
+    expect looks_in("book", "2") == [
+      "body-3 font=Futura size=9",
+      "caption font=Futura size=8",
+      "body-2 font=Didot",
+      "body-3 font=Futura size=9",
+    ]
+  })
+}
+
+test "a backup from before a fold takes later pages, unless they know a reused name"
+    with scenarios {
+  with_like_copy(() => {
+    write_file("backup", read_file_bytes("book") else panic("it was built"))
+    _ = output_of("fold book")
+    take_home("home", "2", "set-title 2 Football")
+    _ = output_of("edit book add-style body-2")
+    take_home("late", "3", "set-title 3 Scores")
+    expect output_of("return backup home") == "returned page 2"
+    expect run_command("return backup late")
+      == refused("this master is an older or separate copy of the one that these pages came from")
+  })
+}
+
 // Runs a test's commands once two students have each added a box to `season`, on their own pages.
 fn with_two_students(scene: fn()) {
   with_book(() => {

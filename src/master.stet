@@ -4,8 +4,8 @@ import crc
 import uuid { Uuid }
 import ./checkout { Checkout, is_home_work, is_later_state }
 import ./choices { Choices }
-import ./folding
-import ./home_styles { HomeStyles }
+import ./folding { Fold }
+import ./home_styles { CaughtUp }
 import ./layout { Layout, has_every_page, holds_together, numbers_are_unique }
 import ./merge { Conflicts }
 import ./promises {
@@ -23,6 +23,7 @@ pub data Master {
   // return would add its new boxes again.
   returned: Map<Uuid, u32> = Map(),
   style_sources: Sources = Map(),
+  folds: List<Fold> = [],
 }
 
 pub type Returned = changed(notes: List<Text>) | unchanged | repeated
@@ -130,7 +131,7 @@ pub fn Master.take_back(edit self, checkout: Checkout) -> Returned {
   claim identical(self, old self) or @returned.has(checkout.id)
   claim every id, _ in old @returned { @returned.has(id) }
 
-  @check_origin(checkout)
+  caught_up = @admit(checkout)
 
   checksum = crc.crc32(0, bytes.encode(checkout.work))
   if @returned.get(checkout.id) is some(earlier) {
@@ -138,8 +139,8 @@ pub fn Master.take_back(edit self, checkout: Checkout) -> Returned {
     return :repeated
   }
 
-  at_home = HomeStyles(@layout, @style_sources, checkout)
-  merged = merge.fit(@layout, @style_sources, checkout.base, checkout.work, at_home)
+  pages = caught_up.checkout
+  merged = merge.fit(@layout, @style_sources, pages.base, pages.work, caught_up.at_home)
   if merged.book == @layout {
     prove every home: Layout {
       if keeps_work(base, before, home, merged.book) { keeps_work(base, before, home, before) }
@@ -153,7 +154,7 @@ pub fn Master.take_back(edit self, checkout: Checkout) -> Returned {
   @layout = merged.book
   @style_sources = merged.sources
   @returned[checkout.id] = checksum
-  :changed(merged.notes)
+  :changed(caught_up.notes + merged.notes)
 }
 
 pub fn Master.refresh(self, checkout: Checkout, choices: Choices) -> Refreshed {
@@ -183,9 +184,9 @@ pub fn Master.refresh(self, checkout: Checkout, choices: Choices) -> Refreshed {
     }
   }
 
-  @check_origin(checkout)
+  caught_up = @admit(checkout)
   if @returned.has(checkout.id) { fail Refusal.returned }
-  refresh.redo(@layout, checkout, HomeStyles(@layout, @style_sources, checkout), choices)
+  refresh.redo(@layout, caught_up, choices)
 }
 
 // States a rule about two commands: a return straight after a successful refresh is accepted. Each
@@ -209,6 +210,7 @@ pub fn is_accepted_after_refresh(
 pub fn Master.fold(edit self) -> Names {
   folded = folding.fold(@layout, @style_sources)
   if not folded.into.is_empty() {
+    @folds.push(Fold { sources: @style_sources, into: folded.into })
     @layout = folded.book
     @style_sources = folded.sources
   }
@@ -216,7 +218,11 @@ pub fn Master.fold(edit self) -> Names {
   folded.into
 }
 
-fn Master.check_origin(self, checkout: Checkout) {
+// Refuses pages that aren't from this book, or from an earlier state of it.
+fn Master.admit(self, checkout: Checkout) -> CaughtUp {
   if checkout.book_id != @book_id { fail Refusal.other_book }
-  if not checkout.could_be_from(@layout) { fail Refusal.older_copy }
+  caught_up =
+    home_styles.catch_up(@layout, @style_sources, @folds, checkout) else fail Refusal.older_copy
+  if not caught_up.checkout.could_be_from(@layout) { fail Refusal.older_copy }
+  caught_up
 }

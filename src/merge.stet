@@ -35,7 +35,9 @@ pub fn fit(
   proved require holds_together(master), is_home_work(base, work), is_later_state(base, master)
 
   // Untouched pages change nothing, whatever has happened to the master.
-  claim if work == base { succeeds and identical(result.book, master) }
+  claim if work == base and at_home.work == at_home.base {
+    succeeds and identical(result.book, master)
+  }
 
   claim if has_no_conflict(base, master, work) and not both_chose_new_style(base, master, work) {
     succeeds
@@ -64,7 +66,9 @@ pub fn fit(
     }
   }
 
-  if work == base { return Merged { book: master, sources, notes: [] } }
+  if work == base and at_home.work == at_home.base {
+    return Merged { book: master, sources, notes: [] }
+  }
 
   renumbered = renumber.for_return(base, master, work, at_home.changing)
   home = renumbered.home
@@ -84,7 +88,7 @@ pub fn fit(
   proof other_pages_are_kept(base, master, home, merged, book)
   proof work_is_kept(base, master, home, merged, book)
   proof numbers_stay_unique(base, master, home, merged, book)
-  notes = renumbered.notes + style_notes + side_effects.find(master, home, book)
+  notes = renumbered.notes + style_notes + side_effects.find(master, home, at_home, book)
   Merged { book, sources, notes }
 }
 
@@ -103,7 +107,7 @@ pub fn combine(base: Layout, master: Layout, home: Layout) -> Layout {
   }
 }
 
-fn with_new_styles(master: Styles, home: Styles) -> Styles {
+pub fn with_new_styles(master: Styles, home: Styles) -> Styles {
   claim if parents_come_first(master) {
     every name, _ in master { result.has(name) and looks_alike(master, result, name) }
   }

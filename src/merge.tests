@@ -7,7 +7,7 @@ fn after(in_master: Str, at_home: Str) -> Merged {
   var checkout = Checkout.new(uuid.nil, uuid.nil, sample(), [2])
   checkout.work = edited(checkout.work, at_home)
   master = edited(sample(), in_master)
-  fit(master, Sources(), checkout.base, checkout.work, HomeStyles(master, Sources(), checkout))
+  fit(master, Sources(), checkout.base, checkout.work, samples.caught_up(master, checkout).at_home)
 }
 
 const changes: List<Text> = [

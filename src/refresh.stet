@@ -2,7 +2,7 @@
 import ./checkout { Checkout, is_home_work, is_later_state, lift }
 import ./choices { Choices, subject_of }
 import ./conflicts { Conflict }
-import ./home_styles { HomeStyles }
+import ./home_styles { CaughtUp }
 import ./layout { Layout, found_by_number, holds_together }
 import ./merge
 import ./promises {
@@ -16,26 +16,24 @@ import ./settle
 // `notes` tells the user of each conflict that was settled, and each new number and name.
 pub data Refreshed { checkout: Checkout, notes: List<Text> }
 
-pub fn redo(
-  master: Layout,
-  checkout: Checkout,
-  take at_home: HomeStyles,
-  choices: Choices,
-) -> Refreshed {
-  proved require holds_together(master), is_later_state(checkout.base, master)
+pub fn redo(master: Layout, take caught_up: CaughtUp, choices: Choices) -> Refreshed {
+  proved require holds_together(master), is_later_state(caught_up.checkout.base, master)
 
+  spec given = old caught_up.checkout
   claim if succeeds {
-    result.checkout.id == checkout.id
-      and result.checkout.book_id == checkout.book_id
-      and is_lifted_from(result.checkout.base, master, checkout.base.pages)
+    result.checkout.id == given.id
+      and result.checkout.book_id == given.book_id
+      and is_lifted_from(result.checkout.base, master, given.base.pages)
   }
 
   claim every name: Text {
     if succeeds and not choices.has(:story(name)) {
-      keeps_writing(checkout.base, master, checkout.work, result.checkout.work, name)
+      keeps_writing(given.base, master, given.work, result.checkout.work, name)
     }
   }
 
+  checkout = take caught_up.checkout
+  var at_home = take caught_up.at_home
   var settled = copy checkout
   old_numbers =
     settle.add_again(edit settled, find_conflicts(master, checkout, at_home.changing), choices)
@@ -85,7 +83,7 @@ pub fn redo(
       work: lift_again(book, pages, held),
       disputed,
     },
-    notes: found.map(conflict => describe(conflict, choices)) + renumbered.notes,
+    notes: found.map(conflict => describe(conflict, choices)) + caught_up.notes + renumbered.notes,
   }
 }
 

@@ -9,7 +9,7 @@ fn after(in_master: Str, at_home: Str, chosen: Str) -> Refreshed {
   checkout.work = edited(checkout.work, at_home)
   words: List<Text> = chosen.words().map(part => "{part}")
   master = edited(sample(), in_master)
-  redo(master, checkout, HomeStyles(master, Map(), checkout), choices.parse(words))
+  redo(master, samples.caught_up(master, checkout), choices.parse(words))
 }
 
 // Page 2, as it would be checked out after these edits to the book.

@@ -11,7 +11,7 @@ import ./promises {
   is_same_box, is_same_story, keeps_a_box, number_in_book, stories_agree, texts_agree,
 }
 import ./script { word }
-import ./styles { Style, Styles }
+import ./styles { Names, Style, Styles, name_in }
 
 // `notes` tells the user of each new number and name.
 pub data Renumbered { home: Layout, notes: List<Text> }
@@ -73,15 +73,17 @@ pub fn for_return(
   Renumbered { home: Layout { pages: home.pages, styles, stories, pictures, next_number }, notes }
 }
 
-// Returns the styles under their new names, and the new name of each.
+// Returns the styles under their new names, and the new name of each. `folded` has the present
+// names of styles that were checked out.
 pub fn rename_styles(
   base: Styles,
   master: Styles,
   home: Styles,
   changing: Set<Text>,
   edit notes: List<Text>,
-) -> (Styles, Map<Text, Text>) {
-  claim every name, new_name in result.1 { new_name == name or not base.has(name) }
+  folded: Names = Map(),
+) -> (Styles, Names) {
+  claim every name, new_name in result.1 { new_name == name_in(folded, name) or not base.has(name) }
 
   taken = Set.of(master.keys() + home.keys())
   var fitted = Styles(), new_names = Map<Text, Text>()
@@ -92,7 +94,7 @@ pub fn rename_styles(
     is_taken = not base.has(name)
       and master.get(name) is some(theirs)
       and (theirs != moved or changing.has(name))
-    new_name: Text = if is_taken { spare_name(name, taken) } else { name }
+    new_name: Text = if is_taken { spare_name(name, taken) } else { name_in(folded, name) }
     if is_taken { notes.push(renamed("style", name, new_name)) }
     new_names[name] = new_name
     fitted[new_name] = moved

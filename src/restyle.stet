@@ -186,7 +186,7 @@ fn copies_on_pages(master: Layout, home: HomeStyles) -> Map<(Int, Text), Text> {
 }
 
 // Returns the styles of the boxes on these pages, and those of the boxes on other pages.
-fn styles_in_use(stories: Map<Text, Story>, pages: Map<Int, Text>) -> (Set<Text>, Set<Text>) {
+pub fn styles_in_use(stories: Map<Text, Story>, pages: Map<Int, Text>) -> (Set<Text>, Set<Text>) {
   claim every _, story in stories {
     every box in story.chain { pages.has(box.page) or result.1.has(box.style) }
   }
@@ -291,7 +291,7 @@ fn grant(before: Styles, wishes: Wishes, protected: Set<Text>) -> Outcome {
 }
 
 // Parents come first, so one pass from the end reaches every ancestor.
-fn with_ancestors(styles: Styles, take names: Set<Text>) -> Set<Text> {
+pub fn with_ancestors(styles: Styles, take names: Set<Text>) -> Set<Text> {
   require parents_come_first(styles)
 
   claim every name in old names { result.has(name) }

@@ -8,7 +8,7 @@ fn after(pages: [Int], in_master: Str, at_home: Str) -> (Layout, List<Text>) {
   base = Layout { ..sample(), pages: sample().pages.filter((page, _) => pages.has(page)) }
   var book = edited(sample(), in_master), sources = Sources()
   checkout = Checkout { id: uuid.nil, book_id: uuid.nil, base, work: edited(base, at_home) }
-  home = HomeStyles(book, sources, checkout)
+  home = samples.caught_up(book, checkout).at_home
   notes = reconcile(edit book, edit sources, base, home)
   expect book.flaw(is_whole_book: true) is none
   (book, notes)

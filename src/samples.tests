@@ -1,6 +1,8 @@
 // A small book, and helpers, that many tests share.
+import ./checkout { Checkout }
 import ./edit_syntax
 import ./edits
+import ./home_styles { CaughtUp }
 import ./layout { Layout }
 
 // The story `season` runs through boxes 2, 3 and 4, on pages 1, 2 and 3. Only page 2 uses
@@ -33,4 +35,9 @@ pub fn sample() -> Layout { edited(Layout {}, sample_script) }
 
 pub fn chain_numbers(layout: Layout, story: Str) -> List<Int> {
   layout.stories[story].chain.map(box => box.number)
+}
+
+// Gets a checkout ready to merge with a book that has had no copies and no folds.
+pub fn caught_up(book: Layout, checkout: Checkout) -> CaughtUp {
+  home_styles.catch_up(book, Map(), [], checkout) else panic("the book has its styles")
 }

@@ -1,12 +1,13 @@
 // What a return does to pages that nobody asked for, and that somebody should look over.
 import ./flow
+import ./home_styles { HomeStyles }
 import ./layout { Layout, by_number }
 import ./page_list
 import ./script { word }
 import ./styles { look }
 
 // `before` and `after` are the book, and `home` is the returned pages, renumbered.
-pub fn find(before: Layout, home: Layout, after: Layout) -> List<Text> {
+pub fn find(before: Layout, home: Layout, at_home: HomeStyles, after: Layout) -> List<Text> {
   var notes = List<Text>()
   for name, _ in home.stories {
     pages = reflowed_pages(name, before, after).filter(page => not home.pages.has(page))
@@ -15,7 +16,7 @@ pub fn find(before: Layout, home: Layout, after: Layout) -> List<Text> {
     }
   }
 
-  pages = restyled_pages(home, after)
+  pages = restyled_pages(home, at_home, after)
   if not pages.is_empty() {
     notes.push("styles that changed in the master alter the look of {page_list.describe(pages)}")
   }
@@ -37,12 +38,13 @@ fn reflowed_pages(name: Str, before: Layout, after: Layout) -> List<Int> {
 }
 
 // Returns the returned pages on which a box doesn't look as it did at home.
-fn restyled_pages(home: Layout, after: Layout) -> List<Int> {
+fn restyled_pages(home: Layout, at_home: HomeStyles, after: Layout) -> List<Int> {
   boxes = by_number(after.boxes())
   var pages = Set<Int>()
   for box in home.boxes() {
     now = boxes.get(box.number) else continue
-    if home.pages.has(box.page) and look(after.styles, now.style) != look(home.styles, box.style) {
+    if not home.pages.has(box.page) { continue }
+    if look(after.styles, now.style) != look(at_home.work, at_home.box_styles[box.number]) {
       pages.add(box.page)
     }
   }
