@@ -5,6 +5,7 @@ import ./layout {
   Layout, TextBox, box_at, box_in, chain_of, found_by_number, holds_together, numbers_are_unique,
   uses_of,
 }
+import ./restyle { Sources }
 import ./styles { Property }
 
 // The styles' properties that a refresh found changed in both places. Its `base` has the master's
@@ -21,6 +22,8 @@ pub data Checkout {
   disputed: Disputed = Set(),
   // The folds that the book had been through, which tell what each style's name meant then.
   folds: List<Fold> = [],
+  // The copies that a refresh added to `work`, which join their sources' families on return.
+  copies: Sources = Map(),
 }
 
 pub fn Checkout.new(
@@ -148,6 +151,10 @@ pub fn Checkout.flaw(self) -> Text? {
       prove any other, _ in @work.stories { box_at(@work, other, number) == box }
       prove box_at(@work, name, number) == box
     }
+  }
+
+  if not @copies.all((name, source) => @work.styles.has(name) and @work.styles.has(source)) {
+    return "a copied style is missing"
   }
 
   for name, style in @base.styles {

@@ -23,6 +23,10 @@ pub data HomeStyles {
   originals: Originals,
   // The book's styles that home's changes will be made to.
   changing: Set<Text>,
+  // The styles that the book is to gain, by their names there.
+  added: Set<Text>,
+  // Those of them that a refresh made, and their sources' names in the book.
+  copies: Sources,
 }
 
 // A checkout that's ready to merge, and a note for each style that had to be renamed for that.
@@ -130,6 +134,8 @@ fn describe(
     if not base.styles.has(name) { originals.get_or_insert(in_book, []).push(name) }
   }
 
+  added = Set.of(names_in_book.values().filter(name => not master.styles.has(name)))
+  copies = checkout.copies.map((name, source) => (names_in_book[name], names_in_book[source]))
   base_boxes = base.boxes()
   box_styles = Map.of(base_boxes + work.boxes(), box => {
     (new_number(box.number, base.next_number, master.next_number), box.style)
@@ -144,6 +150,8 @@ fn describe(
     names_in_book,
     originals,
     changing,
+    added,
+    copies: Map.of_pairs(copies).filter((name, _) => added.has(name)),
   }
 
   (at_home, styles)

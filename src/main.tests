@@ -888,6 +888,41 @@ test "a backup from before a fold takes later pages, unless they know a reused n
   })
 }
 
+test "a refresh brings a fold home" with scenarios {
+  with_page_from_before_fold("remove-box 8\nset-style body-2 size=9", () => {
+    expect output_of("refresh book home") == "refreshed page 2"
+    expect looks_in("home", "2") == ["body font=Futura size=9", "caption font=Futura size=8"]
+    expect not output_of("show home").contains("body-2")
+  })
+}
+
+test "a refresh keeps apart what home made different, in copies that can be folded" with scenarios {
+  with_page_from_before_fold("set-style body-2 font=Didot", () => {
+    _ = output_of("edit book set-style body font=Arial")
+    expect output_of("refresh book home") == """
+      refreshed page 2
+      conflict: style body's font is Arial in the master and Didot at home, so both are kept
+      style body stays as it is, and the returned pages have their own version, body-2
+      style caption stays as it is, and the returned pages have their own version, caption-2
+      """
+    _ = output_of("edit book add-style body-2")
+    _ = output_of("refresh book home")
+    expect output_of("return book home") == "returned page 2"
+    expect looks_in("book", "2")
+      == ["body-2-2 font=Didot size=10", "caption-2 font=Didot size=8", "body font=Arial size=10"]
+    _ = output_of("edit book set-style body font=Didot")
+    expect output_of("fold book") == "folded body-2-2 into body\nfolded caption-2 into caption"
+  })
+}
+
+test "a box that home keeps has home's changes to its folded style" with scenarios {
+  with_page_from_before_fold("resize-box 3 20\nset-style body-2 size=9", () => {
+    _ = output_of("edit book remove-box 3")
+    _ = output_of("refresh book home box 3 home")
+    expect looks_in("home", "2")[1..] == ["body font=Futura size=10", "body-2 font=Futura size=9"]
+  })
+}
+
 // Runs a test's commands once two students have each added a box to `season`, on their own pages.
 fn with_two_students(scene: fn()) {
   with_book(() => {

@@ -66,7 +66,7 @@ pub fn redo(master: Layout, take caught_up: CaughtUp, choices: Choices) -> Refre
   }
 
   restyle.follow_pages(edit book.stories, base, master, at_home)
-  disputed = restyle.keep_pending(edit book, base.pages, at_home)
+  pending = restyle.keep_pending(edit book, base.pages, at_home)
 
   prove every name, was in base.stories {
     if text_of(master, name) is some(theirs) and text_of(work, name) is some(mine) {
@@ -81,9 +81,13 @@ pub fn redo(master: Layout, take caught_up: CaughtUp, choices: Choices) -> Refre
       ..checkout,
       base: lift_again(master, pages, held),
       work: lift_again(book, pages, held),
-      disputed,
+      disputed: pending.disputed,
+      copies: pending.copies,
     },
-    notes: found.map(conflict => describe(conflict, choices)) + caught_up.notes + renumbered.notes,
+    notes: found.map(conflict => describe(conflict, choices))
+      + caught_up.notes
+      + renumbered.notes
+      + pending.notes,
   }
 }
 

@@ -50,32 +50,55 @@ pub fn reconcile(
   protected = with_ancestors(book.styles, staying)
   disputed = wishes.filter((_, asked) => asked.any(wish => not wish.disputes.is_empty()))
 
-  outcome = grant(book.styles, wishes, Set.of(disputed.keys()).union(protected))
+  kept = Set.of(disputed.keys()).union(protected)
+  outcome = grant(book.styles, wishes, kept, can_reparent: _ => true)
   proof family_looks_alike(book.styles, outcome.styles, protected)
   book.styles = outcome.styles
   move_to_copies(edit book.stories, base.pages, home, outcome.copies)
-  for copy_name, name in outcome.sources() { sources[copy_name] = name }
+  for copy_name, name in with_copies(home.copies, outcome) { sources[copy_name] = name }
 
   disputes = disputed.values().flat_map(asked => asked.flat_map(wish => wish.disputes.values()))
   Set.of(disputes).keys() + describe_copies(book, base.pages, outcome.sources())
 }
 
-// Makes home's changes to each style that a return would change or copy, and copies none. That
-// alters other pages too, so `book` is only fit to have the pages lifted out of it again. Returns
-// what the return will have to report.
-pub fn keep_pending(edit book: Layout, pages: Map<Int, Text>, home: HomeStyles) -> Disputed {
-  claim identical(book.stories, old book.stories)
+// What a refresh leaves for the return to report and to record, and its own notes for the user.
+pub data Pending { disputed: Disputed, copies: Sources, notes: List<Text> }
+
+// Makes home's changes to each style that a return would change or copy, and copies one only to
+// keep its versions apart. That alters other pages too, so `book` is only fit to have the pages
+// lifted out of it again.
+pub fn keep_pending(edit book: Layout, pages: Map<Int, Text>, home: HomeStyles) -> Pending {
+  claim every name: Text {
+    book.stories.get(name)?.text == (old book.stories).get(name)?.text
+  }
+
+  claim keeps_other_boxes(old book.stories, book.stories, pages)
 
   wishes = find_wishes(book, pages, home)
-  book.styles = grant(book.styles, wishes, Set()).styles
-  var still_disputed = Disputed()
+  outcome = grant(book.styles, wishes, protected: Set(), can_reparent: name => home.added.has(name))
+  book.styles = outcome.styles
+  move_to_copies(edit book.stories, pages, home, outcome.copies)
+
+  var disputed = Disputed(), settled = Set<Text>()
   for name, asked in wishes {
     for wish in asked {
-      for property, _ in wish.disputes { still_disputed.add((name, property)) }
+      for property, line in wish.disputes {
+        if outcome.copies.has(wish.version) {
+          settled.add(line)
+        } else {
+          disputed.add((name, property))
+        }
+      }
     }
   }
 
-  still_disputed
+  notes = settled.keys() + describe_copies(book, pages, outcome.sources())
+  Pending { disputed, copies: with_copies(home.copies, outcome), notes }
+}
+
+fn with_copies(take sources: Sources, outcome: Outcome) -> Sources {
+  for copy_name, name in outcome.sources() { sources[copy_name] = name }
+  sources
 }
 
 fn Outcome.sources(self) -> Sources {
@@ -245,7 +268,12 @@ pub spec fn is_restyled(before: TextBox, after: TextBox, pages: Map<Int, Text>) 
 
 // Changes or copies each style that's wished to differ, or whose parent was copied. Those in
 // `protected` are left as they are.
-fn grant(before: Styles, wishes: Wishes, protected: Set<Text>) -> Outcome {
+fn grant(
+  before: Styles,
+  wishes: Wishes,
+  protected: Set<Text>,
+  can_reparent: fn(Text) -> Bool,
+) -> Outcome {
   claim every name, style in before {
     if protected.has(name) {
       result.styles.has(name) and identical(result.styles[name], style)
@@ -269,8 +297,9 @@ fn grant(before: Styles, wishes: Wishes, protected: Set<Text>) -> Outcome {
     })
 
     // One version can have the style itself, and one that's unchanged comes first.
-    if not protected.has(name) and not changed.has(style) and changed.first() is some(first) {
-      after[name] = first
+    if not protected.has(name) and not changed.has(style) {
+      after[name] =
+        changed.first_where(it => it.parent == style.parent or can_reparent(name)) else style
     }
 
     var made = List<Text>()
