@@ -73,6 +73,7 @@ pub fn catch_up(
       stories: with_styles_renamed(work.stories, at_home.names_in_book),
     },
     folds,
+    copies: at_home.copies,
   }
 
   if renamed.flaw() is some(flaw) { panic("renaming its styles spoiled the checkout: {flaw}") }

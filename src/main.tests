@@ -915,6 +915,19 @@ test "a refresh keeps apart what home made different, in copies that can be fold
   })
 }
 
+test "a refresh's copy can be renamed after another fold" with scenarios {
+  with_page_from_before_fold("set-style body-2 font=Didot", () => {
+    _ = output_of("refresh book home")
+    take_home("other", "3", "set-style body size=9")
+    _ = output_of("return book other")
+    _ = output_of("edit book set-style body size=9")
+    expect output_of("fold book") == "folded body-2 into body"
+    _ = output_of("edit book add-style body-2")
+    expect output_of("return book home").contains("the new style body-2 is now body-2-2")
+    expect looks_in("book", "2")[0] == "body-2-2 font=Didot size=10"
+  })
+}
+
 test "a box that home keeps has home's changes to its folded style" with scenarios {
   with_page_from_before_fold("resize-box 3 20\nset-style body-2 size=9", () => {
     _ = output_of("edit book remove-box 3")
@@ -971,6 +984,20 @@ test "whatever fails in a refresh, the checkout is the old one or the new one" w
     _ = output_of("apply book -", "set-text team Winners\nadd-picture 2 goal.jpg")
     check_all_or_nothing("refresh book bo story team home", reads: ["show book", "show bo"])
   })
+}
+
+test "a fold and another command at once act as if one ran after the other" with scenarios {
+  set_time_limit(120s)
+  other = each("fold book", "return book home", "edit book set-style body-2 size=9")
+  with_like_copy(() => {
+    take_home("home", "2", "set-style body-2 color=red")
+    check_concurrent("fold book", other)
+  })
+}
+
+test "whatever fails in a fold, the master is the old one or the new one" with scenarios {
+  set_time_limit(120s)
+  with_like_copy(() => check_all_or_nothing("fold book", reads: ["show book"]))
 }
 
 test "story gives a pipe the exact text, and a terminal no control characters" with scenarios {

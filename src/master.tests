@@ -9,6 +9,7 @@ import ./merge { Conflicts }
 import ./model { Model }
 import ./samples { edited, sample }
 import ./settle { Unsettled }
+import ./styles { Settings, look }
 
 // Returns a random edit. It picks among the things that exist, so that most edits are accepted, and
 // among a few new names, so that both places often take the same one.
@@ -76,7 +77,7 @@ fn try_edit(edit layout: Layout, line: Str) {
 fn some_checkout(master: Master, step: Int) -> Checkout {
   choice = 1 + Sim.below(7)
   pages = [1, 2, 3].filter(page => ((choice >> (page - 1)) & 1) == 1)
-  Checkout.new(Uuid { high: 0, low: u64(step) }, master.book_id, master.layout, pages)
+  Checkout.new(Uuid { high: 0, low: u64(step) }, master.book_id, master.layout, pages, master.folds)
 }
 
 fn return_and_judge(edit master: Master, checkout: Checkout) {
@@ -464,4 +465,122 @@ test "a return is never refused if both places only removed things" (_run: u32) 
   model = Model.new(master, checkout)
   outcome = master.take_back(checkout)
   model.judge_accepted(master, if outcome is :changed(notes) { notes } else { [] })
+}
+
+// Returns a random edit that's likely to lead to copies which are alike.
+fn some_alike_edit(layout: Layout, has_restyles: Bool) -> Text {
+  style = one_of(layout.styles.keys())
+  box = one_of(layout.boxes().map(box => "{box.number}"))
+  one_of([
+    "set-style {style} font={one_of(["Georgia", "Futura"])}",
+    "set-style body font={one_of(["Georgia", "Futura"])}",
+    "add-box season {one_of(layout.pages.keys().map(page => "{page}"))} 3 {style}",
+    "add-style {one_of(["pull", "body-2", "body-3"])} {one_of(["from {style}", "font=Futura size=10"])}",
+    if has_restyles { one_of(["restyle-box {box} {style}", "remove-box {box}"]) } else { "" },
+  ])
+}
+
+// Plays rounds in which the editor often makes styles alike and folds them. Before each return, and
+// after each fold, `judge` gets a checkout, the master, and the master without any fold just made.
+fn play_with_folds(has_restyles: Bool, judge: fn(Checkout, Master, Master)) {
+  var master = Master { book_id: uuid.nil, layout: edited(sample(), "restyle-box 4 caption") }
+  var students = [0, 1, 2].map(id => some_checkout(master, id))
+  for step in 3..70 {
+    student = Sim.below(3)
+    match Sim.below(16) {
+      0 => try_edit(edit master.layout, some_alike_edit(master.layout, has_restyles))
+      1..=2 => {
+        for name, style in copy master.layout.styles {
+          font = if style.parent is none { "Futura" } else { "" }
+          if Sim.below(3) > 0 { try_edit(edit master.layout, "set-style {name} font={font}") }
+        }
+
+        before = copy master
+        if master.fold().is_empty() { continue }
+        expect master.flaw() is none
+        expect as_printed(master.layout, [1, 2, 3]) == as_printed(before.layout, [1, 2, 3])
+        for checkout in students { judge(checkout, master, before) }
+      }
+      3 if has_restyles => students[student] = refreshed_somehow(master, students[student])
+      3..=6 => {
+        judge(students[student], master, master)
+        _ = master.take_back(students[student]) catch Conflicts(_) {}
+        expect master.flaw() is none
+        students[student] = some_checkout(master, step)
+      }
+      else => {
+        edit work = students[student].work
+        try_edit(edit work, some_alike_edit(work, has_restyles))
+      }
+    }
+  }
+}
+
+fn refreshed_somehow(master: Master, checkout: Checkout) -> Checkout {
+  var chosen = Choices()
+  loop {
+    fresh = (master.refresh(checkout, chosen).checkout) catch Unsettled(unsettled) {
+      for conflict in unsettled.found { chosen[choices.subject_of(conflict)] = some_side() }
+      continue
+    }
+
+    expect fresh.flaw() is none
+    return fresh
+  }
+}
+
+// Returns the book after the return, or none if there's a conflict.
+fn book_after(take master: Master, checkout: Checkout) -> Layout? {
+  _ = master.take_back(checkout) catch Conflicts(_) { return none }
+  master.layout
+}
+
+// How each box that home has on its pages looks once they're returned.
+fn looks_after(take master: Master, checkout: Checkout) -> List<Settings> {
+  shift = master.layout.next_number - checkout.base.next_number
+  _ = master.take_back(checkout)
+  boxes = layout.by_number(master.layout.boxes())
+  own_boxes(checkout).map(box => {
+    number = if box.number < checkout.base.next_number { box.number } else { box.number + shift }
+    look(master.layout.styles, boxes[number].style)
+  })
+}
+
+fn own_boxes(checkout: Checkout) -> List<layout.TextBox> {
+  checkout.work.boxes().filter(box => checkout.base.pages.has(box.page))
+}
+
+test "home's boxes come back looking as they would have without the fold" (_run: u32) {
+  play_with_folds(has_restyles: false, (checkout, master, unfolded) => {
+    expect looks_after(master, checkout) == looks_after(unfolded, checkout)
+  })
+}
+
+test "across any folds, home's change reaches just the boxes that show it at home" (_run: u32) {
+  play_with_folds(has_restyles: false, (checkout, master, _) => {
+    work = edited(checkout.work, "set-style {one_of(checkout.work.styles.keys())} color=red")
+    marked = Checkout { ..checkout, work }
+    expect looks_after(master, marked).map(settings => settings.has(:color))
+      == own_boxes(marked).map(box => look(work.styles, box.style).has(:color))
+  })
+}
+
+test "the rules for a return and a refresh hold across folds" (_run: u32) {
+  play_with_folds(has_restyles: true, (checkout, master, _) => {
+    untouched = Checkout { ..checkout, work: checkout.base, copies: Map() }
+    expect book_after(master, untouched) == master.layout
+
+    fresh = refreshed_somehow(master, checkout)
+    expect_return_as_shown(master, fresh)
+    expect master.refresh(fresh, Choices()) == Refreshed { checkout: fresh, notes: [] }
+
+    direct = book_after(master, checkout) else return
+    for box in master.layout.boxes().filter(box => not checkout.base.pages.has(box.page)) {
+      expect direct.boxes().has(box)
+      expect look(direct.styles, box.style) == look(master.layout.styles, box.style)
+    }
+
+    expect book_after(master, fresh).map(book => as_printed(book, [1, 2, 3]))
+      == as_printed(direct, [1, 2, 3])
+  })
 }
