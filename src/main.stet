@@ -1,4 +1,5 @@
 // The command line. This is the only module that reads or writes files.
+import bytes
 import cli
 import io
 import printf
@@ -55,13 +56,16 @@ fn create(file: cli.File, contents: Document) {
 }
 
 // Changes a file in place, while other runs that would change it wait, and then prints the lines
-// that `change` returned. If it fails, the file stays as it was.
+// that `change` returned. If it fails or changes nothing, the file stays as it was, even in an
+// older format.
 fn update<E>(file: cli.File, change: readonly fn(edit Document) -> List<Text> fails E) {
   var report = List<Text>()
   io.update(file.path(), saved => {
-    var contents = document.decode(saved else fail io.error(file.path(), :missing))
+    old_file = saved else fail io.error(file.path(), :missing)
+    var contents = document.decode(old_file)
+    before = bytes.encode(contents)
     report = change(edit contents)
-    document.encode(contents)
+    if bytes.encode(contents) == before { copy old_file } else { document.encode(contents) }
   }) catch BadFile(e) {
     fail bad_file(file, e)
   }

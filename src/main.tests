@@ -1,4 +1,5 @@
 // These tests run the real main on a simulated machine.
+import codec
 import server/scenarios {
   CommandResult, check_all_or_nothing, check_concurrent, read_file_bytes, run_command, write_file,
 }
@@ -933,6 +934,40 @@ test "a box that home keeps has home's changes to its folded style" with scenari
     _ = output_of("edit book remove-box 3")
     _ = output_of("refresh book home box 3 home")
     expect looks_in("home", "2")[1..] == ["body font=Futura size=10", "body-2 font=Futura size=9"]
+  })
+}
+
+// Saved before there was a `fold`. Page 1 has style a, and page 2 has its copy, a-2, with size=9.
+const old_master = """
+  WUVBUkJPT0tJ8NRAwb51hHildac+tinZYmIfEk7VXFIlHhEf43F40gpWFLAbmUuqnmIfdEZwiPmtWU8f58uskTcx
+  z4SFLz7Y0MTa6Ohf6WQBQUECQUJiQXOCYsPY86IEdmsre5Gl5tIBAQFBYQICAUNhLTJBeGBkQWGCDhMwFmDgQ2Et
+  MoIOEzAWYsD8+kE54ANiQ2EtMkFh
+  """
+
+// Page 2 of that master, untouched.
+const old_checkout = """
+  WUVBUkJPT0vHmBGCwYAahdhd+Il1pwSpLvFiH7NNwy+3dBWEH0yFPOlO64CchS8+2NDE2ujoX+liAkFCYkFzgmLD
+  2POiBHZrK3uRpebSAQEBQWECAgFDYS0yQXhgZEFhgg4TMBZg4ENhLTKCDhMwFmLA/PpBOeADYh90RnCI+a1ZTx/n
+  y6yRNzHPhIUvPtjQxNro6F/pYgJBQmJBc4Jiw9jzogR2ayt7kaXm0gEBAUFhAgIBQ2EtMkF4YGRBYYIOEzAWYOBD
+  YS0ygg4TMBZiwPz6QTngA2A=
+  """
+
+test "files in the older format are left alone, folded and returned" with scenarios {
+  scenarios.run(main, autostart: false, () => {
+    for (name, text) in [("book", old_master), ("home", old_checkout)] {
+      write_file(name, codec.from_base64(text.replace("\n", "")) else panic("it's base64"))
+    }
+
+    before = read_file_bytes("book")
+    expect output_of("fold book") == "nothing to fold"
+    expect output_of("return book home") == "returned page 2, which changed nothing"
+    expect read_file_bytes("book") == before
+
+    _ = output_of("edit book set-style a size=9")
+    expect output_of("fold book") == "folded a-2 into a"
+    _ = output_of("edit home add-box s 2 1 a-2")
+    expect output_of("return book home") == "returned page 2"
+    expect looks_in("book", "2") == ["a size=9", "a size=9"]
   })
 }
 

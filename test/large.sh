@@ -91,3 +91,21 @@ for pid in $returns; do wait "$pid"; done
 test "$(grep -c ': new.jpg' after)" = 1008
 test "$(grep -c '^  box .*font=Futura' after)" = 12000
 test "$(grep -c '^overflow' after)" = 0
+
+# The editor takes that font too, and folds all 200 copies while a student has half the book.
+"$PROGRAM" checkout book 501-1500 early
+"$PROGRAM" edit early set-style s0-2 color=red
+"$PROGRAM" edit book set-style s0 font=Futura
+"$PROGRAM" show book 1-2000 | sed 's/-2 font=/ font=/' > before
+"$PROGRAM" fold book > report
+test "$(grep -c '^folded ' report)" = 200
+test "$("$PROGRAM" fold book)" = "nothing to fold"
+"$PROGRAM" show book 1-2000 | cmp - before
+
+cp book direct
+"$PROGRAM" return direct early > /dev/null
+"$PROGRAM" refresh book early > /dev/null
+"$PROGRAM" return book early > /dev/null
+"$PROGRAM" show book 1-2000 > after
+"$PROGRAM" show direct 1-2000 | cmp - after
+test "$(grep -c '^  box .*color=red' after)" = 6000
