@@ -1,8 +1,9 @@
 // What home did to the styles, and which of the book's styles that concerns.
-import ./checkout { Checkout, Disputed }
+import ./checkout { Checkout, Disputed, is_home_work }
 import ./folding { Fold }
 import ./layout { Layout, TextBox, with_styles_renamed }
 import ./merge { with_new_styles }
+import ./promises { same_but_styles }
 import ./renumber { new_number }
 import ./restyle { Sources, styles_in_use, with_ancestors }
 import ./styles { Names, Styles, name_in }
@@ -41,6 +42,32 @@ pub fn catch_up(
   folds: List<Fold>,
   checkout: Checkout,
 ) -> CaughtUp? {
+  claim if result is some(it) {
+    it.checkout.id == checkout.id
+      and it.checkout.book_id == checkout.book_id
+      and it.checkout.folds == folds
+      and same_but_styles(checkout.base, it.checkout.base)
+      and same_but_styles(checkout.work, it.checkout.work)
+  }
+
+  claim if result is some(it) and is_home_work(checkout.base, checkout.work) {
+    is_home_work(it.checkout.base, it.checkout.work)
+  }
+
+  // Untouched pages stay untouched.
+  claim if result is some(it) and checkout.work == checkout.base {
+    it.checkout.work == it.checkout.base and it.at_home.work == it.at_home.base
+  }
+
+  // With no fold since the checkout, its pages are left just as they are.
+  claim if checkout.folds == folds {
+    if result is some(it) {
+      identical(it.checkout.base, checkout.base) and identical(it.checkout.work, checkout.work)
+    } else {
+      any name, _ in checkout.base.styles { not master.styles.has(name) }
+    }
+  }
+
   var seen = 0
   while seen < folds.size and checkout.folds.get(seen) == folds[seen] { seen += 1 }
 
@@ -76,12 +103,25 @@ pub fn catch_up(
     copies: at_home.copies,
   }
 
+  prove if work == base { renamed.work == renamed.base } by {
+    prove every name: Text { name_in(at_home.names_in_book, name) == name_in(names, name) }
+    prove every name, _ in styles { master.styles.has(name) }
+    prove every name: Text {
+      renamed.work.stories.get(name) == renamed.base.stories.get(name)
+    }
+  }
+
   if renamed.flaw() is some(flaw) { panic("renaming its styles spoiled the checkout: {flaw}") }
   CaughtUp { checkout: renamed, at_home, notes }
 }
 
 // Returns what each of these styles is called after the folds.
 fn names_after(styles: Styles, folds: [Fold]) -> Names {
+  claim every name: Text { result.has(name) == styles.has(name) }
+  claim if folds.is_empty() {
+    every name, now in result { now == name }
+  }
+
   var names = Map.of(styles.keys(), name => (name, name))
   for fold in folds {
     for _, edit name in names { name = name_in(fold.into, name) }
@@ -121,6 +161,20 @@ fn describe(
   take originals: Originals,
   edit notes: List<Text>,
 ) -> (HomeStyles, Styles) {
+  claim identical(result.0.base, checkout.base.styles)
+    and identical(result.0.work, checkout.work.styles)
+  claim every name: Text {
+    result.0.names_in_book.has(name) == checkout.work.styles.has(name)
+  }
+
+  claim every name, now in result.0.names_in_book {
+    now == name_in(old_names, name) or not checkout.base.styles.has(name)
+  }
+
+  claim every name, _ in result.1 {
+    any _, now in result.0.names_in_book { now == name }
+  }
+
   Checkout { base, work, disputed, .. } = checkout
   changing = Set.of(
     originals

@@ -31,11 +31,25 @@ pub fn by_number(boxes: [TextBox]) -> Map<Int, TextBox> {
 pub fn Layout.boxes(self) -> List<TextBox> { @stories.values().flat_map(story => story.chain) }
 
 pub fn with_styles_renamed(take stories: Map<Text, Story>, names: Names) -> Map<Text, Story> {
+  claim result.size == (old stories).size
+  claim every at in 0..result.size {
+    result.key_at(at) == (old stories).key_at(at)
+      and is_renamed((old stories).value_at(at), result.value_at(at), names)
+  }
+
   for _, edit story in stories {
-    for edit box in story.chain { box.style = name_in(names, box.style) }
+    story.chain = story.chain.map(box => TextBox { ..box, style: name_in(names, box.style) })
   }
 
   stories
+}
+
+pub spec fn is_renamed(before: Story, after: Story, names: Names) -> Bool {
+  after.text == before.text
+    and after.chain.size == before.chain.size
+    and every at, box in before.chain {
+      after.chain[at] == TextBox { ..box, style: name_in(names, box.style) }
+    }
 }
 
 // How many of the chain's boxes have this number.

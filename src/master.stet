@@ -10,7 +10,7 @@ import ./layout { Layout, has_every_page, holds_together, numbers_are_unique }
 import ./merge { Conflicts }
 import ./promises {
   both_chose_new_style, has_no_conflict, is_lifted_from, is_renumbered, keeps_other_pages,
-  keeps_texts, keeps_work, keeps_writing, takes_no_other_text, text_of, texts_agree,
+  keeps_texts, keeps_work, keeps_writing, prints_alike, takes_no_other_text, text_of, texts_agree,
 }
 import ./refresh { Refreshed }
 import ./restyle { Sources }
@@ -51,20 +51,23 @@ pub fn Master.take_back(edit self, checkout: Checkout) -> Returned {
   proved require holds_together(@layout), is_home_work(checkout.base, checkout.work)
 
   spec before = old @layout
-  spec base = checkout.base
-  spec work = checkout.work
+
+  // `base` and `work` are the checkout's, with the names that any folds since have given to styles.
+  spec renamed = home_styles.catch_up(before, old @style_sources, old @folds, checkout)
+  spec base = if renamed is some(it) { it.checkout.base } else { checkout.base }
+  spec work = if renamed is some(it) { it.checkout.work } else { checkout.work }
+  spec is_known = renamed is not none and is_later_state(base, before)
 
   // The pages are from this book, and haven't changed it yet.
-  spec is_expected = checkout.book_id == old @book_id
-    and is_later_state(base, before)
-    and not (old @returned).has(checkout.id)
+  spec is_expected =
+    checkout.book_id == old @book_id and is_known and not (old @returned).has(checkout.id)
 
   // Untouched pages change nothing, and nor does a return that's refused or repeated.
-  claim if fails or work == base or not is_expected { identical(self, old self) }
+  claim if fails or checkout.work == checkout.base or not is_expected { identical(self, old self) }
 
   // The answer is true. Pages from another book, or a later copy of it, are refused, and only pages
   // that have changed the book are said to have been returned before.
-  claim if checkout.book_id != old @book_id or not is_later_state(base, before) { fails Refusal(_) }
+  claim if checkout.book_id != old @book_id or not is_known { fails Refusal(_) }
   claim if succeeds { (result is :repeated) == (old @returned).has(checkout.id) }
   claim if succeeds { (result is :changed(_)) == (@layout != before) }
 
@@ -162,15 +165,18 @@ pub fn Master.refresh(self, checkout: Checkout, choices: Choices) -> Refreshed {
   proved require holds_together(@layout), is_home_work(checkout.base, checkout.work)
 
   // Only pages from this book that haven't changed it can be refreshed.
+  spec renamed = home_styles.catch_up(@layout, @style_sources, @folds, checkout)
   claim if checkout.book_id != @book_id
-      or not is_later_state(checkout.base, @layout)
+      or not (renamed is some(it) and is_later_state(it.checkout.base, @layout))
       or @returned.has(checkout.id) {
     fails Refusal(_)
   }
 
   // It's still the same checkout, so it can only change the book once.
   claim if succeeds {
-    result.checkout.id == checkout.id and result.checkout.book_id == @book_id
+    result.checkout.id == checkout.id
+      and result.checkout.book_id == @book_id
+      and result.checkout.folds == @folds
   }
 
   claim if succeeds {
@@ -208,6 +214,14 @@ pub fn is_accepted_after_refresh(
 
 // Returns what each folded style was folded into, in order.
 pub fn Master.fold(edit self) -> Names {
+  // It was checked as it was read.
+  proved require holds_together(@layout)
+
+  // No box's text or look changes, and it's the same book to every checkout.
+  claim prints_alike(old @layout, @layout)
+  claim @book_id == old @book_id and identical(@returned, old @returned)
+  claim if result.is_empty() { identical(self, old self) }
+
   folded = folding.fold(@layout, @style_sources)
   if not folded.into.is_empty() {
     @folds.push(Fold { sources: @style_sources, into: folded.into })
@@ -216,6 +230,15 @@ pub fn Master.fold(edit self) -> Names {
   }
 
   folded.into
+}
+
+// States a rule about two commands: straight after a fold, there's nothing to fold.
+pub fn has_nothing_to_fold_again(take master: Master) -> Bool {
+  claim result
+
+  if master.flaw() is not none { return true }
+  _ = master.fold()
+  master.flaw() is not none or master.fold().is_empty()
 }
 
 // Refuses pages that aren't from this book, or from an earlier state of it.

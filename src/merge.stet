@@ -112,6 +112,8 @@ pub fn with_new_styles(master: Styles, home: Styles) -> Styles {
     every name, _ in master { result.has(name) and looks_alike(master, result, name) }
   }
 
+  claim if every name, _ in home { master.has(name) } { identical(result, master) }
+
   known = Set.of(master.keys())
   var merged = copy master
   for name, style in home {

@@ -2,7 +2,7 @@
 // merges. `base` is the pages as they were checked out, `work` is what they've become at home, and
 // `before` and `after` are the book.
 import ./layout { Layout, Story, TextBox, box_at, box_in, boxes_off, chain_of, uses_of }
-import ./styles { looks_alike }
+import ./styles { Property, Styles, inherited, looks_alike }
 
 // Every page but these has the title, the pictures and the boxes that it had, and no others. Each
 // box has its size, its style and its place in its chain, and the style looks as it did.
@@ -254,5 +254,45 @@ pub spec fn keeps_writing(
       text_of(work, name),
       text_of(after, name),
     )
+  }
+}
+
+// The layouts are the same, apart from their styles and which of them each box has.
+pub spec fn same_but_styles(before: Layout, after: Layout) -> Bool {
+  identical(after.pages, before.pages)
+    and identical(after.pictures, before.pictures)
+    and after.next_number == before.next_number
+    and after.stories.size == before.stories.size
+    and every at in 0..before.stories.size {
+      after.stories.key_at(at) == before.stories.key_at(at)
+        and same_frames(before.stories.value_at(at), after.stories.value_at(at))
+    }
+}
+
+pub spec fn same_frames(before: Story, after: Story) -> Bool {
+  after.text == before.text
+    and after.chain.size == before.chain.size
+    and every at, box in before.chain {
+      after.chain[at].number == box.number
+        and after.chain[at].page == box.page
+        and after.chain[at].capacity == box.capacity
+    }
+}
+
+// Every box is where it was, in a story with the same text, and has the same font, size and so on.
+pub spec fn prints_alike(before: Layout, after: Layout) -> Bool {
+  same_but_styles(before, after) and every at in 0..before.stories.size {
+    every link, box in before.stories.value_at(at).chain {
+      after.stories.value_at(at).chain.get(link) is some(now)
+        and same_look(before.styles, box.style, after.styles, now.style)
+    }
+  }
+}
+
+pub spec fn same_look(before: Styles, old_name: Text, after: Styles, name: Text) -> Bool {
+  every property: Property {
+    every levels: Int {
+      inherited(after, name, property, levels) == inherited(before, old_name, property, levels)
+    }
   }
 }

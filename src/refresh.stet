@@ -23,6 +23,7 @@ pub fn redo(master: Layout, take caught_up: CaughtUp, choices: Choices) -> Refre
   claim if succeeds {
     result.checkout.id == given.id
       and result.checkout.book_id == given.book_id
+      and result.checkout.folds == given.folds
       and is_lifted_from(result.checkout.base, master, given.base.pages)
   }
 

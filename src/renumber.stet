@@ -84,6 +84,10 @@ pub fn rename_styles(
   folded: Names = Map(),
 ) -> (Styles, Names) {
   claim every name, new_name in result.1 { new_name == name_in(folded, name) or not base.has(name) }
+  claim every name: Text { result.1.has(name) == home.has(name) }
+  claim every name, _ in result.0 {
+    any _, new_name in result.1 { new_name == name }
+  }
 
   taken = Set.of(master.keys() + home.keys())
   var fitted = Styles(), new_names = Map<Text, Text>()

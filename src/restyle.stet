@@ -283,6 +283,7 @@ fn grant(
   var taken = Set.of(before.keys())
   var after = Styles(), copies = Map<Version, Text>()
   for name, style in before {
+    invariant every other, _ in before { taken.has(other) }
     invariant every other, was in before {
       if protected.has(other) and not _rest.has(other) {
         after.has(other) and identical(after[other], was)
@@ -303,7 +304,12 @@ fn grant(
     }
 
     var made = List<Text>()
+    spec so_far = after
     for at, wish in asked {
+      invariant every other, _ in before {
+        taken.has(other) and not made.has(other) and identical(after.get(other), so_far.get(other))
+      }
+
       if changed[at] == after[name] { continue }
 
       // The copy comes straight after its original, and so before any child that moves to it.
