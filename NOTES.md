@@ -111,11 +111,12 @@
 - A folded style's name is free again. A later style of that name is another style, even to a
   checkout that has the old one.
 - To a checkout from before a fold, a folded style is the one that it was folded into. A box that
-  only the fold moved hasn't changed, and a copy that was folded still counts as a copy.
+  only moved between the two, by the fold or by an edit in either place, hasn't changed. A copy that
+  was folded still counts as a copy.
 - Home's changes to one of the styles that a fold joined reach the boxes and styles that had it at
   home, by the usual rules. Where that makes them differ again, each version gets its own copy.
-- A box or a style that only the master gave such a joined style gets home's changes to the first of
-  them that the pages use at home, starting with the one that remains, which is also the fallback.
+- If only the master gave a joined style to a box or a child, that gets home's changes to the style
+  that remains. But if the pages at home use only folded ones, it goes by the first of those.
 - A backup from before a fold takes pages from after it, unless they know of a style that has reused
   a folded name.
 - On a terminal, `story` shows a mark in place of each control code other than a tab or a line
