@@ -117,3 +117,54 @@ README.md or NOTES.md allows each of these. Each was tried, and could hurt a use
 - **An old backup stops being refused once as much has been added to it.** Home's page has picture
   7, and the backup has since gained another picture 7. The return is accepted, and home's picture
   is missing from the page, with no warning.
+
+## 2027-01-07, a second review, of commit a35c0b2
+
+**No new bug was found.** The code hasn't changed since the review above, so its three remain.
+
+**Tried,** on the built program, where that review didn't look:
+- 5,500 random sessions whose refreshes made about 12,000 choices, in any order. Each refresh could
+  be settled, kept the order of chains, and showed the pages as the return then left them.
+  Refreshing again changed nothing, except at times the order in which styles are listed.
+- 2,900 styles folded in those sessions, and 2,000 tries of `both` with accents, flags and line
+  breaks. All agreed with models written from the tickets.
+- 7,000 sessions in which the book goes on changing after a refresh, each compared with the same
+  return unrefreshed. 37 differed. The 14 that were traced all follow from a refreshed checkout
+  counting as checked out just now.
+- File modes, very long and non-UTF-8 file names, closed streams, a save that's too large for the
+  system's limit, one file given as both master and checkout, and `story` on a terminal.
+- A 24 MB story, 300,000 flags in a row, 3,000 levels of styles, and a chain whose 30,000 boxes were
+  all replaced. The slowest command took about a second.
+
+Not tried: files that the user may not read or write, since everything ran as root.
+
+### For the owner to decide
+
+No rule plainly forbids these. Each was seen, starting from examples/tigers.txt, and could hurt a
+user.
+
+- **`master` can keep a box in a story that home replaced, with no warning.** Home has pages 2-3,
+  removes `team`, and adds a new `team`, "Chess team takes state", with a box of 30 on page 3. The
+  editor does `resize-box 5 10`. A refresh asks only about box 5. After `box 5 master` and a return,
+  the soccer page reads "Chess team" and page 3 " takes state". Rule 7 guards against that harm only
+  for added boxes. With the places swapped, the story needs a choice too.
+- **No choice keeps both a story and its replacement.** Home has page 2 and sets `team` to "The
+  soccer team". The editor replaces `team` with that chess story on page 3. `story team home` writes
+  the soccer text over the chess story on page 3, and page 2 loses its box without a word. Adding
+  `box 5 home` is refused, as naming no conflict.
+- **A return can change a style's parent, and doesn't say so.** Ann has page 2, makes `body` red and
+  returns. The report names only `body-2`, but `caption` now inherits from that. Bo gave `caption`
+  to box 4 on page 3. It comes back red, and misses the editor's later `set-style body font=Didot`.
+- **Boxes added on either side of a removed box can swap places.** On page 2, home adds a box
+  `before 3` and removes box 3, and the editor adds one `after 3`. They count as added at the same
+  point, so the text runs through the editor's box first.
+- **A repeated return can undo the editor's change.** Both places title page 2 "Football", so the
+  return "changed nothing". The editor changes it back to "Soccer". Returning the same file again
+  prints `returned page 2`, and the title is "Football".
+- **A return that changes nothing visible can use up the checkout.** Home adds a picture, removes
+  it and returns. Any later work in that file can be neither returned nor refreshed.
+- **`show FILE PAGES` doesn't report overflow.** With `season` 15 characters too long,
+  `show book 1-3` stops at "What" and says nothing, while `show book` reports it.
+- **Two kinds of script are misread without a word.** `add-picture 2 "photos\team photo.jpg"` stores
+  a tab, which `show` prints just as it was typed. A script whose lines end in a carriage return
+  alone, and which starts with a comment, is all comment: `apply` makes no edit and exits with 0.
