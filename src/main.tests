@@ -327,6 +327,21 @@ test "a new box follows its page with no note, and gets home's style changes" wi
   })
 }
 
+test "one student's color doesn't reach another's page through a parent" with scenarios {
+  with_tigers(() => {
+    take_home("ann", "2", "set-style body color=red")
+    take_home("bo", "3", "restyle-box 4 caption")
+    (first, second) = each(("ann", "bo"), ("bo", "ann"))
+    _ = output_of("return book {first}")
+    _ = output_of("return book {second}")
+    expect looks_in("book", "3") == ["caption font=Georgia size=8 slant=italic"]
+    expect looks_in("book", "2") == [
+      "body-2 font=Georgia size=10 color=red",
+      "caption-2 font=Georgia size=8 color=red slant=italic",
+    ]
+  })
+}
+
 test "a box can be removed at home from a story that the master removed" with scenarios {
   with_tigers(() => {
     take_home("ann", "2", "remove-box 3")
