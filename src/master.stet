@@ -10,7 +10,8 @@ import ./layout { Layout, has_every_page, holds_together, numbers_are_unique }
 import ./merge { Conflicts }
 import ./promises {
   both_chose_new_style, has_no_conflict, is_lifted_from, is_renumbered, keeps_other_pages,
-  keeps_texts, keeps_work, keeps_writing, prints_alike, takes_no_other_text, text_of, texts_agree,
+  keeps_parents, keeps_texts, keeps_work, keeps_writing, prints_alike, takes_no_other_text, text_of,
+  texts_agree,
 }
 import ./refresh { Refreshed }
 import ./restyle { Sources }
@@ -115,6 +116,9 @@ pub fn Master.take_back(edit self, checkout: Checkout) -> Returned {
 
   // Whatever was done at home, the pages that stayed are as they were.
   claim keeps_other_pages(before, @layout, base.pages)
+
+  // No style gets another parent, even if no page uses it yet.
+  claim keeps_parents(before.styles, @layout.styles)
 
   // No writing is lost. A story has home's text if that changed, and otherwise the master's.
   claim if succeeds and is_expected {

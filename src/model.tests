@@ -467,6 +467,8 @@ fn Model.disputed_properties(self, name: Str) -> List<Property> {
 }
 
 fn Model.judge_styles(self, after: Styles, notes: [Text]) {
+  expect @before.styles.all((name, style) => after[name].parent == style.parent)
+
   wished = @wished_styles()
   needed = @boxes_that_stayed(@before).flat_map(box => lineage(@before.styles, box.style))
   var disputes = List<Text>(), has_copies = false

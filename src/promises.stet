@@ -27,6 +27,11 @@ pub spec fn keeps_other_pages(before: Layout, after: Layout, pages: Map<Int, Tex
     }
 }
 
+// Every style is still there, and inherits from the style that it did.
+pub spec fn keeps_parents(before: Styles, after: Styles) -> Bool {
+  every name, style in before { after.has(name) and after[name].parent == style.parent }
+}
+
 // No writing is lost. A story has home's text if that changed, and otherwise the master's.
 pub spec fn keeps_texts(
   base: Map<Text, Story>,
