@@ -26,6 +26,7 @@
 11. Folding changes no box's text or look.
 12. Straight after a fold, there's nothing to fold.
 13. Pages that were checked out before a fold can still be returned and refreshed.
+14. A return never changes the parent of a style that the master has.
 
 ## Other rules
 - A character is what a reader would count as one, such as a letter with its accent. Spaces and line
@@ -64,8 +65,10 @@
   but remove some or all of its boxes, there's no conflict, and the story is gone.
 - A box's size and its style can be changed in different places without conflict.
 - A style changed at home is changed in the master only if no page that stayed uses it or inherits
-  from it. Otherwise the returned pages get a copy, NAME-2, and so do their styles that inherit from
-  it and are shared. The copy is made even if no returned box uses it, and the return says so.
+  from it. Otherwise the returned pages get a copy, NAME-2. The copy is made even if no returned box
+  uses it, and the return says so.
+- One of the master's styles that inherits from a copied one is copied too, if the returned pages
+  use it, or home changed it or added a style under it. A style that home added moves to the copy.
 - Changes to different properties of a style are combined. If both places changed one property, the
   master's style keeps its value, and the returned pages get a copy with home's.
 - If another return has moved the pages to a copy of a style since the checkout, home's changes to

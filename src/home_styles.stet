@@ -54,6 +54,10 @@ pub fn catch_up(
     is_home_work(it.checkout.base, it.checkout.work)
   }
 
+  claim if result is some(it) {
+    every name in it.at_home.added { not master.styles.has(name) }
+  }
+
   // Untouched pages stay untouched.
   claim if result is some(it) and checkout.work == checkout.base {
     it.checkout.work == it.checkout.base and it.at_home.work == it.at_home.base
@@ -171,6 +175,7 @@ fn describe(
     now == name_in(old_names, name) or not checkout.base.styles.has(name)
   }
 
+  claim every name in result.0.added { not master.styles.has(name) }
   claim every name, _ in result.1 {
     any _, now in result.0.names_in_book { now == name }
   }

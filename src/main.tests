@@ -179,7 +179,8 @@ test "a style changed at home changes the returned page, and no other" with scen
     _ = output_of("edit home set-style body font=Futura")
     _ = output_of("return book home")
     expect output_of("show book 1,3") == before
-    expect output_of("show book 2") == output_of("show home 2").replace("body", "body-2")
+    expect output_of("show book 2")
+      == output_of("show home 2").replace("body", "body-2").replace("caption", "caption-2")
   })
 }
 
@@ -202,7 +203,7 @@ test "students who change one style on the same page all see their changes there
     _ = after_restyling(["font=Futura", "color=red", "align=right"])
     page = output_of("show book 2")
     expect page.contains("style body-2 font=Futura size=10 color=red align=right\n")
-    expect page.contains("style caption font=Futura size=8 color=red align=right\n")
+    expect page.contains("style caption-2 font=Futura size=8 color=red align=right\n")
   })
 }
 
@@ -228,12 +229,12 @@ test "a style change reaches a copy, even if home has added a style just like it
     _ = after_restyling(["size=7"])
     _ = output_of(
       "apply home -",
-      "add-style body-2 font=Georgia size=7\nrestyle-box 5 body-2\nset-style body color=red",
+      "add-style body-2 font=Georgia size=7\nadd-box team 2 1 body-2\nset-style body color=red",
     )
     _ = output_of("return book home")
     page = output_of("show book 2")
     expect page.contains("story season, 11/11, style body-2 font=Georgia size=7 color=red\n")
-    expect page.contains("story team, 8/10, style body-2-2 font=Georgia size=7\n")
+    expect page.contains("story team, 0/1, style body-2-2 font=Georgia size=7\n")
   })
 }
 
@@ -709,6 +710,7 @@ test "copies are folded once they have become alike" with scenarios {
       returned page 2
       style body stays as it is, and the returned pages have their own version, body-2
       style heading stays as it is, and the returned pages have their own version, heading-2
+      style caption stays as it is, and the returned pages have their own version, caption-2
       style note stays as it is, and the returned pages have their own version, note-2
       """
     expect output_of("fold book.yb") == "nothing to fold"
@@ -716,6 +718,7 @@ test "copies are folded once they have become alike" with scenarios {
     expect output_of("fold book.yb") == """
       folded body-2 into body
       folded heading-2 into heading
+      folded caption-2 into caption
       """
     expect output_of("show book.yb") == """
       master with pages 1-2
@@ -782,8 +785,8 @@ test "fold takes only a master, and reports no overflow" with scenarios {
   })
 }
 
-// Runs a test's commands once box 3, and the style of box 5, have a copy of `body` that's just like
-// it. Box 8 is on page 2 with them, and has `body` itself.
+// Runs a test's commands once boxes 3 and 5 have copies of `body` and `caption` that are just like
+// them. Box 8 is on page 2 too, and has `body` itself.
 fn with_like_copy(scene: fn()) {
   with_book(() => {
     take_home("first", "2", "set-style body font=Futura")
@@ -797,7 +800,7 @@ fn with_like_copy(scene: fn()) {
 fn with_page_from_before_fold(script: Str, scene: fn()) {
   with_like_copy(() => {
     take_home("home", "2", script)
-    expect output_of("fold book") == "folded body-2 into body"
+    expect output_of("fold book") == "folded body-2 into body\nfolded caption-2 into caption"
     scene()
   })
 }
@@ -835,11 +838,12 @@ test "home's change to a folded style reaches just the boxes that had it" with s
     expect output_of("return book home") == """
       returned page 2
       style body stays as it is, and the returned pages have their own version, body-2
+      style caption stays as it is, and the returned pages have their own version, caption-2
       styles that changed in the master alter the look of page 2
       """
     expect looks_in("book", "2") == [
       "body-2 font=Futura size=11 color=red",
-      "caption font=Futura size=8 color=red",
+      "caption-2 font=Futura size=8 color=red",
       "body font=Futura size=11",
     ]
     expect output_of("show book 1,3") == others
@@ -865,6 +869,7 @@ test "the same change to both styles of a fold makes one copy" with scenarios {
       returned page 2
       conflict: style body's size is 11 in the master and 9 at home, so both are kept
       style body stays as it is, and the returned pages have their own version, body-2
+      style caption stays as it is, and the returned pages have their own version, caption-2
       """
   })
 }
@@ -883,7 +888,7 @@ test "a style that reuses a folded name isn't taken for the old one" with scenar
     _ = output_of("return book home")
     expect looks_in("book", "2") == [
       "body-3 font=Futura size=9",
-      "caption font=Futura size=8",
+      "caption-2 font=Futura size=8",
       "body-2 font=Didot",
       "body-3 font=Futura size=9",
     ]

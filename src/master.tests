@@ -214,7 +214,7 @@ test "a style that was added at home isn't taken for the master's copy of its na
   var master = Master { book_id: uuid.nil, layout: sample() }
   scripts = [
     "set-style body size=7",
-    "add-style body-2 font=Georgia size=7\nrestyle-box 5 body-2\nset-style body color=red",
+    "add-style body-2 font=Georgia size=7\nadd-box team 2 1 body-2\nset-style body color=red",
   ]
   var checkouts =
     [0, 1].map(id => Checkout.new(Uuid { high: 0, low: u64(id) }, uuid.nil, sample(), [2]))
@@ -223,7 +223,7 @@ test "a style that was added at home isn't taken for the master's copy of its na
     return_and_judge(edit master, checkout)
   }
 
-  its_own = master.layout.stories["team"].chain[0].style
+  its_own = master.layout.stories["team"].chain[1].style
   expect not master.layout.styles[its_own].settings.has(:color)
 }
 

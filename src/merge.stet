@@ -11,7 +11,7 @@ import ./layout {
 }
 import ./promises {
   both_chose_new_style, boxes_agree, frame_of, has_no_conflict, is_renumbered, keeps_both,
-  keeps_other_pages, keeps_texts, keeps_work, stories_agree, text_of, texts_agree,
+  keeps_other_pages, keeps_parents, keeps_texts, keeps_work, stories_agree, text_of, texts_agree,
 }
 import ./renumber { fits_beside }
 import ./restyle { Sources }
@@ -33,6 +33,7 @@ pub fn fit(
   at_home: HomeStyles,
 ) -> Merged {
   proved require holds_together(master), is_home_work(base, work), is_later_state(base, master)
+  proved require every name in at_home.added { not master.styles.has(name) }
 
   // Untouched pages change nothing, whatever has happened to the master.
   claim if work == base and at_home.work == at_home.base {
@@ -58,6 +59,7 @@ pub fn fit(
   }
 
   claim if succeeds { keeps_other_pages(master, result.book, base.pages) }
+  claim if succeeds { keeps_parents(master.styles, result.book.styles) }
 
   claim if succeeds { numbers_are_unique(result.book) }
   claim if succeeds and work != base {
@@ -83,6 +85,7 @@ pub fn fit(
 
   var book = combine(base, master, home)
   spec merged = book
+  prove keeps_parents(master.styles, book.styles)
   restyle.follow_pages(edit book.stories, base, master, at_home)
   style_notes = restyle.reconcile(edit book, edit sources, base, at_home)
   proof other_pages_are_kept(base, master, home, merged, book)
@@ -112,6 +115,7 @@ pub fn with_new_styles(master: Styles, home: Styles) -> Styles {
     every name, _ in master { result.has(name) and looks_alike(master, result, name) }
   }
 
+  claim keeps_parents(master, result)
   claim if every name, _ in home { master.has(name) } { identical(result, master) }
 
   known = Set.of(master.keys())

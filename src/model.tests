@@ -471,14 +471,15 @@ fn Model.judge_styles(self, after: Styles, notes: [Text]) {
 
   wished = @wished_styles()
   needed = @boxes_that_stayed(@before).flat_map(box => lineage(@before.styles, box.style))
-  var disputes = List<Text>(), has_copies = false
+  var disputes = List<Text>(), copied = Set<Text>()
   for name, wish in wished {
     is_changed = wish != @before.styles.get(name)
     disputed = if is_changed { @disputed_properties(name) } else { [] }
     for property in disputed { disputes.push("conflict: style {name}'s {property.name}") }
-    if needed.has(name) or not disputed.is_empty() {
+    would_move = @before.styles.has(name) and wish.parent is some(parent) and copied.has(parent)
+    if needed.has(name) or not disputed.is_empty() or would_move {
       expect after[name].settings == @before.styles[name].settings
-      has_copies = has_copies or is_changed
+      if is_changed or would_move { copied.add(name) }
     } else {
       expect after[name].settings == wish.settings
     }
@@ -495,5 +496,5 @@ fn Model.judge_styles(self, after: Styles, notes: [Text]) {
 
   reported = notes.filter(note => note.starts_with("conflict:"))
   expect reported.map(note => "{note.cut_text(" is ").0}").sorted() == disputes.sorted()
-  if not has_copies { expect after == wished }
+  if copied.is_empty() { expect after == wished }
 }

@@ -1,7 +1,8 @@
 // Brings home's style changes to the returned pages, and to no others.
 //
 // A style that no other page depends on is changed where it is. Any other is copied, and the
-// returned pages move to the copy. So do the styles that they inherit through.
+// returned pages move to the copy. The styles that they inherit through are copied with it, since
+// none of the master's ever gets another parent.
 import ./checkout { Disputed }
 import ./home_styles { HomeStyles, Version }
 import ./layout { Layout, Story, TextBox, by_number }
@@ -44,6 +45,7 @@ pub fn reconcile(
   }
 
   claim every name, story in old book.stories { book.stories.get(name)?.text == story.text }
+  claim only_moves(home.added, old book.styles, book.styles)
 
   wishes = find_wishes(book, base.pages, home)
   (_, staying) = styles_in_use(book.stories, base.pages)
@@ -51,7 +53,7 @@ pub fn reconcile(
   disputed = wishes.filter((_, asked) => asked.any(wish => not wish.disputes.is_empty()))
 
   kept = Set.of(disputed.keys()).union(protected)
-  outcome = grant(book.styles, wishes, kept, can_reparent: _ => true)
+  outcome = grant(book.styles, wishes, kept, home.added)
   proof family_looks_alike(book.styles, outcome.styles, protected)
   book.styles = outcome.styles
   move_to_copies(edit book.stories, base.pages, home, outcome.copies)
@@ -75,7 +77,7 @@ pub fn keep_pending(edit book: Layout, pages: Map<Int, Text>, home: HomeStyles) 
   claim keeps_other_boxes(old book.stories, book.stories, pages)
 
   wishes = find_wishes(book, pages, home)
-  outcome = grant(book.styles, wishes, protected: Set(), can_reparent: name => home.added.has(name))
+  outcome = grant(book.styles, wishes, protected: Set(), added: home.added)
   book.styles = outcome.styles
   move_to_copies(edit book.stories, pages, home, outcome.copies)
 
@@ -266,19 +268,23 @@ pub spec fn is_restyled(before: TextBox, after: TextBox, pages: Map<Int, Text>) 
     and (pages.has(before.page) or after.style == before.style)
 }
 
+// Every style is still there, and only those in `added` may have another parent.
+pub spec fn only_moves(added: Set<Text>, before: Styles, after: Styles) -> Bool {
+  every name, style in before {
+    after.has(name) and (added.has(name) or after[name].parent == style.parent)
+  }
+}
+
 // Changes or copies each style that's wished to differ, or whose parent was copied. Those in
-// `protected` are left as they are.
-fn grant(
-  before: Styles,
-  wishes: Wishes,
-  protected: Set<Text>,
-  can_reparent: fn(Text) -> Bool,
-) -> Outcome {
+// `protected` are left as they are, and only those in `added` can move to a parent's copy.
+fn grant(before: Styles, wishes: Wishes, protected: Set<Text>, added: Set<Text>) -> Outcome {
   claim every name, style in before {
     if protected.has(name) {
       result.styles.has(name) and identical(result.styles[name], style)
     }
   }
+
+  claim only_moves(added, before, result.styles)
 
   var taken = Set.of(before.keys())
   var after = Styles(), copies = Map<Version, Text>()
@@ -288,6 +294,11 @@ fn grant(
       if protected.has(other) and not _rest.has(other) {
         after.has(other) and identical(after[other], was)
       }
+    }
+
+    invariant every other, was in before {
+      _rest.has(other)
+        or (after.has(other) and (added.has(other) or after[other].parent == was.parent))
     }
 
     after[name] = style
@@ -300,7 +311,7 @@ fn grant(
     // One version can have the style itself, and one that's unchanged comes first.
     if not protected.has(name) and not changed.has(style) {
       after[name] =
-        changed.first_where(it => it.parent == style.parent or can_reparent(name)) else style
+        changed.first_where(it => it.parent == style.parent or added.has(name)) else style
     }
 
     var made = List<Text>()

@@ -33,23 +33,32 @@ test "a style that another page uses is copied" {
     "style body font=Georgia size=10",
     "style body-2 font=Futura size=10",
     "style heading from body size=24 weight=bold",
-    "style caption from body-2 size=8",
+    "style caption from body size=8",
+    "style caption-2 from body-2 size=8",
   ]
-  expect box_styles(book) == ["heading", "body", "body-2", "body", "caption"]
-  expect notes
-    == ["style body stays as it is, and the returned pages have their own version, body-2"]
+  expect box_styles(book) == ["heading", "body", "body-2", "body", "caption-2"]
+  expect notes == [
+    "style body stays as it is, and the returned pages have their own version, body-2",
+    "style caption stays as it is, and the returned pages have their own version, caption-2",
+  ]
 }
 
 test "a style that another page only inherits from is copied" {
   (book, _) = after([2, 3], "remove-box 2", "set-style body font=Futura")
   expect listing.pages(book, [1]) == listing.pages(edited(sample(), "remove-box 2"), [1])
-  expect box_styles(book) == ["heading", "body-2", "body-2", "caption"]
+  expect box_styles(book) == ["heading", "body-2", "body-2", "caption-2"]
 }
 
 test "a child that both kinds of page use is copied with its parent" {
   (book, _) = after([2], "restyle-box 4 caption", "set-style body font=Futura")
   expect box_styles(book) == ["heading", "body", "body-2", "caption", "caption-2"]
   expect book.styles["caption"].parent == "body" and book.styles["caption-2"].parent == "body-2"
+}
+
+test "a child that's changed along with its copied parent stays as it is" {
+  (book, _) = after([2], "", "set-style body font=Futura\nset-style caption size=7")
+  expect style_lines(book)[3..]
+    == ["style caption from body size=8", "style caption-2 from body-2 size=7"]
 }
 
 test "changes to different properties are combined" {
