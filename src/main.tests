@@ -874,6 +874,47 @@ test "the same change to both styles of a fold makes one copy" with scenarios {
   })
 }
 
+test "home's change to a folded style doesn't reach the other's unused child" with scenarios {
+  with_tigers(() => {
+    _ = output_of("apply book -", "add-style credit from caption\nrestyle-box 4 caption")
+    take_home("ann", "2", "set-style caption size=7")
+    _ = output_of("return book ann")
+    _ = output_of("apply book -", "restyle-box 4 body\nset-style caption size=7")
+    take_home("bo", "2", "set-style caption-2 color=red")
+    expect output_of("fold book") == "folded caption-2 into caption"
+    report = output_of("return book bo")
+    _ = output_of("edit book restyle-box 4 credit")
+    expect looks_in("book", "2-3")[1..] == [
+      "caption-2 font=Georgia size=7 color=red slant=italic",
+      "credit font=Georgia size=7 slant=italic",
+    ]
+    expect report == """
+      returned page 2
+      style caption stays as it is, and the returned pages have their own version, caption-2
+      """
+  })
+}
+
+test "a refresh doesn't spread home's change to the other's unused child" with scenarios {
+  with_tigers(() => {
+    take_home("ann", "2", "set-style body size=12")
+    _ = output_of("return book ann")
+    _ = output_of("edit book set-style body size=12")
+    take_home("bo", "2", "set-style body-2 color=red")
+    _ = output_of("fold book")
+    report = output_of("refresh book bo")
+    _ = output_of("edit bo restyle-box 5 heading")
+    _ = output_of("return book bo")
+    expect looks_in("book", "2")
+      == ["body-2 font=Georgia size=12 color=red", "heading font=Georgia size=24 weight=bold"]
+    expect report == """
+      refreshed page 2
+      style body stays as it is, and the returned pages have their own version, body-2
+      style caption stays as it is, and the returned pages have their own version, caption-2
+      """
+  })
+}
+
 test "a box that the master added after a fold goes with the boxes beside it" with scenarios {
   with_page_from_before_fold("remove-box 8\nset-style body-2 size=9", () => {
     _ = output_of("edit book add-box team 2 1 body")
