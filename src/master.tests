@@ -9,7 +9,7 @@ import ./merge { Conflicts }
 import ./model { Model }
 import ./samples { edited, sample }
 import ./settle { Unsettled }
-import ./styles { Settings, look }
+import ./styles { Settings, Styles, look }
 
 // Returns a random edit. It picks among the things that exist, so that most edits are accepted, and
 // among a few new names, so that both places often take the same one.
@@ -582,5 +582,48 @@ test "the rules for a return and a refresh hold across folds" (_run: u32) {
 
     expect book_after(master, fresh).map(book => as_printed(book, [1, 2, 3]))
       == as_printed(direct, [1, 2, 3])
+  })
+}
+
+// Plays rounds with folds. After each, `judge` gets the master from just after it and from just
+// before, and some pages to take from one of them.
+fn after_each_fold(judge: fn(Master, Master, [Int])) {
+  play_with_folds(has_restyles: true, (checkout, master, unfolded) => {
+    if master != unfolded { judge(master, unfolded, checkout.base.pages.keys()) }
+  })
+}
+
+// Takes pages home, and gives a few styles their own names as colors, so that a color shows whose
+// change it is.
+fn with_dyed_styles(master: Master, pages: [Int]) -> Checkout {
+  id = Uuid { high: 1, low: 0 }
+  var checkout = Checkout.new(id, master.book_id, master.layout, pages, master.folds)
+  for _ in 0..=Sim.below(3) {
+    style = one_of(master.layout.styles.keys())
+    checkout.work = edited(checkout.work, "set-style {style} color={style}")
+  }
+
+  checkout
+}
+
+fn inherits_from(styles: Styles, name: Str, ancestor: Str) -> Bool {
+  name == ancestor
+    or (styles[name].parent is some(parent) and inherits_from(styles, parent, ancestor))
+}
+
+test "after a fold, no style gets a change unless it had the changed style at home" (_run: u32) {
+  after_each_fold((master, unfolded, pages) => {
+    checkout = with_dyed_styles(unfolded, pages)
+    into = master.folds[unfolded.folds.size].into
+    returned = book_after(master, checkout) else panic("the master was only folded")
+    for after in [returned, master.refresh(checkout, Choices()).checkout.work] {
+      for name, _ in master.layout.styles {
+        dye = look(after.styles, name).get(:color) else continue
+        at_home = checkout.work.styles.keys().filter(other => (into.get(other) else other) == name)
+        expect at_home.any(other => inherits_from(checkout.work.styles, other, dye))
+      }
+
+      expect as_printed(after, pages) == as_printed(checkout.work, pages)
+    }
   })
 }
