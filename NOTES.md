@@ -1,11 +1,9 @@
 # Notes
 
 ## Open questions about the spec
-- What should a fold mean for pages that are checked out? Today they still come back, and home's
-  changes to a style reach only the boxes that had it at home, so a return can copy a style that was
-  just folded. Should those changes reach all the returned boxes that now share the style instead?
-- The very first saved format didn't record which styles are copies. Today a copy that was made then
-  counts as added, and isn't folded into its original. Should `fold` guess from its name?
+- A fold can join two children along with their parents, as caption-2 with caption and body-2 with
+  body. Today that child counts as having inherited from both parents, so it's no reason for a copy,
+  and home's change to body-2 alone can reach caption. Should that take a copy too?
 
 ## Rules that must always hold
 1. Returning untouched pages leaves the book's contents exactly as they were.
@@ -27,6 +25,8 @@
 12. Straight after a fold, there's nothing to fold.
 13. Pages that were checked out before a fold can still be returned and refreshed.
 14. A return never changes the parent of a style that the master has.
+15. Home's change to one of the styles that a fold joined never reaches a style that inherited only
+    from another of them at home.
 
 ## Other rules
 - A character is what a reader would count as one, such as a letter with its accent. Spaces and line
@@ -92,9 +92,9 @@
 - A refresh makes home's changes to the checkout's styles, and to the copies that its pages have
   moved to. A property that both places changed keeps home's value there, and the return reports it
   and keeps both, unless the two agree by then or home has taken the master's.
-- A refresh copies a style only to keep apart what a fold joined and home made different, with the
-  styles that inherit from it. It reports those copies and their conflicts as a return would. They
-  then count as added at home, but stay in their families.
+- A refresh copies a style only to keep apart what a fold joined and home made different, along with
+  the heirs that a return would copy. It reports those copies and their conflicts as a return would.
+  They then count as added at home, but stay in their families.
 - Each conflict that would refuse a return needs a choice in a refresh. The chosen side wins only
   what's disputed. A story that home removed and `master` keeps has all of the master's boxes.
 - What the master removed and `home` keeps counts as added at home. Such boxes and pictures are
@@ -111,13 +111,18 @@
 - A refreshed checkout and a copy of it from before are one checkout. Once either has changed the
   book, returning the other is refused as an edited one is, unless they hold just the same.
 - `fold` compares settings as they're written, so size 10 isn't size 10.0.
+- A copy that was made under the very first saved format counts as added, whatever its name, and
+  isn't folded into its original.
 - A folded style's name is free again. A later style of that name is another style, even to a
   checkout that has the old one.
 - To a checkout from before a fold, a folded style is the one that it was folded into. A box that
   only moved between the two, by the fold or by an edit in either place, hasn't changed. A copy that
   was folded still counts as a copy.
 - Home's changes to one of the styles that a fold joined reach the boxes and styles that had it at
-  home, by the usual rules. Where that makes them differ again, each version gets its own copy.
+  home, by the usual rules, and not all that now share it. Where that makes them differ again, each
+  version gets its own copy, so a return can copy a style that was just folded.
+- Such a change also takes a copy if any style inherited only from another of them, unless home
+  changed both alike. That style may be unused, and may set the changed property itself.
 - If only the master gave a joined style to a box or a child, that gets home's changes to the style
   that remains. But if the pages at home use only folded ones, it goes by the first of those.
 - A backup from before a fold takes pages from after it, unless they know of a style that has reused

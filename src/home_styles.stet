@@ -240,3 +240,29 @@ pub fn HomeStyles.version(self, name: Text, at_home: Text?) -> Version {
     if at_home is some(original) and originals.has(original) { original } else { originals[0] },
   )
 }
+
+// Returns the version of its parent in the book that this version inherits from.
+pub fn HomeStyles.parent_of(self, version: Version, book: Styles) -> Version? {
+  (name, original) = version
+  parent_at_home: Text? = if original is some(it) { @work[it].parent } else { none }
+  book[name].parent.map(parent => @version(parent, parent_at_home))
+}
+
+// For each style that inherits from a given one, the versions of that one which it inherited from
+// at home. There can be several if a fold joined the heir too.
+pub type Heirs = Set<List<Version>>
+
+// Returns the heirs of each of the book's styles, leaving out those that only one place has.
+pub fn HomeStyles.heirs(self, book: Styles) -> Map<Text, Heirs> {
+  var heirs = Map.of(book.keys(), name => (name, Heirs()))
+  for _, name in reverse book.keys() {
+    parent = book[name].parent else continue
+    var below = copy heirs[name]
+    if @originals.has(name) and not @added.has(name) { below.add(@versions(name)) }
+    for versions in below {
+      heirs[parent].add(versions.filter_map(version => @parent_of(version, book)))
+    }
+  }
+
+  heirs
+}

@@ -915,6 +915,56 @@ test "a refresh doesn't spread home's change to the other's unused child" with s
   })
 }
 
+// Returns `caption` and its copies once page 2 is back. They were three styles at home, and are one
+// since a fold. Box 5 has caption-2 there, and no other box has any of them.
+fn captions_after_fold(children: Str, at_home: Str) -> Text {
+  _ = output_of("edit book restyle-box 4 caption")
+  take_home("ann", "2", "set-style caption size=7")
+  _ = output_of("return book ann")
+  take_home("bo", "1", "set-style caption size=7")
+  _ = output_of("return book bo")
+  _ = output_of("apply book -", "restyle-box 4 body\nset-style caption size=7\n{children}")
+  take_home("cy", "2", at_home)
+  _ = output_of("fold book")
+  _ = output_of("return book cy")
+  captions = output_of("show book").lines().filter(line => line.starts_with("style caption"))
+  captions.map(line => line.trim_prefix("style ").replace(" from body size=7", "")).join(", ")
+}
+
+test "a joined style is changed where it is only if that suits all its heirs" with scenarios {
+  red = "set-style caption-2 color=red"
+  alike = "set-style caption-2 color=red\nset-style caption color=red"
+  unlike = "set-style caption-2 color=red\nset-style caption color=blue"
+  both_children = "add-style a from caption\nadd-style b from caption-2"
+  (children, at_home, expected) = each(
+    ("", red, "caption color=red"),
+    ("add-style a from caption-2", red, "caption color=red"),
+    ("add-style a from caption", alike, "caption color=red"),
+    ("add-style a from caption-3", red, "caption, caption-2 color=red"),
+    ("add-style a from caption color=black", red, "caption, caption-2 color=red"),
+    (both_children, red, "caption, caption-2 color=red"),
+    ("add-style a from caption", unlike, "caption color=blue, caption-2 color=red"),
+    (both_children, unlike, "caption, caption-2 color=red, caption-3 color=blue"),
+  )
+  with_book(() => { expect captions_after_fold(children, at_home) == expected })
+}
+
+test "a child that was joined too inherited from both, but its own child didn't" with scenarios {
+  has_grandchild = each(false, true)
+  with_book(() => {
+    _ = output_of("edit book restyle-box 3 heading")
+    take_home("ann", "2", "set-style body size=12")
+    _ = output_of("return book ann")
+    _ = output_of("edit book set-style body size=12")
+    if has_grandchild { _ = output_of("edit book add-style credit from caption") }
+    take_home("bo", "2", "set-style body-2 color=red")
+    _ = output_of("fold book")
+    _ = output_of("refresh book bo")
+    expect looks_in("bo", "2")[1]
+      == "{if has_grandchild { "caption-2" } else { "caption" }} font=Georgia size=8 color=red"
+  })
+}
+
 test "a box that the master added after a fold goes with the boxes beside it" with scenarios {
   with_page_from_before_fold("remove-box 8\nset-style body-2 size=9", () => {
     _ = output_of("edit book add-box team 2 1 body")
@@ -951,7 +1001,8 @@ test "a backup from before a fold takes later pages, unless they know a reused n
 }
 
 test "a refresh brings a fold home" with scenarios {
-  with_page_from_before_fold("remove-box 8\nset-style body-2 size=9", () => {
+  changes = "remove-box 8\nset-style body-2 size=9\nset-style body size=9"
+  with_page_from_before_fold(changes, () => {
     expect output_of("refresh book home") == "refreshed page 2"
     expect looks_in("home", "2") == ["body font=Futura size=9", "caption font=Futura size=8"]
     expect not output_of("show home").contains("body-2")

@@ -4,7 +4,7 @@
 // returned pages move to the copy. The styles that they inherit through are copied with it, since
 // none of the master's ever gets another parent.
 import ./checkout { Disputed }
-import ./home_styles { HomeStyles, Version }
+import ./home_styles { Heirs, HomeStyles, Version }
 import ./layout { Layout, Story, TextBox, by_number }
 import ./renumber { spare_name }
 import ./script { word }
@@ -15,7 +15,14 @@ import ./three_way { pick }
 
 // What a version of a style should become on the returned pages. There's a line in `disputes` for
 // each property to which the master gave a different new value.
-data Wish { version: Version, parent: Version?, settings: Settings, disputes: Map<Property, Text> }
+data Wish {
+  version: Version,
+  parent: Version?,
+  settings: Settings,
+  disputes: Map<Property, Text> = Map(),
+  // Whether changing the style itself would reach one that inherited only other versions at home.
+  would_spread: Bool = false,
+}
 
 // The wishes for each of the book's styles.
 type Wishes = Map<Text, List<Wish>>
@@ -136,17 +143,25 @@ fn find_wishes(book: Layout, pages: Map<Int, Text>, home: HomeStyles) -> Wishes 
     if is_changed or not home.base.has(name) { wanted.add((in_book, name)) }
   }
 
+  heirs = home.heirs(book.styles)
+
   // Conflicts are reported in the order of these keys.
   var wishes: Wishes = Map.of(home.originals.keys(), name => (name, []))
   for _, name in reverse book.styles.keys() {
-    asked = home.versions(name)
-      .filter(version => wanted.has(version))
-      .map(version => wish_for(version, book.styles, home))
+    all = Map.of(home.versions(name), version => (version, wish_for(version, book.styles, home)))
+    asked = all.values()
+      .filter(wish => wanted.has(wish.version))
+      .map(wish => Wish { ..wish, would_spread: would_spread(wish, all, heirs[name]) })
     wanted.extend(asked.filter_map(wish => wish.parent))
     wishes[name] = asked
   }
 
   wishes
+}
+
+// An heir takes no harm if home made the same changes to a version that it did inherit from.
+fn would_spread(wish: Wish, all: Map<Version, Wish>, heirs: Heirs) -> Bool {
+  heirs.any(inherited => inherited.all(version => all[version].settings != wish.settings))
 }
 
 fn version_for(box: TextBox, home: HomeStyles) -> Version {
@@ -156,9 +171,7 @@ fn version_for(box: TextBox, home: HomeStyles) -> Version {
 fn wish_for(version: Version, book: Styles, home: HomeStyles) -> Wish {
   (name, original) = version
   theirs = book[name].settings
-  parent_at_home: Text? = if original is some(it) { home.work[it].parent } else { none }
-  parent = book[name].parent.map(it => home.version(it, parent_at_home))
-  var wish = Wish { version, parent, settings: theirs, disputes: Map() }
+  var wish = Wish { version, parent: home.parent_of(version, book), settings: theirs }
   if original is some(at_home) and home.base.get(at_home) is some(was) {
     mine = home.work[at_home].settings
     earlier = Property.all.filter(property => home.disputed.has((at_home, property)))
@@ -310,8 +323,12 @@ fn grant(before: Styles, wishes: Wishes, protected: Set<Text>, added: Set<Text>)
 
     // One version can have the style itself, and one that's unchanged comes first.
     if not protected.has(name) and not changed.has(style) {
-      after[name] =
-        changed.first_where(it => it.parent == style.parent or added.has(name)) else style
+      for at, wish in asked {
+        if not wish.would_spread and (changed[at].parent == style.parent or added.has(name)) {
+          after[name] = changed[at]
+          break
+        }
+      }
     }
 
     var made = List<Text>()
