@@ -1000,6 +1000,47 @@ test "a backup from before a fold takes later pages, unless they know a reused n
   })
 }
 
+// Runs a test's commands once body-2, on page 2, has been folded into page 3's body-3. `backup` is
+// the book from just before that.
+fn with_backup_of_two_copies(scene: fn()) {
+  with_tigers(() => {
+    for (student, page) in [("ann", "2"), ("bo", "3")] {
+      take_home(student, page, "set-style body font=Futura")
+      _ = output_of("return book {student}")
+    }
+
+    write_file("backup", read_file_bytes("book") else panic("it was built"))
+    expect output_of("fold book") == "folded body-2 into body-3"
+    scene()
+  })
+}
+
+test "a backup gives a page the changes to the style that it had at home" with scenarios {
+  with_backup_of_two_copies(() => {
+    take_home("cy", "2", "set-style body-3 color=red\nset-style body size=30")
+    others = output_of("show backup 1,3")
+    as_at_home: List<Text> = [
+      "body-2 font=Futura size=10 color=red",
+      "caption-2 font=Futura size=8 color=red slant=italic",
+    ]
+    if each(false, true) {
+      _ = output_of("refresh backup cy")
+      expect looks_in("cy", "2") == as_at_home
+    }
+
+    _ = output_of("return backup cy")
+    expect looks_in("backup", "2") == as_at_home and output_of("show backup 1,3") == others
+  })
+}
+
+test "a box that only a fold moved is no conflict in a backup" with scenarios {
+  with_backup_of_two_copies(() => {
+    take_home("cy", "2", each("restyle-box 3 heading", "remove-box 3"))
+    _ = output_of("return backup cy")
+    expect output_of("show backup 2") == output_of("show cy 2")
+  })
+}
+
 test "a refresh brings a fold home" with scenarios {
   changes = "remove-box 8\nset-style body-2 size=9\nset-style body size=9"
   with_page_from_before_fold(changes, () => {
