@@ -627,3 +627,27 @@ test "after a fold, no style gets a change unless it had the changed style at ho
     }
   })
 }
+
+test "pages from just after a fold look the same in a backup from just before it" (_run: u32) {
+  after_each_fold((master, backup, pages) => {
+    var checkout = with_dyed_styles(master, pages)
+    for step in 0..Sim.below(6) {
+      try_edit(edit checkout.work, one_of([
+        some_edit(checkout.work, step),
+        some_alike_edit(checkout.work, has_restyles: true),
+      ]))
+    }
+
+    untouched = Checkout { ..checkout, work: checkout.base }
+    expect book_after(backup, untouched) == backup.layout
+
+    fresh = backup.refresh(checkout, Choices()).checkout
+    as_at_home = own_boxes(checkout).map(box => (box.number, look(checkout.work.styles, box.style)))
+    for after in [book_after(backup, checkout), some(fresh.work), book_after(backup, fresh)] {
+      book = after else panic("a fold causes no conflict")
+      boxes = book.boxes().filter(box => pages.has(box.page))
+      expect boxes.map(box => (box.number, look(book.styles, box.style))).sorted_by(it => it.0)
+        == as_at_home.sorted_by(it => it.0)
+    }
+  })
+}
