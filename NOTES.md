@@ -27,6 +27,8 @@
 14. A return never changes the parent of a style that the master has.
 15. Home's change to one of the styles that a fold joined never reaches a style that inherited only
     from another of them at home.
+16. Pages taken straight after a fold, and returned to an unedited backup from just before it, look
+    as they did at home.
 
 ## Other rules
 - A character is what a reader would count as one, such as a letter with its accent. Spaces and line
@@ -126,7 +128,8 @@
 - If only the master gave a joined style to a box or a child, that gets home's changes to the style
   that remains. But if the pages at home use only folded ones, it goes by the first of those.
 - A backup from before a fold takes pages from after it, unless they know of a style that has reused
-  a folded name.
+  a folded name. There, a style that was folded later gets home's changes to the one that it was
+  folded into. A box that still has it hasn't changed, and keeps it unless home chose another.
 - On a terminal, `story` shows a mark in place of each control code other than a tab or a line
   break. A pipe or a file gets the text as it is.
 - `build` and `checkout` never replace a file.

@@ -1,7 +1,7 @@
 // What home did to the styles, and which of the book's styles that concerns.
 import ./checkout { Checkout, Disputed, is_home_work }
 import ./folding { Fold }
-import ./layout { Layout, TextBox, with_styles_renamed }
+import ./layout { Layout, Moves, TextBox, by_number, is_renamed, with_styles_renamed }
 import ./merge { with_new_styles }
 import ./promises { same_but_styles }
 import ./renumber { new_number }
@@ -9,7 +9,8 @@ import ./restyle { Sources, styles_in_use, with_ancestors }
 import ./styles { Names, Styles, name_in }
 
 // For each of the book's styles, those of the checkout that it stands for: any that it is, or has
-// since been copied from, or that were folded into it.
+// since been copied from, or that were folded into it. In a backup, it may also be one that the
+// style was later folded into.
 type Originals = Map<Text, List<Text>>
 
 // Styles have their names in the checkout here, unless a comment says otherwise.
@@ -33,9 +34,9 @@ pub data HomeStyles {
 // A checkout that's ready to merge, and a note for each style that had to be renamed for that.
 pub data CaughtUp { checkout: Checkout, at_home: HomeStyles, notes: List<Text> = [] }
 
-// If there's been a fold since the checkout, gives it the book's styles and their names, so that a
-// box which was only moved by a fold hasn't changed. Home's changes to styles are in `at_home`.
-// Returns none if the book never had a style that was checked out.
+// If the checkout and the book haven't been through the same folds, gives it the book's styles and
+// their names, so that a box which was only moved by a fold hasn't changed. Home's changes to
+// styles are in `at_home`. Returns none if the book never had a style that was checked out.
 pub fn catch_up(
   master: Layout,
   sources: Sources,
@@ -84,24 +85,28 @@ pub fn catch_up(
   names = names_after(base.styles, folds[seen..])
   if names.any((_, name) => not master.styles.has(name)) { return none }
 
-  originals = find_originals(checkout, folds[seen..], sources)
+  // Such a backup still has the copies that were folded, which the checkout knows by other names.
+  folded_later = names_after(folds.get(seen)?.sources else sources, checkout.folds[seen..])
+    .filter((name, into) => name != into and base.styles.has(into))
+
+  originals = find_originals(checkout, folded_later, folds[seen..], sources)
   var notes = List<Text>()
   (at_home, styles) = describe(master, checkout, names, originals, edit notes)
-  if seen == folds.size {
-    return CaughtUp { checkout: Checkout { ..checkout, folds }, at_home }
-  }
+  if checkout.folds == folds { return CaughtUp { checkout, at_home } }
 
+  unfolded = Set.of(names_after(folded_later, folds[seen..]).values())
+  moves = moves_to_undo(master, unfolded, at_home)
   renamed = Checkout {
     ..checkout,
     base: Layout {
       ..base,
       styles: master.styles,
-      stories: with_styles_renamed(base.stories, names),
+      stories: with_styles_renamed(base.stories, names, moves),
     },
     work: Layout {
       ..work,
       styles: with_new_styles(master.styles, styles),
-      stories: with_styles_renamed(work.stories, at_home.names_in_book),
+      stories: with_styles_renamed(work.stories, at_home.names_in_book, moves),
     },
     folds,
     copies: at_home.copies,
@@ -112,6 +117,12 @@ pub fn catch_up(
     prove every name, _ in styles { master.styles.has(name) }
     prove every name: Text {
       renamed.work.stories.get(name) == renamed.base.stories.get(name)
+    } by {
+      if base.stories.get(name) is some(story) {
+        prove is_renamed(story, renamed.base.stories[name], names, moves)
+        prove is_renamed(story, renamed.work.stories[name], at_home.names_in_book, moves)
+        prove renamed.work.stories[name].chain == renamed.base.stories[name].chain
+      }
     }
   }
 
@@ -120,7 +131,7 @@ pub fn catch_up(
 }
 
 // Returns what each of these styles is called after the folds.
-fn names_after(styles: Styles, folds: [Fold]) -> Names {
+fn names_after<T>(styles: Map<Text, T>, folds: [Fold]) -> Names {
   claim every name: Text { result.has(name) == styles.has(name) }
   claim if folds.is_empty() {
     every name, now in result { now == name }
@@ -134,10 +145,30 @@ fn names_after(styles: Styles, folds: [Fold]) -> Names {
   names
 }
 
+// Returns the style that each box still has in a backup, if it's one of those in `unfolded`, which
+// were folded later.
+fn moves_to_undo(backup: Layout, unfolded: Set<Text>, home: HomeStyles) -> Moves {
+  in_backup = by_number(backup.boxes())
+  var moves = Moves()
+  for box in home.base_boxes {
+    style = in_backup.get(box.number)?.style else continue
+    if not unfolded.has(style) { continue }
+    for original in home.originals[style] { moves[(box.number, original)] = style }
+  }
+
+  moves
+}
+
 // Goes through the copies and folds that have been made since the checkout, in order.
-fn find_originals(checkout: Checkout, folds: [Fold], sources: Sources) -> Originals {
+fn find_originals(
+  checkout: Checkout,
+  folded_later: Names,
+  folds: [Fold],
+  sources: Sources,
+) -> Originals {
   Checkout { base, work, .. } = checkout
   var originals: Originals = Map.of(base.styles.keys(), name => (name, [name]))
+  for name, into in folded_later { originals[name] = [into] }
   for fold in folds {
     add_copies(edit originals, fold.sources)
     for name, into in fold.into {

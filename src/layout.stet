@@ -30,25 +30,37 @@ pub fn by_number(boxes: [TextBox]) -> Map<Int, TextBox> {
 
 pub fn Layout.boxes(self) -> List<TextBox> { @stories.values().flat_map(story => story.chain) }
 
-pub fn with_styles_renamed(take stories: Map<Text, Story>, names: Names) -> Map<Text, Story> {
+// Another style for some boxes, each by its number and the style that it has.
+pub type Moves = Map<(Int, Text), Text>
+
+// A box that's in `moves` takes that style instead.
+pub fn with_styles_renamed(
+  take stories: Map<Text, Story>,
+  names: Names,
+  moves: Moves = Map(),
+) -> Map<Text, Story> {
   claim result.size == (old stories).size
   claim every at in 0..result.size {
     result.key_at(at) == (old stories).key_at(at)
-      and is_renamed((old stories).value_at(at), result.value_at(at), names)
+      and is_renamed((old stories).value_at(at), result.value_at(at), names, moves)
   }
 
   for _, edit story in stories {
-    story.chain = story.chain.map(box => TextBox { ..box, style: name_in(names, box.style) })
+    story.chain = story.chain.map(box => TextBox { ..box, style: new_style(box, names, moves) })
   }
 
   stories
 }
 
-pub spec fn is_renamed(before: Story, after: Story, names: Names) -> Bool {
+pub fn new_style(box: TextBox, names: Names, moves: Moves) -> Text {
+  moves.get((box.number, box.style)) else name_in(names, box.style)
+}
+
+pub spec fn is_renamed(before: Story, after: Story, names: Names, moves: Moves) -> Bool {
   after.text == before.text
     and after.chain.size == before.chain.size
     and every at, box in before.chain {
-      after.chain[at] == TextBox { ..box, style: name_in(names, box.style) }
+      after.chain[at] == TextBox { ..box, style: new_style(box, names, moves) }
     }
 }
 

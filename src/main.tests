@@ -1041,6 +1041,26 @@ test "a box that only a fold moved is no conflict in a backup" with scenarios {
   })
 }
 
+test "a backup takes pages from two folds later" with scenarios {
+  with_backup_of_two_copies(() => {
+    _ = output_of("edit book set-style body font=Futura")
+    _ = output_of("fold book")
+    take_home("cy", "2", "set-style body color=red\nremove-box 5")
+    _ = output_of("return backup cy")
+    expect looks_in("backup", "2") == ["body-2 font=Futura size=10 color=red"]
+  })
+}
+
+test "a backup that has since been folded another way still knows the page's style" with scenarios {
+  with_backup_of_two_copies(() => {
+    take_home("cy", "2", "set-style body-3 color=red\nset-style body size=30")
+    _ = output_of("apply backup -", "set-style body font=Futura\nset-style body-3 size=11")
+    expect output_of("fold backup") == "folded body-2 into body\nfolded caption-2 into caption"
+    _ = output_of("return backup cy")
+    expect looks_in("backup", "2")[0].ends_with(" font=Futura size=10 color=red")
+  })
+}
+
 test "a refresh brings a fold home" with scenarios {
   changes = "remove-box 8\nset-style body-2 size=9\nset-style body size=9"
   with_page_from_before_fold(changes, () => {
