@@ -527,6 +527,31 @@ test "a refresh needs a choice for each conflict, and saves nothing until then" 
   })
 }
 
+test "a refused refresh offers both where that would settle a story" with scenarios {
+  with_tigers(() => {
+    take_home("ann", "2", "set-text team \"The teams\"")
+    _ = output_of("edit book set-text team 'Our team'")
+    expect run_command("refresh book ann") == CommandResult {
+      exit_code: 1,
+      stdout: """
+        conflict: story team changed in both places
+          master: "Our team"
+          home:   "The teams"\n
+        """,
+      stderr: """
+        yearbook: the refresh is refused. Choose master or home for each, as in: title 2 home
+          to keep the changes from each place, choose: story team both\n
+        """,
+    }
+
+    _ = output_of("edit book set-text team 'The squad'")
+    expect run_command("refresh book ann story team both").stderr == """
+      yearbook: the refresh is refused. Choose master or home for each, as in: title 2 home
+        both can't settle story team\n
+      """
+  })
+}
+
 test "a box that home keeps follows its page to a copy of its style" with scenarios {
   with_book(() => {
     _ = output_of("edit book add-box team 2 1 body")
