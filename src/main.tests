@@ -552,6 +552,47 @@ test "a refused refresh offers both where that would settle a story" with scenar
   })
 }
 
+// What either place can do to a story that reads "The team", whose name stands for STORY.
+const story_changes: List<Text> = [
+  "",
+  `set-text STORY "Our team"`,
+  `set-text STORY "The teams"`,
+  `set-text STORY "The squad"`,
+  "remove-story STORY",
+  "add-box STORY 2 1 body",
+  "remove-story STORY\nadd-story STORY \"A team\"",
+]
+
+test "a refused refresh's advice about both is what trying it shows" with scenarios {
+  in_master = story_changes[each(0..story_changes.size)]
+  with_book(() => {
+    // There's a story for each thing that home can do, and a title that's never settled.
+    names = List.filled_by(story_changes.size, at => script.word("no. {at}"))
+    for name in names {
+      _ = output_of("apply book -", "add-story {name} \"The team\"\nadd-box {name} 2 9 body")
+    }
+
+    take_home("home", "2", "set-title 2 A")
+    _ = output_of("edit book set-title 2 B")
+    for at, name in names {
+      _ = output_of("apply home -", story_changes[at].replace("STORY", name))
+      _ = output_of("apply book -", in_master.replace("STORY", name))
+    }
+
+    refusal = run_command("refresh book home")
+    expect not refusal.stderr.contains("can't settle")
+    for name in names {
+      conflict = "conflict: story {name} "
+      tried = run_command("refresh book home story {name} both")
+      has_failed = tried.stdout.contains(conflict)
+      is_settled = refusal.stdout.contains(conflict) and not has_failed
+      expect refusal.stderr.contains("story {name} both") == is_settled
+      expect tried.stderr.contains("both can't settle story {name}") == has_failed
+      expect not tried.stderr.contains("story {name} both")
+    }
+  })
+}
+
 test "a box that home keeps follows its page to a copy of its style" with scenarios {
   with_book(() => {
     _ = output_of("edit book add-box team 2 1 body")
