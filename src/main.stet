@@ -221,7 +221,8 @@ fn main() -> u8 {
       }
       Unsettled(conflicts) => {
         print(conflicts.found.map(conflict => conflict.text()))
-        stop(1, "the refresh is refused. Choose master or home for each, as in: title 2 home")
+        refusal = "the refresh is refused. Choose master or home for each, as in: title 2 home"
+        stop(1, refusal + conflicts.advice.map(line => "\n  {line}").join(""))
       }
       Refusal(refusal) => {
         action = if command is :refresh(_, _, _) { "refresh" } else { "return" }

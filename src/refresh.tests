@@ -83,6 +83,7 @@ test "a mistaken choice is reported before a missing one" {
 
   expect after(in_master, at_home, "story team master") fails Unsettled {
     found: [:title(2, "A", "B")],
+    advice: [],
   }
 }
 
@@ -125,6 +126,7 @@ test "a box that home keeps doesn't join a story that the master replaced, witho
   replacing = "remove-story team\nadd-story team Chess"
   expect after(replacing, "resize-box 5 9", "box 5 home") fails Unsettled {
     found: [:story("team", "Chess", "The team")],
+    advice: [],
   }
 
   work = after(replacing, "resize-box 5 9", "box 5 home story team home").checkout.work
@@ -148,5 +150,6 @@ test "both leaves a story unsettled unless it can make two changes to the text" 
   )
   expect after(in_master, at_home, "story team both") fails Unsettled {
     found: [:story("team", _, _)],
+    advice: ["both can't settle story team"],
   }
 }

@@ -10,7 +10,8 @@ import ./promises { text_of }
 import ./script { word }
 import ./stretches
 
-pub data Unsettled { found: List<Conflict> }
+// `advice` has a line for each story that `both` would settle, or was given and couldn't.
+pub data Unsettled { found: List<Conflict>, advice: List<Text> }
 
 // Adds a second of each box and picture that the master removed and a choice keeps, so that all the
 // rules for additions apply to it. The merge drops the first. Returns the old numbers, by the new.
@@ -88,8 +89,8 @@ pub fn apply(edit checkout: Checkout, master: Layout, found: [Conflict], choices
     }
 
     match (conflict, side) {
-      (:story(name, some(theirs), some(mine)), :both) => {
-        if stretches.combine(checkout.base.stories[name].text, theirs, mine) is some(text) {
+      (:story(name, some(theirs), _), :both) => {
+        if with_both_changes(checkout.base, conflict) is some(text) {
           choose_text(edit checkout, name, theirs, text)
         } else {
           unsettled.push(conflict)
@@ -107,7 +108,23 @@ pub fn apply(edit checkout: Checkout, master: Layout, found: [Conflict], choices
     }
   }
 
-  if not unsettled.is_empty() { fail Unsettled { found: unsettled } }
+  if not unsettled.is_empty() {
+    advice = unsettled.filter_map(conflict => advice_on(checkout.base, conflict, choices))
+    fail Unsettled { found: unsettled, advice }
+  }
+}
+
+// Returns the text that `both` gives, or none if it can't settle this conflict.
+fn with_both_changes(base: Layout, conflict: Conflict) -> Text? {
+  :story(name, some(theirs), some(mine)) = conflict else return none
+  stretches.combine(base.stories[name].text, theirs, mine)
+}
+
+fn advice_on(base: Layout, unsettled: Conflict, choices: Choices) -> Text? {
+  subject = subject_of(unsettled)
+  if choices.get(subject) == Side.both { return "both can't settle {subject.text()}" }
+  if with_both_changes(base, unsettled) is none { return none }
+  "to keep the changes from each place, choose: {subject.text()} both"
 }
 
 spec fn has_same_texts(before: Checkout, after: Checkout, story: Text) -> Bool {
