@@ -742,6 +742,21 @@ test "a refreshed checkout and a copy from before change the book once" with sce
   })
 }
 
+test "a copy from before a refresh is a repeat if it shows the same" with scenarios {
+  with_tigers(() => {
+    take_home("ann", "1", "set-style heading color=red")
+    write_file("spare", read_file_bytes("ann") else panic("it was saved"))
+    _ = output_of("apply book -", each("", "add-picture 3 cup.jpg", "restyle-box 4 caption"))
+    _ = output_of("refresh book ann")
+    expect output_of("show ann") == output_of("show spare")
+    (first, second) = each(("ann", "spare"), ("spare", "ann"))
+    _ = output_of("return book {first}")
+    before = read_file_bytes("book")
+    expect output_of("return book {second}") == "already returned page 1, so nothing was done"
+    expect read_file_bytes("book") == before
+  })
+}
+
 test "copies are folded once they have become alike" with scenarios {
   scenarios.run(main, autostart: false, () => {
     write_file(
