@@ -651,3 +651,37 @@ test "pages from just after a fold look the same in a backup from just before it
     }
   })
 }
+
+// All that `show` and `story` print for these pages, whatever order the styles and stories are in.
+fn as_seen(work: Layout) -> List<Text> {
+  texts = work.stories.map((name, story) => "{name}: {story.text}")
+  listing.pages(work, work.pages.keys()) + (listing.whole(work) + texts).sorted()
+}
+
+fn some_edits(edit layout: Layout, most: Int) {
+  for step in 0..Sim.below(most + 1) {
+    try_edit(edit layout, one_of([some_edit(layout, step), some_style_edit(layout)]))
+  }
+}
+
+test "a second return is a repeat just if the two files show the same" (_run: u32) {
+  for _ in 0..20 {
+    var master = Master { book_id: uuid.nil, layout: sample() }
+    var spare = some_checkout(master, 0)
+    some_edits(edit spare.work, most: 4)
+    some_edits(edit master.layout, most: 1)
+    var fresh = refreshed_somehow(master, spare)
+    some_edits(edit fresh.work, most: 1)
+
+    for (first, second) in [(spare, fresh), (fresh, spare)] {
+      var book = copy master
+      outcome = book.take_back(first) catch Conflicts(_) { continue }
+      if outcome is not :changed(_) { continue }
+      if as_seen(first.work) == as_seen(second.work) {
+        expect book.take_back(second) == :repeated
+      } else {
+        expect book.take_back(second) fails Refusal.spent
+      }
+    }
+  }
+}
