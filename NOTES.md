@@ -111,7 +111,9 @@
 - A refresh is refused by another book or an older backup, as a return is, and once the checkout has
   changed the book. A malformed or repeated choice is reported before any of those.
 - A refreshed checkout and a copy of it from before are one checkout. Once either has changed the
-  book, returning the other is refused as an edited one is, unless they hold just the same.
+  book, returning the other is refused as an edited one is, unless they hold the same.
+- Two files hold the same if `show` and `story` print the same for both, whatever order the styles
+  and stories are listed in. A checkout that an earlier version took back has to match exactly.
 - `fold` compares settings as they're written, so size 10 isn't size 10.0.
 - A copy that was made under the very first saved format counts as added, whatever its name, and
   isn't folded into its original.

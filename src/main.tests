@@ -1206,12 +1206,19 @@ const old_checkout = """
   YS0ygg4TMBZiwPz6QTngA2A=
   """
 
-test "files in the older format are left alone, folded and returned" with scenarios {
+// Runs a test's commands on a machine where `book` and `home` are these files, given in base64.
+fn with_saved(book: Str, home: Str, scene: fn()) {
   scenarios.run(main, autostart: false, () => {
-    for (name, text) in [("book", old_master), ("home", old_checkout)] {
+    for (name, text) in [("book", book), ("home", home)] {
       write_file(name, codec.from_base64(text.replace("\n", "")) else panic("it's base64"))
     }
 
+    scene()
+  })
+}
+
+test "files in the older format are left alone, folded and returned" with scenarios {
+  with_saved(old_master, old_checkout, () => {
     before = read_file_bytes("book")
     expect output_of("fold book") == "nothing to fold"
     expect output_of("return book home") == "returned page 2, which changed nothing"
@@ -1222,6 +1229,26 @@ test "files in the older format are left alone, folded and returned" with scenar
     _ = output_of("edit home add-box s 2 1 a-2")
     expect output_of("return book home") == "returned page 2"
     expect looks_in("book", "2") == ["a size=9", "a size=9"]
+  })
+}
+
+// Saved when a master kept the checksum of a returned checkout just as that was stored.
+const master_after_return = """
+  WUVBUkJPT0sREXF2wb51hXlMeKV1pz62KdlgYmIf603XY+Bvz5Yf2l1+UV6UOYwbxMtOkWIfzUX6Qxa45GkfupQk
+  pk1qfImFLz7Y0MTa6Ohf6WIBQUFgYGJBYYIOEzAWZMDeNUFGwPz6QTjgAWA=
+  """
+
+const returned_checkout = """
+  WUVBUkJPT0tbdr9kwYAah3lM2F0kcPiJdacEqS7xYGIf603XY+Bvz5Yf2l1+UV6UOYxghS8+2NDE2ujoX+liAUFB
+  YGBiQWGCDhMwFmTA/PpBOMDeNUFG4AFiH81F+kMWuORpH7qUJKZNanyJhS8+2NDE2ujoX+liAUFBYGBiQWGCDhMw
+  FmLA/PpBOOABYA==
+  """
+
+test "pages that an earlier version took back are still known" with scenarios {
+  with_saved(master_after_return, returned_checkout, () => {
+    expect output_of("return book home") == "already returned page 1, so nothing was done"
+    _ = output_of("edit home set-title 1 B")
+    expect run_command("return book home").exit_code == 1
   })
 }
 

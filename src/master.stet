@@ -1,8 +1,7 @@
 // The master book, and which checkouts it will take back.
-import bytes { Bytes }
-import crc
 import uuid { Uuid }
 import ./checkout { Checkout, is_home_work, is_later_state }
+import ./checksum
 import ./choices { Choices }
 import ./folding { Fold }
 import ./home_styles { CaughtUp }
@@ -140,9 +139,8 @@ pub fn Master.take_back(edit self, checkout: Checkout) -> Returned {
 
   caught_up = @admit(checkout)
 
-  checksum = crc.crc32(0, bytes.encode(checkout.work))
   if @returned.get(checkout.id) is some(earlier) {
-    if earlier != checksum { fail Refusal.spent }
+    if not checksum.matches(earlier, checkout.work) { fail Refusal.spent }
     return :repeated
   }
 
@@ -160,7 +158,7 @@ pub fn Master.take_back(edit self, checkout: Checkout) -> Returned {
 
   @layout = merged.book
   @style_sources = merged.sources
-  @returned[checkout.id] = checksum
+  @returned[checkout.id] = checksum.of(checkout.work)
   :changed(caught_up.notes + merged.notes)
 }
 

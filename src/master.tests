@@ -670,7 +670,7 @@ test "a second return is a repeat just if the two files show the same" (_run: u3
     var spare = some_checkout(master, 0)
     some_edits(edit spare.work, most: 4)
     some_edits(edit master.layout, most: 1)
-    var fresh = refreshed_somehow(master, spare)
+    var fresh = refresh_and_judge(master, spare, some_side)
     some_edits(edit fresh.work, most: 1)
 
     for (first, second) in [(spare, fresh), (fresh, spare)] {
