@@ -14,7 +14,7 @@ import ./promises {
   keeps_other_pages, keeps_parents, keeps_texts, keeps_work, stories_agree, text_of, texts_agree,
 }
 import ./renumber { fits_beside }
-import ./restyle { Sources }
+import ./restyle { Sources, only_moves }
 import ./side_effects
 import ./styles { Styles, family_looks_alike, looks_alike, parents_come_first }
 import ./three_way { pick }
@@ -85,9 +85,9 @@ pub fn fit(
 
   var book = combine(base, master, home)
   spec merged = book
-  prove keeps_parents(master.styles, book.styles)
   restyle.follow_pages(edit book.stories, base, master, at_home)
   style_notes = restyle.reconcile(edit book, edit sources, base, at_home)
+  proof parents_are_kept(master.styles, merged.styles, book.styles, at_home.added)
   proof other_pages_are_kept(base, master, home, merged, book)
   proof work_is_kept(base, master, home, merged, book)
   proof numbers_stay_unique(base, master, home, merged, book)
