@@ -552,6 +552,68 @@ test "a refused refresh offers both where that would settle a story" with scenar
   })
 }
 
+test "a student takes the offer of both, and her return leaves every parent alone" with scenarios {
+  scenarios.run(main, autostart: false, () => {
+    write_file(
+      "book.txt",
+      """
+        add-style body font=Georgia size=10
+        add-style heading from body size=24 weight=bold
+        add-style caption from body size=8 slant=italic
+        add-style credit from caption size=6
+        add-page 1 Welcome
+        add-page 2 Soccer
+        add-story season "It rained all fall. We won the cup anyway."
+        add-box season 1 20 body
+        add-box season 2 25 body
+        add-story team "The team"
+        add-box team 2 30 caption
+        """,
+    )
+    expect output_of("build book.txt book.yb") == "built book.yb with pages 1-2"
+    expect output_of("checkout book.yb 2 ann.yb") == "checked out page 2 to ann.yb"
+    expect output_of("apply ann.yb -", "set-style body color=red\nset-text team \"The teams\"\n")
+      == ""
+    expect output_of("apply book.yb -", "set-text team \"Our team\"\n") == ""
+
+    conflict = """
+      conflict: story team changed in both places
+        master: "Our team"
+        home:   "The teams"
+      """
+    refusal = run_command("refresh book.yb ann.yb")
+    expect refusal.exit_code == 1 and refusal.stdout == "{conflict}\n"
+    expect refusal.stderr.contains("story team both")
+    expect output_of("refresh book.yb ann.yb story team both")
+      == "refreshed page 2\n{conflict}\n  kept:   both"
+
+    expect output_of("return book.yb ann.yb") == """
+      returned page 2
+      style body stays as it is, and the returned pages have their own version, body-2
+      style caption stays as it is, and the returned pages have their own version, caption-2
+      """
+    expect output_of("show book.yb") == """
+      master with pages 1-2
+      page 1 "Welcome"
+        box 1: story season, 20/20, style body font=Georgia size=10
+          "It rained all fall. "
+      page 2 "Soccer"
+        box 2: story season, 22/25, style body-2 font=Georgia size=10 color=red
+          "We won the cup anyway."
+        box 3: story team, 9/30, style caption-2 font=Georgia size=8 color=red slant=italic
+          "Our teams"
+      style body font=Georgia size=10
+      style body-2 font=Georgia size=10 color=red
+      style heading from body size=24 weight=bold
+      style caption from body size=8 slant=italic
+      style caption-2 from body-2 size=8 slant=italic
+      style credit from caption size=6
+      story season: box 1 (page 1) > box 2 (page 2)
+      story team: box 3 (page 2)
+      """
+  })
+}
+
 // What either place can do to a story that reads "The team", whose name stands for STORY.
 const story_changes: List<Text> = [
   "",
