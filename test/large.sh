@@ -97,11 +97,21 @@ test "$(grep -c '^overflow' after)" = 0
 "$PROGRAM" edit early set-style s0-2 color=red
 "$PROGRAM" edit book set-style s0 font=Futura
 "$PROGRAM" show book 1-2000 | sed 's/-2 font=/ font=/' > before
+cp book backup
 "$PROGRAM" fold book > report
 test "$(grep -c '^folded ' report)" = 200
 test "$("$PROGRAM" fold book)" = "nothing to fold"
 "$PROGRAM" show book 1-2000 | cmp - before
 
+# Pages from after the fold go to the backup from before it, twice.
+"$PROGRAM" checkout book 501-1500 recent
+"$PROGRAM" edit recent set-style s0 color=blue
+"$PROGRAM" return backup recent > /dev/null
+"$PROGRAM" return backup recent | grep -q '^already returned'
+"$PROGRAM" show recent 501-1500 | sed 's/, style [^ ]*//' > looks
+"$PROGRAM" show backup 501-1500 | sed 's/, style [^ ]*//' | cmp - looks
+
+# The pages from before the fold come back the same with a refresh as without.
 cp book direct
 "$PROGRAM" return direct early > /dev/null
 "$PROGRAM" refresh book early > /dev/null
