@@ -1,10 +1,5 @@
 # Notes
 
-## Open questions about the spec
-- A fold can join two children along with their parents, as caption-2 with caption and body-2 with
-  body. Today that child counts as having inherited from both parents, so it's no reason for a copy,
-  and home's change to body-2 alone can reach caption. Should that take a copy too?
-
 ## Rules that must always hold
 1. Returning untouched pages leaves the book's contents exactly as they were.
 2. A style changed at home never alters a page that stayed in the master.
@@ -26,7 +21,8 @@
 13. Pages that were checked out before a fold can still be returned and refreshed.
 14. A return never changes the parent of a style that the master has.
 15. Home's change to one of the styles that a fold joined never reaches a style that inherited only
-    from another of them at home.
+    from another of them at home. A child that the fold joined too counts as having inherited from
+    both parents, and is no reason for a copy.
 16. Pages taken straight after a fold, and returned to an unedited backup from just before it, look
     as they did at home.
 
