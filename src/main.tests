@@ -260,6 +260,73 @@ test "a story that changed in both places is refused, until they agree" with sce
   })
 }
 
+test "a student agrees with the editor's text, and her return reports all that it did"
+    with scenarios {
+  scenarios.run(main, autostart: false, () => {
+    write_file(
+      "book.txt",
+      """
+        add-style body font=Georgia size=10
+        add-style caption from body size=8
+        add-page 1 Welcome
+        add-page 2 Soccer
+        add-page 3 Results
+        add-story hello "Hello, Tigers!"
+        add-box hello 1 20 body
+        add-story cup "We won the cup, two to one."
+        add-box cup 2 16 body
+        add-box cup 3 12 body
+        add-story team "The team"
+        add-box team 2 10 caption
+        """,
+    )
+    expect output_of("build book.txt book.yb") == "built book.yb with pages 1-3"
+    expect output_of("checkout book.yb 2 ann.yb") == "checked out page 2 to ann.yb"
+    at_home = """
+      set-text team Champions
+      resize-box 2 11
+      set-style caption size=7
+      add-story hello "Go!"
+      add-box hello 2 5 body
+      """
+    overflow = "overflow: story cup has 4 characters too many"
+    expect output_of("apply ann.yb -", at_home) == "added box 5 to page 2\n{overflow}"
+    in_master = "set-text team \"Our team\"\nset-style caption size=9\nadd-picture 3 cup.jpg\n"
+    expect output_of("apply book.yb -", in_master) == "added picture 5 to page 3"
+
+    refusal = run_command("return book.yb ann.yb")
+    expect refusal.exit_code == 1 and refusal.stderr.contains("refused")
+    expect refusal.stdout == """
+      conflict: story team changed in both places
+        master: "Our team"
+        home:   "Champions"\n
+      """
+    expect output_of("edit ann.yb set-text team 'Our team'") == overflow
+    expect output_of("return book.yb ann.yb") == """
+      returned page 2
+      the new story hello is now hello-2, since the master has one of that name
+      box 5 is now box 6
+      conflict: style caption's size is 9 in the master and 7 at home, so both are kept
+      style caption stays as it is, and the returned pages have their own version, caption-2
+      story cup also reflows on page 3
+      {overflow}
+      """
+    expect output_of("show book.yb 2-3") == """
+      page 2 "Soccer"
+        box 2: story cup, 11/11, style body font=Georgia size=10
+          "We won the "
+        box 4: story team, 8/10, style caption-2 font=Georgia size=7
+          "Our team"
+        box 6: story hello-2, 3/5, style body font=Georgia size=10
+          "Go!"
+      page 3 "Results"
+        box 3: story cup, 12/12, style body font=Georgia size=10
+          "cup, two to "
+        picture 5: cup.jpg
+      """
+  })
+}
+
 const tigers: [u8] = embed "../examples/tigers.txt"
 
 // Runs a test's commands on a machine where `book` is a master of the example book.
