@@ -41,7 +41,7 @@ test "a copy stays in its family when its source is folded" {
     == ["body-2-2 > body"]
 }
 
-// Folds one style at a time, in the ticket's words, and returns the steps.
+// Folds one style at a time, as README.md words the rule, and returns the steps.
 fn fold_plainly(edit book: Layout, families: Map<Text, Int>) -> List<Text> {
   var done = List<Text>()
   for name in book.styles.keys() {

@@ -28,11 +28,13 @@ pub data Master {
 
 pub type Returned = changed(notes: List<Text>) | unchanged | repeated
 
+// The last two are for a checkout that has already changed the book. A second return is refused
+// only if its pages differ from those that came back, while a refresh is refused either way.
 pub table Refusal | reason: Str {
   other_book      | "these pages are from another book"
   older_copy      | "this master is an older or separate copy of the one that these pages came from"
-  spent           | "these pages were returned before, and edited since. Check them out again"
-  returned        | "these pages have already changed the book. Check them out again"
+  edited_repeat   | "these pages were returned before, and edited since. Check them out again"
+  late_refresh    | "these pages have already changed the book. Check them out again"
 }
 
 // Says what's wrong with a master that doesn't hold together.
@@ -140,7 +142,7 @@ pub fn Master.take_back(edit self, checkout: Checkout) -> Returned {
   caught_up = @admit(checkout)
 
   if @returned.get(checkout.id) is some(earlier) {
-    if not checksum.matches(earlier, checkout.work) { fail Refusal.spent }
+    if not checksum.matches(earlier, checkout.work) { fail Refusal.edited_repeat }
     return :repeated
   }
 
@@ -193,7 +195,7 @@ pub fn Master.refresh(self, checkout: Checkout, choices: Choices) -> Refreshed {
   }
 
   caught_up = @admit(checkout)
-  if @returned.has(checkout.id) { fail Refusal.returned }
+  if @returned.has(checkout.id) { fail Refusal.late_refresh }
   refresh.redo(@layout, caught_up, choices)
 }
 

@@ -680,7 +680,7 @@ test "a second return is a repeat just if the two files show the same" (_run: u3
       if as_seen(first.work) == as_seen(second.work) {
         expect book.take_back(second) == :repeated
       } else {
-        expect book.take_back(second) fails Refusal.spent
+        expect book.take_back(second) fails Refusal.edited_repeat
       }
     }
   }

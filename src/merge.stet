@@ -16,7 +16,7 @@ import ./promises {
 import ./renumber { fits_beside }
 import ./restyle { Sources, only_moves }
 import ./side_effects
-import ./styles { Styles, family_looks_alike, looks_alike, parents_come_first }
+import ./styles { Styles, looks_alike, parents_come_first, untouched_look_alike }
 import ./three_way { pick }
 
 // `notes` tells the user what had to be renumbered, renamed or copied.
@@ -126,7 +126,7 @@ pub fn with_new_styles(master: Styles, home: Styles) -> Styles {
     if not known.has(name) { merged[name] = style }
   }
 
-  proof if parents_come_first(master) { family_looks_alike(master, merged, known) }
+  proof if parents_come_first(master) { untouched_look_alike(master, merged, known) }
   merged
 }
 

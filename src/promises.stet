@@ -1,6 +1,6 @@
-// The terms in which `Master.take_back` says what a return does. They call none of the code that
-// merges. `base` is the pages as they were checked out, `work` is what they've become at home, and
-// `before` and `after` are the book.
+// The terms in which the claims say what a return, a refresh and a fold do. They call none of the
+// code that does those. `base` is the pages as they were checked out, and `work` is what they've
+// become at home. `before` and `after` are the book, unless a comment says otherwise.
 import ./layout { Layout, Story, TextBox, box_at, box_in, boxes_off, chain_of, uses_of }
 import ./styles { Property, Styles, inherited, looks_alike }
 
@@ -243,8 +243,8 @@ pub spec fn is_lifted_from(base: Layout, book: Layout, pages: Map<Int, Text>) ->
     }
 }
 
-// If the story was checked out and both places still have it, `after` has the text of each place
-// that changed it, and otherwise the old one.
+// If the story was checked out and both places still have it, the refreshed pages in `after` have
+// the text of each place that changed it, and otherwise the old one.
 pub spec fn keeps_writing(
   base: Layout,
   before: Layout,

@@ -9,7 +9,7 @@ import ./layout { Layout, Story, TextBox, by_number }
 import ./renumber { spare_name }
 import ./script { word }
 import ./styles {
-  Property, Settings, Style, Styles, family_looks_alike, looks_alike, parents_come_first,
+  Property, Settings, Style, Styles, looks_alike, parents_come_first, untouched_look_alike,
 }
 import ./three_way { pick }
 
@@ -61,7 +61,7 @@ pub fn reconcile(
 
   kept = Set.of(disputed.keys()).union(protected)
   outcome = grant(book.styles, wishes, kept, home.added)
-  proof family_looks_alike(book.styles, outcome.styles, protected)
+  proof untouched_look_alike(book.styles, outcome.styles, protected)
   book.styles = outcome.styles
   move_to_copies(edit book.stories, base.pages, home, outcome.copies)
   for copy_name, name in with_copies(home.copies, outcome) { sources[copy_name] = name }

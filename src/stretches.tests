@@ -28,7 +28,7 @@ test "other changes aren't combined" {
   expect combine(base, first, second) is none and combine(base, second, first) is none
 }
 
-// Tries every part of the old text, as NOTES.md words the rule. The texts are ASCII.
+// Tries every part of the old text, as README.md words the rule. The texts are ASCII.
 fn plain_stretch(was: Str, now: Str) -> (Int, Int) {
   for length in 0..=was.size {
     starts = List.filled_by(was.size - length + 1, start => start).filter(start => {

@@ -92,29 +92,29 @@ pub spec fn looks_alike(before: Styles, after: Styles, name: Text) -> Bool {
   }
 }
 
-// Each style in the family is left as it was, and has its parent in the family too.
-pub spec fn leaves_family(before: Styles, after: Styles, family: Set<Text>) -> Bool {
+// Each of these styles is left as it was, and has its parent among them too.
+pub spec fn leaves_untouched(before: Styles, after: Styles, names: Set<Text>) -> Bool {
   every name, style in before {
-    if family.has(name) {
+    if names.has(name) {
       after.has(name)
         and identical(after[name], style)
-        and if style.parent is some(parent) { family.has(parent) and before.has(parent) }
+        and if style.parent is some(parent) { names.has(parent) and before.has(parent) }
     }
   }
 }
 
-pub proof fn family_looks_alike(before: Styles, after: Styles, family: Set<Text>) {
-  require leaves_family(before, after, family)
+pub proof fn untouched_look_alike(before: Styles, after: Styles, names: Set<Text>) {
+  require leaves_untouched(before, after, names)
 
   claim every name, _ in before {
-    if family.has(name) { looks_alike(before, after, name) }
+    if names.has(name) { looks_alike(before, after, name) }
   } by {
     prove every property: Property {
       every levels: Int {
         inherited(after, name, property, levels) == inherited(before, name, property, levels)
       }
     } by {
-      inherits_alike(before, after, family, name, property, levels)
+      inherits_alike(before, after, names, name, property, levels)
     }
   }
 }
@@ -122,17 +122,17 @@ pub proof fn family_looks_alike(before: Styles, after: Styles, family: Set<Text>
 proof fn inherits_alike(
   before: Styles,
   after: Styles,
-  family: Set<Text>,
+  names: Set<Text>,
   name: Text,
   property: Property,
   levels: Int,
 ) {
-  require leaves_family(before, after, family), family.has(name), before.has(name)
+  require leaves_untouched(before, after, names), names.has(name), before.has(name)
 
   claim inherited(after, name, property, levels) == inherited(before, name, property, levels)
 
   if levels > 0 and before[name].parent is some(parent) {
-    inherits_alike(before, after, family, parent, property, levels - 1)
+    inherits_alike(before, after, names, parent, property, levels - 1)
   }
 }
 

@@ -1,4 +1,4 @@
-fn family() -> Styles {
+fn three_levels() -> Styles {
   Map.of_pairs([
     ("body", Style { settings: Map.of_pairs([(:font, "Georgia"), (:size, "10")]) }),
     ("caption", Style { parent: "body", settings: Map.of_pairs([(:size, "8")]) }),
@@ -7,15 +7,15 @@ fn family() -> Styles {
 }
 
 test "each property comes from the nearest style that sets it" {
-  expect look(family(), "body") == Map.of_pairs([(:font, "Georgia"), (:size, "10")])
-  expect look(family(), "credit")
+  expect look(three_levels(), "body") == Map.of_pairs([(:font, "Georgia"), (:size, "10")])
+  expect look(three_levels(), "credit")
     == Map.of_pairs([(:font, "Georgia"), (:size, "8"), (:slant, "italic")])
 }
 
 test "a parent can't be missing, later or the style itself" {
-  expect parents_come_first(family())
+  expect parents_come_first(three_levels())
 
-  var styles = family()
+  var styles = three_levels()
   styles["body"].parent = each("nowhere", "credit", "body")
   expect not parents_come_first(styles)
 }
