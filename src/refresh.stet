@@ -59,6 +59,7 @@ pub fn redo(master: Layout, take caught_up: CaughtUp, choices: Choices) -> Refre
   home = renumbered.home
   proof renumber.renumbered_fits(base, master, work, home)
   var book = merge.combine(base, master, home)
+  spec merged = book
 
   // A box that was added again is known by its new number from here on.
   for number, old_number in old_numbers {
@@ -69,6 +70,7 @@ pub fn redo(master: Layout, take caught_up: CaughtUp, choices: Choices) -> Refre
   restyle.follow_pages(edit book.stories, base, master, at_home)
   pending = restyle.keep_pending(edit book, base.pages, at_home)
 
+  proof restyle.texts_are_kept(merged, book, base.pages)
   prove every name, was in base.stories {
     if text_of(master, name) is some(theirs) and text_of(work, name) is some(mine) {
       text_of(book, name) == if mine == was.text { theirs } else { mine }

@@ -51,7 +51,6 @@ pub fn reconcile(
     }
   }
 
-  claim every name, story in old book.stories { book.stories.get(name)?.text == story.text }
   claim only_moves(home.added, old book.styles, book.styles)
 
   wishes = find_wishes(book, base.pages, home)
@@ -77,10 +76,6 @@ pub data Pending { disputed: Disputed, copies: Sources, notes: List<Text> }
 // keep its versions apart. That alters other pages too, so `book` is only fit to have the pages
 // lifted out of it again.
 pub fn keep_pending(edit book: Layout, pages: Map<Int, Text>, home: HomeStyles) -> Pending {
-  claim every name: Text {
-    book.stories.get(name)?.text == (old book.stories).get(name)?.text
-  }
-
   claim keeps_other_boxes(old book.stories, book.stories, pages)
 
   wishes = find_wishes(book, pages, home)
@@ -191,7 +186,6 @@ pub fn follow_pages(
   home: HomeStyles,
 ) {
   claim keeps_other_boxes(old stories, stories, base.pages)
-  claim every name: Text { stories.get(name)?.text == (old stories).get(name)?.text }
 
   copies = copies_on_pages(master, home)
   for _, edit story in stories {
@@ -279,6 +273,12 @@ pub spec fn is_restyled(before: TextBox, after: TextBox, pages: Map<Int, Text>) 
     and after.page == before.page
     and after.capacity == before.capacity
     and (pages.has(before.page) or after.style == before.style)
+}
+
+pub proof fn texts_are_kept(before: Layout, after: Layout, pages: Map<Int, Text>) {
+  require keeps_other_boxes(before.stories, after.stories, pages)
+
+  claim every name: Text { after.stories.get(name)?.text == before.stories.get(name)?.text }
 }
 
 // Every style is still there, and only those in `added` may have another parent.
