@@ -5,8 +5,7 @@ import ./layout {
   Layout, TextBox, box_at, box_in, chain_of, found_by_number, holds_together, numbers_are_unique,
   uses_of,
 }
-import ./restyle { Sources }
-import ./styles { Property }
+import ./styles { Property, Sources }
 
 // The styles' properties that a refresh found changed in both places. Its `base` has the master's
 // values for them, so it can't show that those are new.

@@ -3,8 +3,7 @@ part proofs/folding
 
 import ./layout { Layout, with_styles_renamed }
 import ./promises { prints_alike, same_look }
-import ./restyle { Sources }
-import ./styles { Names, Property, Style, Styles, inherited, name_in, parents_come_first }
+import ./styles { Names, Property, Sources, Style, Styles, inherited, name_in, parents_come_first }
 
 // `into` has the style that took each folded one's place, in the order of the folds.
 pub data Folded { book: Layout, sources: Sources, into: Names }

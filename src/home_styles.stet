@@ -1,12 +1,12 @@
 // What home did to the styles, and which of the book's styles that concerns.
 import ./checkout { Checkout, Disputed, is_home_work }
 import ./folding { Fold }
-import ./layout { Layout, Moves, TextBox, by_number, is_renamed, with_styles_renamed }
-import ./merge { with_new_styles }
+import ./layout {
+  Layout, Moves, TextBox, by_number, is_renamed, styles_in_use, with_styles_renamed,
+}
 import ./promises { same_but_styles }
 import ./renumber { new_number }
-import ./restyle { Sources, styles_in_use, with_ancestors }
-import ./styles { Names, Styles, name_in }
+import ./styles { Names, Sources, Styles, name_in, with_ancestors, with_new_styles }
 
 // For each of the book's styles, those of the checkout that it stands for: any that it is, or has
 // since been copied from, or that were folded into it. In a backup, it may also be one that the

@@ -30,6 +30,22 @@ pub fn by_number(boxes: [TextBox]) -> Map<Int, TextBox> {
 
 pub fn Layout.boxes(self) -> List<TextBox> { @stories.values().flat_map(story => story.chain) }
 
+// Returns the styles of the boxes on these pages, and those of the boxes on other pages.
+pub fn styles_in_use(stories: Map<Text, Story>, pages: Map<Int, Text>) -> (Set<Text>, Set<Text>) {
+  claim every _, story in stories {
+    every box in story.chain { pages.has(box.page) or result.1.has(box.style) }
+  }
+
+  var on_pages = Set<Text>(), elsewhere = Set<Text>()
+  for _, story in stories {
+    for box in story.chain {
+      if pages.has(box.page) { on_pages.add(box.style) } else { elsewhere.add(box.style) }
+    }
+  }
+
+  (on_pages, elsewhere)
+}
+
 // Another style for some boxes, each by its number and the style that it has.
 pub type Moves = Map<(Int, Text), Text>
 
@@ -62,6 +78,39 @@ pub spec fn is_renamed(before: Story, after: Story, names: Names, moves: Moves) 
     and every at, box in before.chain {
       after.chain[at] == TextBox { ..box, style: new_style(box, names, moves) }
     }
+}
+
+// Nothing changes but the styles of boxes on `pages`.
+pub spec fn keeps_other_boxes(
+  before: Map<Text, Story>,
+  after: Map<Text, Story>,
+  pages: Map<Int, Text>,
+) -> Bool {
+  after.size == before.size and every at in 0..before.size {
+    after.key_at(at) == before.key_at(at)
+      and keeps_others(before.value_at(at), after.value_at(at), pages)
+  }
+}
+
+pub spec fn keeps_others(before: Story, after: Story, pages: Map<Int, Text>) -> Bool {
+  after.text == before.text
+    and after.chain.size == before.chain.size
+    and every at, box in before.chain { is_restyled(box, after.chain[at], pages) }
+}
+
+pub spec fn is_restyled(before: TextBox, after: TextBox, pages: Map<Int, Text>) -> Bool {
+  after.number == before.number
+    and after.page == before.page
+    and after.capacity == before.capacity
+    and (pages.has(before.page) or after.style == before.style)
+}
+
+pub proof fn texts_are_kept(before: Layout, after: Layout, pages: Map<Int, Text>) {
+  require keeps_other_boxes(before.stories, after.stories, pages)
+
+  claim every name: Text {
+    after.stories.get(name)?.text == before.stories.get(name)?.text
+  }
 }
 
 // How many of the chain's boxes have this number.

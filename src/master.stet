@@ -13,8 +13,7 @@ import ./promises {
   texts_agree,
 }
 import ./refresh { Refreshed }
-import ./restyle { Sources }
-import ./styles { Names }
+import ./styles { Names, Sources }
 
 pub data Master {
   book_id: Uuid,

@@ -7,16 +7,16 @@ import ./conflicts { Conflict }
 import ./home_styles { HomeStyles }
 import ./layout {
   Layout, Picture, Story, TextBox, box_at, box_in, boxes_off, chain_of, found_by_number,
-  holds_together, numbers_are_unique, uses_of,
+  holds_together, is_restyled, keeps_other_boxes, numbers_are_unique, uses_of,
 }
 import ./promises {
   both_chose_new_style, boxes_agree, frame_of, has_no_conflict, is_renumbered, keeps_both,
   keeps_other_pages, keeps_parents, keeps_texts, keeps_work, stories_agree, text_of, texts_agree,
 }
 import ./renumber { fits_beside }
-import ./restyle { Sources, only_moves }
+import ./restyle { only_moves }
 import ./side_effects
-import ./styles { Styles, looks_alike, parents_come_first, untouched_look_alike }
+import ./styles { Sources, Styles, looks_alike, with_new_styles }
 import ./three_way { pick }
 
 // `notes` tells the user what had to be renumbered, renamed or copied.
@@ -108,26 +108,6 @@ pub fn combine(base: Layout, master: Layout, home: Layout) -> Layout {
     pictures: merge_pictures(base.pictures, master.pictures, home.pictures),
     next_number: home.next_number,
   }
-}
-
-pub fn with_new_styles(master: Styles, home: Styles) -> Styles {
-  claim if parents_come_first(master) {
-    every name, _ in master { result.has(name) and looks_alike(master, result, name) }
-  }
-
-  claim keeps_parents(master, result)
-  claim if every name, _ in home { master.has(name) } { identical(result, master) }
-
-  known = Set.of(master.keys())
-  var merged = copy master
-  for name, style in home {
-    invariant every other, was in master { merged.has(other) and identical(merged[other], was) }
-
-    if not known.has(name) { merged[name] = style }
-  }
-
-  proof if parents_come_first(master) { untouched_look_alike(master, merged, known) }
-  merged
 }
 
 fn merge_titles(

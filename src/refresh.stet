@@ -1,9 +1,9 @@
 // Checks a checkout's pages out again, and does home's work again on them.
-import ./checkout { Checkout, is_home_work, is_later_state, lift }
+import ./checkout { Checkout, is_later_state, lift }
 import ./choices { Choices, subject_of }
 import ./conflicts { Conflict }
 import ./home_styles { CaughtUp }
-import ./layout { Layout, found_by_number, holds_together }
+import ./layout { Layout, found_by_number, holds_together, texts_are_kept }
 import ./merge
 import ./promises {
   agree, both_chose_new_style, has_no_conflict, is_lifted_from, keeps_writing, stories_agree,
@@ -70,7 +70,7 @@ pub fn redo(master: Layout, take caught_up: CaughtUp, choices: Choices) -> Refre
   restyle.follow_pages(edit book.stories, base, master, at_home)
   pending = restyle.keep_pending(edit book, base.pages, at_home)
 
-  proof restyle.texts_are_kept(merged, book, base.pages)
+  proof texts_are_kept(merged, book, base.pages)
   prove every name, was in base.stories {
     if text_of(master, name) is some(theirs) and text_of(work, name) is some(mine) {
       text_of(book, name) == if mine == was.text { theirs } else { mine }

@@ -5,11 +5,11 @@
 // none of the master's ever gets another parent.
 import ./checkout { Disputed }
 import ./home_styles { Heirs, HomeStyles, Version }
-import ./layout { Layout, Story, TextBox, by_number }
+import ./layout { Layout, Story, TextBox, by_number, keeps_other_boxes, styles_in_use }
 import ./renumber { spare_name }
 import ./script { word }
 import ./styles {
-  Property, Settings, Style, Styles, looks_alike, parents_come_first, untouched_look_alike,
+  Property, Settings, Sources, Style, Styles, looks_alike, untouched_look_alike, with_ancestors,
 }
 import ./three_way { pick }
 
@@ -29,10 +29,6 @@ type Wishes = Map<Text, List<Wish>>
 
 // `copies` has the name of the copy for each version that needed one.
 data Outcome { styles: Styles, copies: Map<Version, Text> }
-
-// For each copy that a return has made, the name of the style that it was copied from. A fold
-// replaces that with the style that started its family.
-pub type Sources = Map<Text, Text>
 
 // `book` already has the returned boxes and home's new styles. Returns notes for the user.
 pub fn reconcile(
@@ -217,22 +213,6 @@ fn copies_on_pages(master: Layout, home: HomeStyles) -> Map<(Int, Text), Text> {
   copies
 }
 
-// Returns the styles of the boxes on these pages, and those of the boxes on other pages.
-pub fn styles_in_use(stories: Map<Text, Story>, pages: Map<Int, Text>) -> (Set<Text>, Set<Text>) {
-  claim every _, story in stories {
-    every box in story.chain { pages.has(box.page) or result.1.has(box.style) }
-  }
-
-  var on_pages = Set<Text>(), elsewhere = Set<Text>()
-  for _, story in stories {
-    for box in story.chain {
-      if pages.has(box.page) { on_pages.add(box.style) } else { elsewhere.add(box.style) }
-    }
-  }
-
-  (on_pages, elsewhere)
-}
-
 fn move_to_copies(
   edit stories: Map<Text, Story>,
   pages: Map<Int, Text>,
@@ -248,37 +228,6 @@ fn move_to_copies(
       }
     }
   }
-}
-
-// Nothing changes but the styles of boxes on `pages`.
-pub spec fn keeps_other_boxes(
-  before: Map<Text, Story>,
-  after: Map<Text, Story>,
-  pages: Map<Int, Text>,
-) -> Bool {
-  after.size == before.size and every at in 0..before.size {
-    after.key_at(at) == before.key_at(at)
-      and keeps_others(before.value_at(at), after.value_at(at), pages)
-  }
-}
-
-pub spec fn keeps_others(before: Story, after: Story, pages: Map<Int, Text>) -> Bool {
-  after.text == before.text
-    and after.chain.size == before.chain.size
-    and every at, box in before.chain { is_restyled(box, after.chain[at], pages) }
-}
-
-pub spec fn is_restyled(before: TextBox, after: TextBox, pages: Map<Int, Text>) -> Bool {
-  after.number == before.number
-    and after.page == before.page
-    and after.capacity == before.capacity
-    and (pages.has(before.page) or after.style == before.style)
-}
-
-pub proof fn texts_are_kept(before: Layout, after: Layout, pages: Map<Int, Text>) {
-  require keeps_other_boxes(before.stories, after.stories, pages)
-
-  claim every name: Text { after.stories.get(name)?.text == before.stories.get(name)?.text }
 }
 
 // Every style is still there, and only those in `added` may have another parent.
@@ -351,24 +300,6 @@ fn grant(before: Styles, wishes: Wishes, protected: Set<Text>, added: Set<Text>)
   }
 
   Outcome { styles: after, copies }
-}
-
-// Parents come first, so one pass from the end reaches every ancestor.
-pub fn with_ancestors(styles: Styles, take names: Set<Text>) -> Set<Text> {
-  require parents_come_first(styles)
-
-  claim every name in old names { result.has(name) }
-  claim every name, style in styles {
-    if result.has(name) and style.parent is some(parent) { result.has(parent) }
-  }
-
-  for at in reverse 0..styles.size {
-    if names.has(styles.key_at(at)) and styles.value_at(at).parent is some(parent) {
-      names.add(parent)
-    }
-  }
-
-  names
 }
 
 fn merge_settings(base: Settings, master: Settings, home: Settings) -> Settings {

@@ -41,6 +41,11 @@ pub type Names = Map<Text, Text>
 // A style that isn't listed stands for itself.
 pub fn name_in(names: Names, name: Text) -> Text { names.get(name) else name }
 
+// Each copy's source, which is the style that it was copied from. A style that isn't a copy is the
+// founder of a family: itself, its copies, their copies and so on. A fold may remove a source, so
+// it replaces every source with its family's founder.
+pub type Sources = Map<Text, Text>
+
 pub fn parents_come_first(styles: Styles) -> Bool {
   claim if result {
     every _, style in styles {
@@ -55,6 +60,45 @@ pub fn parents_come_first(styles: Styles) -> Bool {
       true
     }
   }
+}
+
+// Parents come first, so one pass from the end reaches every ancestor.
+pub fn with_ancestors(styles: Styles, take names: Set<Text>) -> Set<Text> {
+  require parents_come_first(styles)
+
+  claim every name in old names { result.has(name) }
+  claim every name, style in styles {
+    if result.has(name) and style.parent is some(parent) { result.has(parent) }
+  }
+
+  for at in reverse 0..styles.size {
+    if names.has(styles.key_at(at)) and styles.value_at(at).parent is some(parent) {
+      names.add(parent)
+    }
+  }
+
+  names
+}
+
+// Returns the master's styles, followed by those that only home has.
+pub fn with_new_styles(master: Styles, home: Styles) -> Styles {
+  claim if parents_come_first(master) {
+    every name, _ in master { result.has(name) and looks_alike(master, result, name) }
+  }
+
+  claim every name, style in master { result.has(name) and identical(result[name], style) }
+  claim if every name, _ in home { master.has(name) } { identical(result, master) }
+
+  known = Set.of(master.keys())
+  var merged = copy master
+  for name, style in home {
+    invariant every other, was in master { merged.has(other) and identical(merged[other], was) }
+
+    if not known.has(name) { merged[name] = style }
+  }
+
+  proof if parents_come_first(master) { untouched_look_alike(master, merged, known) }
+  merged
 }
 
 // Returns the value that text in this style has, which comes from the nearest style that sets it.

@@ -74,7 +74,7 @@ spec fn differs_in_style(merged: Layout, book: Layout, pages: Map<Int, Text>) ->
   identical(book.pages, merged.pages)
     and identical(book.pictures, merged.pictures)
     and book.next_number == merged.next_number
-    and restyle.keeps_other_boxes(merged.stories, book.stories, pages)
+    and keeps_other_boxes(merged.stories, book.stories, pages)
 }
 
 proof fn other_pages_are_kept(
@@ -170,12 +170,12 @@ proof fn other_boxes_are_kept(
 }
 
 proof fn story_is_restyled(merged: Layout, book: Layout, pages: Map<Int, Text>, name: Text) {
-  require restyle.keeps_other_boxes(merged.stories, book.stories, pages)
+  require keeps_other_boxes(merged.stories, book.stories, pages)
 
   claim book.stories.get(name)?.text == merged.stories.get(name)?.text
   claim chain_of(book.stories, name).size == chain_of(merged.stories, name).size
   claim every at, box in chain_of(merged.stories, name) {
-    restyle.is_restyled(box, chain_of(book.stories, name)[at], pages)
+    is_restyled(box, chain_of(book.stories, name)[at], pages)
   }
 }
 
@@ -186,12 +186,12 @@ proof fn chain_is_restyled(
   number: Int,
 ) {
   require after.size == before.size
-  require every at, box in before { restyle.is_restyled(box, after[at], pages) }
+  require every at, box in before { is_restyled(box, after[at], pages) }
 
   claim boxes_off(after, pages) == boxes_off(before, pages)
   claim uses_of(after, number) == uses_of(before, number)
   claim if box_in(before, number) is some(box) {
-    box_in(after, number) is some(now) and restyle.is_restyled(box, now, pages)
+    box_in(after, number) is some(now) and is_restyled(box, now, pages)
   }
 
   if before.size > 0 {
