@@ -11,7 +11,7 @@ import ./styles { Names, Sources, Styles, name_in, with_ancestors, with_new_styl
 // For each of the book's styles, those of the checkout that it stands for: any that it is, or has
 // since been copied from, or that were folded into it. In a backup, it may also be one that the
 // style was later folded into.
-type Originals = Map<Text, List<Text>>
+type Counterparts = Map<Text, List<Text>>
 
 // Styles have their names in the checkout here, unless a comment says otherwise.
 pub data HomeStyles {
@@ -22,7 +22,7 @@ pub data HomeStyles {
   // The style that each box last had at home, by its number in the book.
   box_styles: Map<Int, Text>,
   names_in_book: Names,
-  originals: Originals,
+  counterparts: Counterparts,
   // The book's styles that home's changes will be made to.
   changing: Set<Text>,
   // The styles that the book is to gain, by their names there.
@@ -89,9 +89,9 @@ pub fn catch_up(
   folded_later = names_after(folds.get(seen)?.sources else sources, checkout.folds[seen..])
     .filter((name, into) => name != into and base.styles.has(into))
 
-  originals = find_originals(checkout, folded_later, folds[seen..], sources)
+  counterparts = find_counterparts(checkout, folded_later, folds[seen..], sources)
   var notes = List<Text>()
-  (at_home, styles) = describe(master, checkout, names, originals, edit notes)
+  (at_home, styles) = describe(master, checkout, names, counterparts, edit notes)
   if checkout.folds == folds { return CaughtUp { checkout, at_home } }
 
   unfolded = Set.of(names_after(folded_later, folds[seen..]).values())
@@ -153,39 +153,39 @@ fn moves_to_undo(backup: Layout, unfolded: Set<Text>, home: HomeStyles) -> Moves
   for box in home.base_boxes {
     style = in_backup.get(box.number)?.style else continue
     if not unfolded.has(style) { continue }
-    for original in home.originals[style] { moves[(box.number, original)] = style }
+    for counterpart in home.counterparts[style] { moves[(box.number, counterpart)] = style }
   }
 
   moves
 }
 
 // Goes through the copies and folds that have been made since the checkout, in order.
-fn find_originals(
+fn find_counterparts(
   checkout: Checkout,
   folded_later: Names,
   folds: [Fold],
   sources: Sources,
-) -> Originals {
+) -> Counterparts {
   Checkout { base, work, .. } = checkout
-  var originals: Originals = Map.of(base.styles.keys(), name => (name, [name]))
-  for name, into in folded_later { originals[name] = [into] }
+  var counterparts: Counterparts = Map.of(base.styles.keys(), name => (name, [name]))
+  for name, into in folded_later { counterparts[name] = [into] }
   for fold in folds {
-    add_copies(edit originals, fold.sources)
+    add_copies(edit counterparts, fold.sources)
     for name, into in fold.into {
-      for original in copy (originals.get(name) else continue) {
-        originals.get_or_insert(into, []).push_unique(original)
+      for counterpart in copy (counterparts.get(name) else continue) {
+        counterparts.get_or_insert(into, []).push_unique(counterpart)
       }
     }
 
-    originals.retain((name, _) => not fold.into.has(name))
+    counterparts.retain((name, _) => not fold.into.has(name))
   }
 
-  add_copies(edit originals, sources)
+  add_copies(edit counterparts, sources)
 
   // A box that home doesn't know goes by the first, which had better be one that its neighbors use.
   in_use = with_ancestors(work.styles, styles_in_use(work.stories, base.pages).0)
-  for _, edit names in originals { names.sort_by(name => not in_use.has(name)) }
-  originals
+  for _, edit names in counterparts { names.sort_by(name => not in_use.has(name)) }
+  counterparts
 }
 
 // Also returns home's styles under the names that they're to have in the book.
@@ -193,7 +193,7 @@ fn describe(
   master: Layout,
   checkout: Checkout,
   old_names: Names,
-  take originals: Originals,
+  take counterparts: Counterparts,
   edit notes: List<Text>,
 ) -> (HomeStyles, Styles) {
   claim identical(result.0.base, checkout.base.styles)
@@ -213,7 +213,7 @@ fn describe(
 
   Checkout { base, work, disputed, .. } = checkout
   changing = Set.of(
-    originals
+    counterparts
       .filter((_, names) => {
         names.any(name => work.styles[name].settings != base.styles[name].settings)
       })
@@ -222,7 +222,7 @@ fn describe(
   (styles, names_in_book) =
     renumber.rename_styles(base.styles, master.styles, work.styles, changing, edit notes, old_names)
   for name, in_book in names_in_book {
-    if not base.styles.has(name) { originals.get_or_insert(in_book, []).push(name) }
+    if not base.styles.has(name) { counterparts.get_or_insert(in_book, []).push(name) }
   }
 
   added = Set.of(names_in_book.values().filter(name => not master.styles.has(name)))
@@ -239,7 +239,7 @@ fn describe(
     base_boxes,
     box_styles,
     names_in_book,
-    originals,
+    counterparts,
     changing,
     added,
     copies: Map.of_pairs(copies).filter((name, _) => added.has(name)),
@@ -249,34 +249,39 @@ fn describe(
 }
 
 // A copy that's been made since the checkout stands for whatever its source does.
-fn add_copies(edit originals: Originals, sources: Sources) {
+fn add_copies(edit counterparts: Counterparts, sources: Sources) {
   for name, source in sources {
-    if not originals.has(name) and originals.get(source) is some(names) { originals[name] = names }
+    if not counterparts.has(name) and counterparts.get(source) is some(names) {
+      counterparts[name] = names
+    }
   }
 }
 
-// One of the book's styles, and the checkout's style whose changes it's to get, if any.
-pub type Version = (Text, Text?)
+// One of the book's styles, with the changes that home made to one of its counterparts. So a style
+// that a fold joined has several versions. One that home doesn't know has one, with no counterpart.
+pub data Version { style: Text, counterpart: Text? = none }
 
-pub fn HomeStyles.versions(self, name: Text) -> List<Version> {
-  originals = @originals.get(name) else return [(name, none)]
-  originals.map(original => (name, some(original)))
+pub fn HomeStyles.versions(self, style: Text) -> List<Version> {
+  names = @counterparts.get(style) else return [Version { style }]
+  names.map(name => Version { style, counterpart: name })
 }
 
 // Returns the version of the book's style for a box or a child that had `at_home` in the checkout.
-pub fn HomeStyles.version(self, name: Text, at_home: Text?) -> Version {
-  originals = @originals.get(name) else return (name, none)
-  (
-    name,
-    if at_home is some(original) and originals.has(original) { original } else { originals[0] },
-  )
+pub fn HomeStyles.version(self, style: Text, at_home: Text?) -> Version {
+  names = @counterparts.get(style) else return Version { style }
+  counterpart = if at_home is some(name) and names.has(name) { name } else { names[0] }
+  Version { style, counterpart }
+}
+
+// Returns the version that one of the book's boxes is to have.
+pub fn HomeStyles.version_for(self, box: TextBox) -> Version {
+  @version(box.style, @box_styles.get(box.number))
 }
 
 // Returns the version of its parent in the book that this version inherits from.
 pub fn HomeStyles.parent_of(self, version: Version, book: Styles) -> Version? {
-  (name, original) = version
-  parent_at_home: Text? = if original is some(it) { @work[it].parent } else { none }
-  book[name].parent.map(parent => @version(parent, parent_at_home))
+  parent_at_home: Text? = if version.counterpart is some(name) { @work[name].parent } else { none }
+  book[version.style].parent.map(parent => @version(parent, parent_at_home))
 }
 
 // For each style that inherits from a given one, the versions of that one which it inherited from
@@ -289,7 +294,7 @@ pub fn HomeStyles.heirs(self, book: Styles) -> Map<Text, Heirs> {
   for _, name in reverse book.keys() {
     parent = book[name].parent else continue
     var below = copy heirs[name]
-    if @originals.has(name) and not @added.has(name) { below.add(@versions(name)) }
+    if @counterparts.has(name) and not @added.has(name) { below.add(@versions(name)) }
     for versions in below {
       heirs[parent].add(versions.filter_map(version => @parent_of(version, book)))
     }

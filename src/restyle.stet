@@ -102,7 +102,7 @@ fn with_copies(take sources: Sources, outcome: Outcome) -> Sources {
 }
 
 fn Outcome.sources(self) -> Sources {
-  Map.of_pairs(@copies.map((version, copy_name) => (copy_name, version.0)))
+  Map.of_pairs(@copies.map((version, copy_name) => (copy_name, version.style)))
 }
 
 fn describe_copies(book: Layout, pages: Map<Int, Text>, copies: Sources) -> List<Text> {
@@ -124,20 +124,20 @@ fn find_wishes(book: Layout, pages: Map<Int, Text>, home: HomeStyles) -> Wishes 
   var wanted = Set<Version>()
   for _, story in book.stories {
     for box in story.chain {
-      if pages.has(box.page) { wanted.add(version_for(box, home)) }
+      if pages.has(box.page) { wanted.add(home.version_for(box)) }
     }
   }
 
   for name, in_book in home.names_in_book {
-    is_changed =
-      wish_for((in_book, name), book.styles, home).settings != book.styles[in_book].settings
-    if is_changed or not home.base.has(name) { wanted.add((in_book, name)) }
+    version = Version { style: in_book, counterpart: name }
+    is_changed = wish_for(version, book.styles, home).settings != book.styles[in_book].settings
+    if is_changed or not home.base.has(name) { wanted.add(version) }
   }
 
   heirs = home.heirs(book.styles)
 
   // Conflicts are reported in the order of these keys.
-  var wishes: Wishes = Map.of(home.originals.keys(), name => (name, []))
+  var wishes: Wishes = Map.of(home.counterparts.keys(), name => (name, []))
   for _, name in reverse book.styles.keys() {
     all = Map.of(home.versions(name), version => (version, wish_for(version, book.styles, home)))
     asked = all.values()
@@ -155,19 +155,14 @@ fn would_spread(wish: Wish, all: Map<Version, Wish>, heirs: Heirs) -> Bool {
   heirs.any(inherited => inherited.all(version => all[version].settings != wish.settings))
 }
 
-fn version_for(box: TextBox, home: HomeStyles) -> Version {
-  home.version(box.style, home.box_styles.get(box.number))
-}
-
 fn wish_for(version: Version, book: Styles, home: HomeStyles) -> Wish {
-  (name, original) = version
-  theirs = book[name].settings
+  theirs = book[version.style].settings
   var wish = Wish { version, parent: home.parent_of(version, book), settings: theirs }
-  if original is some(at_home) and home.base.get(at_home) is some(was) {
+  if version.counterpart is some(at_home) and home.base.get(at_home) is some(was) {
     mine = home.work[at_home].settings
     earlier = Property.all.filter(property => home.disputed.has((at_home, property)))
     wish.settings = merge_settings(was.settings, theirs, mine)
-    wish.disputes = disputes_in(name, was.settings, theirs, mine, earlier)
+    wish.disputes = disputes_in(version.style, was.settings, theirs, mine, earlier)
   }
 
   wish
@@ -207,7 +202,7 @@ fn copies_on_pages(master: Layout, home: HomeStyles) -> Map<(Int, Text), Text> {
   var copies = Map<(Int, Text), Text>()
   for (page, style), names in given {
     [name] = names.keys() else continue
-    if home.version(name, style).1 == style { copies[(page, style)] = name }
+    if home.version(name, style).counterpart == style { copies[(page, style)] = name }
   }
 
   copies
@@ -223,7 +218,7 @@ fn move_to_copies(
 
   for _, edit story in stories {
     for edit box in story.chain {
-      if pages.has(box.page) and copies.get(version_for(box, home)) is some(name) {
+      if pages.has(box.page) and copies.get(home.version_for(box)) is some(name) {
         box.style = name
       }
     }
@@ -266,7 +261,7 @@ fn grant(before: Styles, wishes: Wishes, protected: Set<Text>, added: Set<Text>)
     after[name] = style
     asked = wishes[name]
     changed = asked.map(wish => Style {
-      parent: wish.parent.map(parent => copies.get(parent) else parent.0),
+      parent: wish.parent.map(parent => copies.get(parent) else parent.style),
       settings: wish.settings,
     })
 
@@ -289,7 +284,7 @@ fn grant(before: Styles, wishes: Wishes, protected: Set<Text>, added: Set<Text>)
 
       if changed[at] == after[name] { continue }
 
-      // The copy comes straight after its original, and so before any child that moves to it.
+      // The copy comes straight after its source, and so before any child that moves to it.
       copy_name: Text =
         made.first_where(it => after[it] == changed[at]) else spare_name(name, taken)
       taken.add(copy_name)
