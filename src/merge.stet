@@ -9,6 +9,7 @@ import ./layout {
   Layout, Picture, Story, TextBox, box_at, box_in, boxes_off, chain_of, found_by_number,
   holds_together, is_restyled, keeps_other_boxes, numbers_are_unique, uses_of,
 }
+import ./new_boxes
 import ./promises {
   both_chose_new_style, boxes_agree, frame_of, has_no_conflict, is_renumbered, keeps_both,
   keeps_other_pages, keeps_parents, keeps_texts, keeps_work, stories_agree, text_of, texts_agree,
@@ -85,7 +86,7 @@ pub fn fit(
 
   var book = combine(base, master, home)
   spec merged = book
-  restyle.follow_pages(edit book.stories, base, master, at_home)
+  new_boxes.follow_pages(edit book.stories, base, master, at_home)
   style_notes = restyle.reconcile(edit book, edit sources, base, at_home)
   proof parents_are_kept(master.styles, merged.styles, book.styles, at_home.added)
   proof other_pages_are_kept(base, master, home, merged, book)

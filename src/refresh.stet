@@ -5,6 +5,7 @@ import ./conflicts { Conflict }
 import ./home_styles { CaughtUp }
 import ./layout { Layout, found_by_number, holds_together, texts_are_kept }
 import ./merge
+import ./new_boxes
 import ./promises {
   agree, both_chose_new_style, has_no_conflict, is_lifted_from, keeps_writing, stories_agree,
   text_of,
@@ -67,7 +68,7 @@ pub fn redo(master: Layout, take caught_up: CaughtUp, choices: Choices) -> Refre
     at_home.box_styles[renumber.new_number(number, base.next_number, master.next_number)] = style
   }
 
-  restyle.follow_pages(edit book.stories, base, master, at_home)
+  new_boxes.follow_pages(edit book.stories, base, master, at_home)
   pending = restyle.keep_pending(edit book, base.pages, at_home)
 
   proof texts_are_kept(merged, book, base.pages)

@@ -4,28 +4,12 @@
 // returned pages move to the copy. The styles that they inherit through are copied with it, since
 // none of the master's ever gets another parent.
 import ./checkout { Disputed }
-import ./home_styles { Heirs, HomeStyles, Version }
-import ./layout { Layout, Story, TextBox, by_number, keeps_other_boxes, styles_in_use }
+import ./home_styles { HomeStyles, Version }
+import ./layout { Layout, Story, keeps_other_boxes, styles_in_use }
 import ./renumber { spare_name }
 import ./script { word }
-import ./styles {
-  Property, Settings, Sources, Style, Styles, looks_alike, untouched_look_alike, with_ancestors,
-}
-import ./three_way { pick }
-
-// What a version of a style should become on the returned pages. There's a line in `disputes` for
-// each property to which the master gave a different new value.
-data Wish {
-  version: Version,
-  parent: Version?,
-  settings: Settings,
-  disputes: Map<Property, Text> = Map(),
-  // Whether changing the style itself would reach one that inherited only other versions at home.
-  would_spread: Bool = false,
-}
-
-// The wishes for each of the book's styles.
-type Wishes = Map<Text, List<Wish>>
+import ./style_wishes { Wishes, find_wishes }
+import ./styles { Sources, Style, Styles, looks_alike, untouched_look_alike, with_ancestors }
 
 // `copies` has the name of the copy for each version that needed one.
 data Outcome { styles: Styles, copies: Map<Version, Text> }
@@ -119,95 +103,6 @@ fn describe_copies(book: Layout, pages: Map<Int, Text>, copies: Sources) -> List
   })
 }
 
-// Returns a wish for each version that the pages use or that home edited, and for their ancestors.
-fn find_wishes(book: Layout, pages: Map<Int, Text>, home: HomeStyles) -> Wishes {
-  var wanted = Set<Version>()
-  for _, story in book.stories {
-    for box in story.chain {
-      if pages.has(box.page) { wanted.add(home.version_for(box)) }
-    }
-  }
-
-  for name, in_book in home.names_in_book {
-    version = Version { style: in_book, counterpart: name }
-    is_changed = wish_for(version, book.styles, home).settings != book.styles[in_book].settings
-    if is_changed or not home.base.has(name) { wanted.add(version) }
-  }
-
-  heirs = home.heirs(book.styles)
-
-  // Conflicts are reported in the order of these keys.
-  var wishes: Wishes = Map.of(home.counterparts.keys(), name => (name, []))
-  for _, name in reverse book.styles.keys() {
-    all = Map.of(home.versions(name), version => (version, wish_for(version, book.styles, home)))
-    asked = all.values()
-      .filter(wish => wanted.has(wish.version))
-      .map(wish => Wish { ..wish, would_spread: would_spread(wish, all, heirs[name]) })
-    wanted.extend(asked.filter_map(wish => wish.parent))
-    wishes[name] = asked
-  }
-
-  wishes
-}
-
-// An heir takes no harm if home made the same changes to a version that it did inherit from.
-fn would_spread(wish: Wish, all: Map<Version, Wish>, heirs: Heirs) -> Bool {
-  heirs.any(inherited => inherited.all(version => all[version].settings != wish.settings))
-}
-
-fn wish_for(version: Version, book: Styles, home: HomeStyles) -> Wish {
-  theirs = book[version.style].settings
-  var wish = Wish { version, parent: home.parent_of(version, book), settings: theirs }
-  if version.counterpart is some(at_home) and home.base.get(at_home) is some(was) {
-    mine = home.work[at_home].settings
-    earlier = Property.all.filter(property => home.disputed.has((at_home, property)))
-    wish.settings = merge_settings(was.settings, theirs, mine)
-    wish.disputes = disputes_in(version.style, was.settings, theirs, mine, earlier)
-  }
-
-  wish
-}
-
-// Gives each box that was added at home the copy of its style that its page has moved to since the
-// checkout, if there is one. `stories` already has the returned boxes.
-pub fn follow_pages(
-  edit stories: Map<Text, Story>,
-  base: Layout,
-  master: Layout,
-  home: HomeStyles,
-) {
-  claim keeps_other_boxes(old stories, stories, base.pages)
-
-  copies = copies_on_pages(master, home)
-  for _, edit story in stories {
-    for edit box in story.chain {
-      is_from_home = box.number >= master.next_number and base.pages.has(box.page)
-      if is_from_home and copies.get((box.page, home.box_styles[box.number])) is some(name) {
-        box.style = name
-      }
-    }
-  }
-}
-
-// By page and style, the copy that the master has given to every box there that had the style at
-// the checkout, apart from those that it removed.
-fn copies_on_pages(master: Layout, home: HomeStyles) -> Map<(Int, Text), Text> {
-  in_master = by_number(master.boxes())
-  var given = Map<(Int, Text), Set<Text>>()
-  for box in home.base_boxes {
-    now = in_master.get(box.number) else continue
-    given.get_or_insert((box.page, box.style), Set()).add(now.style)
-  }
-
-  var copies = Map<(Int, Text), Text>()
-  for (page, style), names in given {
-    [name] = names.keys() else continue
-    if home.version(name, style).counterpart == style { copies[(page, style)] = name }
-  }
-
-  copies
-}
-
 fn move_to_copies(
   edit stories: Map<Text, Story>,
   pages: Map<Int, Text>,
@@ -295,36 +190,4 @@ fn grant(before: Styles, wishes: Wishes, protected: Set<Text>, added: Set<Text>)
   }
 
   Outcome { styles: after, copies }
-}
-
-fn merge_settings(base: Settings, master: Settings, home: Settings) -> Settings {
-  var merged = Settings()
-  for property in Property.all {
-    if pick<Text?>(base.get(property), master.get(property), home.get(property)) is some(value) {
-      merged[property] = value
-    }
-  }
-
-  merged
-}
-
-// The master had already changed the properties in `earlier` when the checkout was refreshed.
-fn disputes_in(
-  name: Str,
-  base: Settings,
-  master: Settings,
-  home: Settings,
-  earlier: [Property],
-) -> Map<Property, Text> {
-  var lines = Map<Property, Text>()
-  for property in Property.all {
-    (was, theirs, mine) = (base.get(property), master.get(property), home.get(property))
-    master_changed_it = theirs != was or earlier.has(property)
-    if not master_changed_it or mine == was or mine == theirs { continue }
-    values =
-      "{theirs.map(word) else "unset"} in the master and {mine.map(word) else "unset"} at home"
-    lines[property] = "conflict: style {word(name)}'s {property.name} is {values}, so both are kept"
-  }
-
-  lines
 }
