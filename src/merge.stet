@@ -87,12 +87,13 @@ pub fn fit(
   var book = combine(base, master, home)
   spec merged = book
   new_boxes.follow_pages(edit book.stories, base, master, at_home)
-  style_notes = restyle.reconcile(edit book, edit sources, base, at_home)
+  restyled = restyle.reconcile(edit book, base.pages, at_home)
+  for name, source in restyled.copies { sources[name] = source }
   proof parents_are_kept(master.styles, merged.styles, book.styles, at_home.added)
   proof other_pages_are_kept(base, master, home, merged, book)
   proof work_is_kept(base, master, home, merged, book)
   proof numbers_stay_unique(base, master, home, merged, book)
-  notes = renumbered.notes + style_notes + side_effects.find(master, home, at_home, book)
+  notes = renumbered.notes + restyled.notes + side_effects.find(master, home, at_home, book)
   Merged { book, sources, notes }
 }
 

@@ -69,7 +69,7 @@ pub fn redo(master: Layout, take caught_up: CaughtUp, choices: Choices) -> Refre
   }
 
   new_boxes.follow_pages(edit book.stories, base, master, at_home)
-  pending = restyle.keep_pending(edit book, base.pages, at_home)
+  restyled = restyle.keep_pending(edit book, base.pages, at_home)
 
   proof texts_are_kept(merged, book, base.pages)
   prove every name, was in base.stories {
@@ -85,13 +85,13 @@ pub fn redo(master: Layout, take caught_up: CaughtUp, choices: Choices) -> Refre
       ..checkout,
       base: lift_again(master, pages, held),
       work: lift_again(book, pages, held),
-      disputed: pending.disputed,
-      copies: pending.copies,
+      disputed: restyled.pending,
+      copies: restyled.copies,
     },
     notes: found.map(conflict => describe(conflict, choices))
       + caught_up.notes
       + renumbered.notes
-      + pending.notes,
+      + restyled.notes,
   }
 }
 

@@ -7,25 +7,28 @@ import ./checkout { Disputed }
 import ./home_styles { HomeStyles, Version }
 import ./layout { Layout, Story, keeps_other_boxes, styles_in_use }
 import ./renumber { spare_name }
-import ./script { word }
-import ./style_wishes { Wishes, find_wishes }
+import ./style_notes
+import ./style_wishes { Dispute, Wishes, all_disputes, find_wishes }
 import ./styles { Sources, Style, Styles, looks_alike, untouched_look_alike, with_ancestors }
 
 // `copies` has the name of the copy for each version that needed one.
 data Outcome { styles: Styles, copies: Map<Version, Text> }
 
-// `book` already has the returned boxes and home's new styles. Returns notes for the user.
-pub fn reconcile(
-  edit book: Layout,
-  edit sources: Sources,
-  base: Layout,
-  home: HomeStyles,
-) -> List<Text> {
+pub data Restyled {
+  // The copies that the master doesn't have yet, including those that an earlier refresh made.
+  copies: Sources,
+  // The disputes that no copy has settled. Only a refresh leaves any, for the return to report.
+  pending: Disputed,
+  notes: List<Text>,
+}
+
+// Makes home's changes for a return. `book` already has the returned boxes and home's new styles.
+pub fn reconcile(edit book: Layout, pages: Map<Int, Text>, home: HomeStyles) -> Restyled {
   // A box on a page that stayed is left alone, and its text looks as it did.
-  claim keeps_other_boxes(old book.stories, book.stories, base.pages)
+  claim keeps_other_boxes(old book.stories, book.stories, pages)
   claim every _, story in old book.stories {
     every box in story.chain {
-      if not base.pages.has(box.page) and (old book.styles).has(box.style) {
+      if not pages.has(box.page) and (old book.styles).has(box.style) {
         looks_alike(old book.styles, book.styles, box.style)
       }
     }
@@ -33,74 +36,55 @@ pub fn reconcile(
 
   claim only_moves(home.added, old book.styles, book.styles)
 
-  wishes = find_wishes(book, base.pages, home)
-  (_, staying) = styles_in_use(book.stories, base.pages)
-  protected = with_ancestors(book.styles, staying)
-  disputed = wishes.filter((_, asked) => asked.any(wish => not wish.disputes.is_empty()))
+  wishes = find_wishes(book, pages, home)
+  (_, staying) = styles_in_use(book.stories, pages)
+  needed_elsewhere = with_ancestors(book.styles, staying)
+  disputed = Set.of(all_disputes(wishes).map(dispute => dispute.version.style))
 
-  kept = Set.of(disputed.keys()).union(protected)
-  outcome = grant(book.styles, wishes, kept, home.added)
-  proof untouched_look_alike(book.styles, outcome.styles, protected)
-  book.styles = outcome.styles
-  move_to_copies(edit book.stories, base.pages, home, outcome.copies)
-  for copy_name, name in with_copies(home.copies, outcome) { sources[copy_name] = name }
-
-  disputes = disputed.values().flat_map(asked => asked.flat_map(wish => wish.disputes.values()))
-  Set.of(disputes).keys() + describe_copies(book, base.pages, outcome.sources())
+  spec before = book.styles
+  restyled = carry_out(edit book, pages, home, wishes, protected: disputed.union(needed_elsewhere))
+  proof untouched_look_alike(before, book.styles, needed_elsewhere)
+  restyled
 }
 
-// What a refresh leaves for the return to report and to record, and its own notes for the user.
-pub data Pending { disputed: Disputed, copies: Sources, notes: List<Text> }
-
-// Makes home's changes to each style that a return would change or copy, and copies one only to
-// keep its versions apart. That alters other pages too, so `book` is only fit to have the pages
-// lifted out of it again.
-pub fn keep_pending(edit book: Layout, pages: Map<Int, Text>, home: HomeStyles) -> Pending {
+// Makes home's changes for a refresh, to each style that a return would change or copy, and copies
+// one only to keep its versions apart. That alters other pages too, so `book` is only fit to have
+// the pages lifted out of it again.
+pub fn keep_pending(edit book: Layout, pages: Map<Int, Text>, home: HomeStyles) -> Restyled {
   claim keeps_other_boxes(old book.stories, book.stories, pages)
 
   wishes = find_wishes(book, pages, home)
-  outcome = grant(book.styles, wishes, protected: Set(), added: home.added)
+  carry_out(edit book, pages, home, wishes, protected: Set())
+}
+
+// Grants the wishes, and moves the boxes on `pages` to any copies that this takes.
+fn carry_out(
+  edit book: Layout,
+  pages: Map<Int, Text>,
+  home: HomeStyles,
+  wishes: Wishes,
+  protected: Set<Text>,
+) -> Restyled {
+  outcome = grant(book.styles, wishes, protected, home.added)
   book.styles = outcome.styles
   move_to_copies(edit book.stories, pages, home, outcome.copies)
 
-  var disputed = Disputed(), settled = Set<Text>()
-  for name, asked in wishes {
-    for wish in asked {
-      for property, line in wish.disputes {
-        if outcome.copies.has(wish.version) {
-          settled.add(line)
-        } else {
-          disputed.add((name, property))
-        }
-      }
+  made: Sources = Map.of_pairs(outcome.copies.map((version, name) => (name, version.style)))
+  var copies = copy home.copies
+  for name, source in made { copies[name] = source }
+
+  // A copy settles its version's disputes, since both values are then kept.
+  var settled = List<Dispute>(), pending = Disputed()
+  for dispute in all_disputes(wishes) {
+    if outcome.copies.has(dispute.version) {
+      settled.push(dispute)
+    } else {
+      pending.add((dispute.version.style, dispute.property))
     }
   }
 
-  notes = settled.keys() + describe_copies(book, pages, outcome.sources())
-  Pending { disputed, copies: with_copies(home.copies, outcome), notes }
-}
-
-fn with_copies(take sources: Sources, outcome: Outcome) -> Sources {
-  for copy_name, name in outcome.sources() { sources[copy_name] = name }
-  sources
-}
-
-fn Outcome.sources(self) -> Sources {
-  Map.of_pairs(@copies.map((version, copy_name) => (copy_name, version.style)))
-}
-
-fn describe_copies(book: Layout, pages: Map<Int, Text>, copies: Sources) -> List<Text> {
-  (returned, _) = styles_in_use(book.stories, pages)
-  in_use = with_ancestors(book.styles, returned)
-  copies.map((copy_name, name) => {
-    fate = if in_use.has(copy_name) {
-      "the returned pages have their own version, {word(copy_name)}"
-    } else {
-      "home's version is kept as {word(copy_name)}, which no box uses"
-    }
-
-    "style {word(name)} stays as it is, and {fate}"
-  })
+  notes = style_notes.for_disputes(settled) + style_notes.for_copies(book, pages, made)
+  Restyled { copies, pending, notes }
 }
 
 fn move_to_copies(

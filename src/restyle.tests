@@ -6,10 +6,10 @@ import ./samples { edited, sample }
 // Returns the book and the notes, once these pages' style changes are brought back to the master.
 fn after(pages: [Int], in_master: Str, at_home: Str) -> (Layout, List<Text>) {
   base = Layout { ..sample(), pages: sample().pages.filter((page, _) => pages.has(page)) }
-  var book = edited(sample(), in_master), sources = Sources()
+  var book = edited(sample(), in_master)
   checkout = Checkout { id: uuid.nil, book_id: uuid.nil, base, work: edited(base, at_home) }
   home = samples.caught_up(book, checkout).at_home
-  notes = reconcile(edit book, edit sources, base, home)
+  notes = reconcile(edit book, base.pages, home).notes
   expect book.flaw(is_whole_book: true) is none
   (book, notes)
 }

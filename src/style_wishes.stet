@@ -2,20 +2,21 @@
 // those wishes take a copy.
 import ./home_styles { Heirs, HomeStyles, Version }
 import ./layout { Layout }
-import ./script { word }
 import ./styles { Property, Settings, Styles }
 import ./three_way { pick }
 
-// What a version of a style should become on the returned pages. There's a line in `disputes` for
-// each property to which the master gave a different new value.
+// What a version of a style should become on the returned pages.
 pub data Wish {
   version: Version,
   parent: Version?,
   settings: Settings,
-  disputes: Map<Property, Text> = Map(),
+  disputes: List<Dispute> = [],
   // Whether changing the style itself would reach one that inherited only other versions at home.
   would_spread: Bool = false,
 }
+
+// A property to which each place gave a different new value. One that was unset is none.
+pub data Dispute { version: Version, property: Property, in_master: Text?, at_home: Text? }
 
 // The wishes for each of the book's styles.
 pub type Wishes = Map<Text, List<Wish>>
@@ -37,7 +38,7 @@ pub fn find_wishes(book: Layout, pages: Map<Int, Text>, home: HomeStyles) -> Wis
 
   heirs = home.heirs(book.styles)
 
-  // Conflicts are reported in the order of these keys.
+  // Disputes are reported in the order of these keys.
   var wishes: Wishes = Map.of(home.counterparts.keys(), name => (name, []))
   for _, name in reverse book.styles.keys() {
     all = Map.of(home.versions(name), version => (version, wish_for(version, book.styles, home)))
@@ -49,6 +50,15 @@ pub fn find_wishes(book: Layout, pages: Map<Int, Text>, home: HomeStyles) -> Wis
   }
 
   wishes
+}
+
+pub fn all_disputes(wishes: Wishes) -> List<Dispute> {
+  var disputes = List<Dispute>()
+  for _, asked in wishes {
+    for wish in asked { disputes.extend(wish.disputes) }
+  }
+
+  disputes
 }
 
 // An heir takes no harm if home made the same changes to a version that it did inherit from.
@@ -63,7 +73,7 @@ fn wish_for(version: Version, book: Styles, home: HomeStyles) -> Wish {
     mine = home.work[at_home].settings
     earlier = Property.all.filter(property => home.disputed.has((at_home, property)))
     wish.settings = merge_settings(was.settings, theirs, mine)
-    wish.disputes = disputes_in(version.style, was.settings, theirs, mine, earlier)
+    wish.disputes = disputes_in(version, was.settings, theirs, mine, earlier)
   }
 
   wish
@@ -82,21 +92,16 @@ fn merge_settings(base: Settings, master: Settings, home: Settings) -> Settings 
 
 // The master had already changed the properties in `earlier` when the checkout was refreshed.
 fn disputes_in(
-  name: Str,
+  version: Version,
   base: Settings,
   master: Settings,
   home: Settings,
   earlier: [Property],
-) -> Map<Property, Text> {
-  var lines = Map<Property, Text>()
-  for property in Property.all {
+) -> List<Dispute> {
+  Property.all.filter_map(property => {
     (was, theirs, mine) = (base.get(property), master.get(property), home.get(property))
     master_changed_it = theirs != was or earlier.has(property)
-    if not master_changed_it or mine == was or mine == theirs { continue }
-    values =
-      "{theirs.map(word) else "unset"} in the master and {mine.map(word) else "unset"} at home"
-    lines[property] = "conflict: style {word(name)}'s {property.name} is {values}, so both are kept"
-  }
-
-  lines
+    if not master_changed_it or mine == was or mine == theirs { return none }
+    Dispute { version, property, in_master: theirs, at_home: mine }
+  })
 }
