@@ -8,11 +8,8 @@ import ./home_styles { HomeStyles, Version }
 import ./layout { Layout, Story, keeps_other_boxes, styles_in_use }
 import ./renumber { spare_name }
 import ./style_notes
-import ./style_wishes { Dispute, Wishes, all_disputes, find_wishes }
+import ./style_wishes { Dispute, Wish, Wishes, all_disputes, find_wishes }
 import ./styles { Sources, Style, Styles, looks_alike, untouched_look_alike, with_ancestors }
-
-// `copies` has the name of the copy for each version that needed one.
-data Outcome { styles: Styles, copies: Map<Version, Text> }
 
 pub data Restyled {
   // The copies that the master doesn't have yet, including those that an earlier refresh made.
@@ -111,6 +108,9 @@ pub spec fn only_moves(added: Set<Text>, before: Styles, after: Styles) -> Bool 
   }
 }
 
+// `copies` has the name of the copy for each version that needed one.
+data Outcome { styles: Styles, copies: Map<Version, Text> }
+
 // Changes or copies each style that's wished to differ, or whose parent was copied. Those in
 // `protected` are left as they are, and only those in `added` can move to a parent's copy.
 fn grant(before: Styles, wishes: Wishes, protected: Set<Text>, added: Set<Text>) -> Outcome {
@@ -137,41 +137,59 @@ fn grant(before: Styles, wishes: Wishes, protected: Set<Text>, added: Set<Text>)
         or (after.has(other) and (added.has(other) or after[other].parent == was.parent))
     }
 
-    after[name] = style
     asked = wishes[name]
-    changed = asked.map(wish => Style {
+    wished = asked.map(wish => Style {
       parent: wish.parent.map(parent => copies.get(parent) else parent.style),
       settings: wish.settings,
     })
 
-    // One version can have the style itself, and one that's unchanged comes first.
-    if not protected.has(name) and not changed.has(style) {
-      for at, wish in asked {
-        if not wish.would_spread and (changed[at].parent == style.parent or added.has(name)) {
-          after[name] = changed[at]
-          break
-        }
-      }
+    kept: Style = if protected.has(name) {
+      style
+    } else {
+      in_place(style, asked, wished, added.has(name))
     }
 
-    var made = List<Text>()
+    after[name] = kept
+
+    // A copy comes straight after its source, and so before any child that moves to it.
     spec so_far = after
-    for at, wish in asked {
-      invariant every other, _ in before {
-        taken.has(other) and not made.has(other) and identical(after.get(other), so_far.get(other))
+    for copy_name, copied in name_copies(name, wished.filter(it => it != kept), edit taken) {
+      invariant every other, _ in before { identical(after.get(other), so_far.get(other)) }
+
+      after[copy_name] = copied
+      for at, wish in asked {
+        if wished[at] == copied { copies[wish.version] = copy_name }
       }
-
-      if changed[at] == after[name] { continue }
-
-      // The copy comes straight after its source, and so before any child that moves to it.
-      copy_name: Text =
-        made.first_where(it => after[it] == changed[at]) else spare_name(name, taken)
-      taken.add(copy_name)
-      made.push_unique(copy_name)
-      after[copy_name] = changed[at]
-      copies[wish.version] = copy_name
     }
   }
 
   Outcome { styles: after, copies }
+}
+
+// Returns what the style itself becomes, where `wished` has what each wish would make of it. One
+// version can have it, and one that's unchanged comes first.
+fn in_place(style: Style, asked: [Wish], wished: [Style], can_move: Bool) -> Style {
+  if wished.has(style) { return style }
+  for at, wish in asked {
+    if not wish.would_spread and (can_move or wished[at].parent == style.parent) {
+      return wished[at]
+    }
+  }
+
+  style
+}
+
+// Gives a free name to each of these copies of `source`. Those that are alike become one.
+fn name_copies(source: Text, copies: [Style], edit taken: Set<Text>) -> Styles {
+  claim every name in old taken { taken.has(name) and not result.has(name) }
+
+  var named = Styles()
+  for style in copies {
+    if named.any((_, earlier) => earlier == style) { continue }
+    name = spare_name(source, taken)
+    taken.add(name)
+    named[name] = style
+  }
+
+  named
 }
