@@ -4,14 +4,10 @@ import ./folding { Fold }
 import ./layout {
   Layout, Moves, TextBox, by_number, is_renamed, styles_in_use, with_styles_renamed,
 }
+import ./matching { Counterparts }
 import ./promises { same_but_styles }
 import ./renumber { new_number }
 import ./styles { Names, Sources, Styles, name_in, with_ancestors, with_new_styles }
-
-// For each of the book's styles, those of the checkout that it stands for: any that it is, or has
-// since been copied from, or that were folded into it. In a backup, it may also be one that the
-// style was later folded into.
-type Counterparts = Map<Text, List<Text>>
 
 // Styles have their names in the checkout here, unless a comment says otherwise.
 pub data HomeStyles {
@@ -73,29 +69,14 @@ pub fn catch_up(
     }
   }
 
-  var seen = 0
-  while seen < folds.size and checkout.folds.get(seen) == folds[seen] { seen += 1 }
-
-  // A backup that's from before a fold has another style under any name that was used again.
   Checkout { base, work, .. } = checkout
-  if checkout.folds[seen..].any(fold => fold.into.any((name, _) => base.styles.has(name))) {
-    return none
-  }
-
-  names = names_after(base.styles, folds[seen..])
-  if names.any((_, name) => not master.styles.has(name)) { return none }
-
-  // Such a backup still has the copies that were folded, which the checkout knows by other names.
-  folded_later = names_after(folds.get(seen)?.sources else sources, checkout.folds[seen..])
-    .filter((name, into) => name != into and base.styles.has(into))
-
-  counterparts = find_counterparts(checkout, folded_later, folds[seen..], sources)
+  matches = try matching.find(master.styles, sources, folds, checkout)
+  names = matches.names_in_book
   var notes = List<Text>()
-  (at_home, styles) = describe(master, checkout, names, counterparts, edit notes)
+  (at_home, styles) = describe(master, checkout, names, matches.counterparts, edit notes)
   if checkout.folds == folds { return CaughtUp { checkout, at_home } }
 
-  unfolded = Set.of(names_after(folded_later, folds[seen..]).values())
-  moves = moves_to_undo(master, unfolded, at_home)
+  moves = moves_to_undo(master, matches.folded_at_home, at_home)
   renamed = Checkout {
     ..checkout,
     base: Layout {
@@ -130,21 +111,6 @@ pub fn catch_up(
   CaughtUp { checkout: renamed, at_home, notes }
 }
 
-// Returns what each of these styles is called after the folds.
-fn names_after<T>(styles: Map<Text, T>, folds: [Fold]) -> Names {
-  claim every name: Text { result.has(name) == styles.has(name) }
-  claim if folds.is_empty() {
-    every name, now in result { now == name }
-  }
-
-  var names = Map.of(styles.keys(), name => (name, name))
-  for fold in folds {
-    for _, edit name in names { name = name_in(fold.into, name) }
-  }
-
-  names
-}
-
 // Returns the style that each box still has in a backup, if it's one of those in `unfolded`, which
 // were folded later.
 fn moves_to_undo(backup: Layout, unfolded: Set<Text>, home: HomeStyles) -> Moves {
@@ -157,35 +123,6 @@ fn moves_to_undo(backup: Layout, unfolded: Set<Text>, home: HomeStyles) -> Moves
   }
 
   moves
-}
-
-// Goes through the copies and folds that have been made since the checkout, in order.
-fn find_counterparts(
-  checkout: Checkout,
-  folded_later: Names,
-  folds: [Fold],
-  sources: Sources,
-) -> Counterparts {
-  Checkout { base, work, .. } = checkout
-  var counterparts: Counterparts = Map.of(base.styles.keys(), name => (name, [name]))
-  for name, into in folded_later { counterparts[name] = [into] }
-  for fold in folds {
-    add_copies(edit counterparts, fold.sources)
-    for name, into in fold.into {
-      for counterpart in copy (counterparts.get(name) else continue) {
-        counterparts.get_or_insert(into, []).push_unique(counterpart)
-      }
-    }
-
-    counterparts.retain((name, _) => not fold.into.has(name))
-  }
-
-  add_copies(edit counterparts, sources)
-
-  // A box that home doesn't know goes by the first, which had better be one that its neighbors use.
-  in_use = with_ancestors(work.styles, styles_in_use(work.stories, base.pages).0)
-  for _, edit names in counterparts { names.sort_by(name => not in_use.has(name)) }
-  counterparts
 }
 
 // Also returns home's styles under the names that they're to have in the book.
@@ -212,6 +149,10 @@ fn describe(
   }
 
   Checkout { base, work, disputed, .. } = checkout
+
+  // A box that home doesn't know goes by the first, which had better be one that its neighbors use.
+  in_use = with_ancestors(work.styles, styles_in_use(work.stories, base.pages).0)
+  for _, edit names in counterparts { names.sort_by(name => not in_use.has(name)) }
   changing = Set.of(
     counterparts
       .filter((_, names) => {
@@ -246,15 +187,6 @@ fn describe(
   }
 
   (at_home, styles)
-}
-
-// A copy that's been made since the checkout stands for whatever its source does.
-fn add_copies(edit counterparts: Counterparts, sources: Sources) {
-  for name, source in sources {
-    if not counterparts.has(name) and counterparts.get(source) is some(names) {
-      counterparts[name] = names
-    }
-  }
 }
 
 // One of the book's styles, with the changes that home made to one of its counterparts. So a style
