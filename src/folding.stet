@@ -1,7 +1,7 @@
 // Folds each style into an earlier one of its family that has become just like it.
 part proofs/folding
 
-import ./layout { Layout, with_styles_renamed }
+import ./layout { Layout, with_box_styles }
 import ./promises { prints_alike, same_look }
 import ./styles { Names, Property, Sources, Style, Styles, inherited, name_in, parents_come_first }
 
@@ -20,8 +20,9 @@ pub fn fold(book: Layout, sources: Sources) -> Folded {
   founders = find_founders(sources)
   (styles, into) = fold_styles(book.styles, founders)
   proof if parents_come_first(book.styles) { looks_are_kept(book.styles, styles, into) }
+  stories = with_box_styles(book.stories, box => name_in(into, box.style))
   Folded {
-    book: Layout { ..book, styles, stories: with_styles_renamed(book.stories, into) },
+    book: Layout { ..book, styles, stories },
     // A copy's source may be gone, but its family's founder is never folded.
     sources: founders.filter((name, founder) => name != founder and not into.has(name)),
     into,

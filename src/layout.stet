@@ -1,6 +1,6 @@
 // The contents of a book, or of the pages that were lifted out of one.
 import bytes { Bytes }
-import ./styles { Names, Styles, name_in }
+import ./styles { Styles }
 
 pub type Capacity = Int where it >= 1
 
@@ -46,38 +46,27 @@ pub fn styles_in_use(stories: Map<Text, Story>, pages: Map<Int, Text>) -> (Set<T
   (on_pages, elsewhere)
 }
 
-// Another style for some boxes, each by its number and the style that it has.
-pub type Moves = Map<(Int, Text), Text>
-
-// A box that's in `moves` takes that style instead.
-pub fn with_styles_renamed(
+// Gives each box the style that `style_of` returns for it.
+pub fn with_box_styles(
   take stories: Map<Text, Story>,
-  names: Names,
-  moves: Moves = Map(),
+  style_of: pure fn(TextBox) -> Text,
 ) -> Map<Text, Story> {
-  claim result.size == (old stories).size
+  spec before = old stories
+  claim result.size == before.size
   claim every at in 0..result.size {
-    result.key_at(at) == (old stories).key_at(at)
-      and is_renamed((old stories).value_at(at), result.value_at(at), names, moves)
+    result.key_at(at) == before.key_at(at)
+      and result.value_at(at).text == before.value_at(at).text
+      and result.value_at(at).chain.size == before.value_at(at).chain.size
+      and every link, box in before.value_at(at).chain {
+        result.value_at(at).chain[link] == TextBox { ..box, style: style_of(box) }
+      }
   }
 
   for _, edit story in stories {
-    story.chain = story.chain.map(box => TextBox { ..box, style: new_style(box, names, moves) })
+    story.chain = story.chain.map(box => TextBox { ..box, style: style_of(box) })
   }
 
   stories
-}
-
-pub fn new_style(box: TextBox, names: Names, moves: Moves) -> Text {
-  moves.get((box.number, box.style)) else name_in(names, box.style)
-}
-
-pub spec fn is_renamed(before: Story, after: Story, names: Names, moves: Moves) -> Bool {
-  after.text == before.text
-    and after.chain.size == before.chain.size
-    and every at, box in before.chain {
-      after.chain[at] == TextBox { ..box, style: new_style(box, names, moves) }
-    }
 }
 
 // Nothing changes but the styles of boxes on `pages`.

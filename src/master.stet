@@ -1,10 +1,10 @@
 // The master book, and which checkouts it will take back.
 import uuid { Uuid }
+import ./catching_up { CaughtUp }
 import ./checkout { Checkout, is_home_work, is_later_state }
 import ./checksum
 import ./choices { Choices }
 import ./folding { Fold }
-import ./home_styles { CaughtUp }
 import ./layout { Layout, has_every_page, holds_together, numbers_are_unique }
 import ./merge { Conflicts }
 import ./promises {
@@ -54,7 +54,7 @@ pub fn Master.take_back(edit self, checkout: Checkout) -> Returned {
   spec before = old @layout
 
   // `base` and `work` are the checkout's, with the names that any folds since have given to styles.
-  spec renamed = home_styles.catch_up(before, old @style_sources, old @folds, checkout)
+  spec renamed = catching_up.catch_up(before, old @style_sources, old @folds, checkout)
   spec base = if renamed is some(it) { it.checkout.base } else { checkout.base }
   spec work = if renamed is some(it) { it.checkout.work } else { checkout.work }
   spec is_known = renamed is not none and is_later_state(base, before)
@@ -168,7 +168,7 @@ pub fn Master.refresh(self, checkout: Checkout, choices: Choices) -> Refreshed {
   proved require holds_together(@layout), is_home_work(checkout.base, checkout.work)
 
   // Only pages from this book that haven't changed it can be refreshed.
-  spec renamed = home_styles.catch_up(@layout, @style_sources, @folds, checkout)
+  spec renamed = catching_up.catch_up(@layout, @style_sources, @folds, checkout)
   claim if checkout.book_id != @book_id
       or not (renamed is some(it) and is_later_state(it.checkout.base, @layout))
       or @returned.has(checkout.id) {
@@ -248,7 +248,7 @@ pub fn has_nothing_to_fold_again(take master: Master) -> Bool {
 fn Master.admit(self, checkout: Checkout) -> CaughtUp {
   if checkout.book_id != @book_id { fail Refusal.other_book }
   caught_up =
-    home_styles.catch_up(@layout, @style_sources, @folds, checkout) else fail Refusal.older_copy
+    catching_up.catch_up(@layout, @style_sources, @folds, checkout) else fail Refusal.older_copy
   if not caught_up.checkout.could_be_from(@layout) { fail Refusal.older_copy }
   caught_up
 }

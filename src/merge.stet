@@ -34,7 +34,7 @@ pub fn fit(
   at_home: HomeStyles,
 ) -> Merged {
   proved require holds_together(master), is_home_work(base, work), is_later_state(base, master)
-  proved require every name in at_home.added { not master.styles.has(name) }
+  proved require every name, _ in at_home.added { not master.styles.has(name) }
 
   // Untouched pages change nothing, whatever has happened to the master.
   claim if work == base and at_home.work == at_home.base {

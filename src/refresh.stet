@@ -1,8 +1,8 @@
 // Checks a checkout's pages out again, and does home's work again on them.
+import ./catching_up { CaughtUp }
 import ./checkout { Checkout, is_later_state, lift }
 import ./choices { Choices, subject_of }
 import ./conflicts { Conflict }
-import ./home_styles { CaughtUp }
 import ./layout { Layout, found_by_number, holds_together, texts_are_kept }
 import ./merge
 import ./new_boxes

@@ -7,8 +7,8 @@ import ./layout {
   uses_of,
 }
 import ./promises {
-  both_chose_new_style, boxes_agree, gains_a_box, has_no_conflict, is_name_in_book, is_renumbered,
-  is_same_box, is_same_story, keeps_a_box, number_in_book, stories_agree, texts_agree,
+  both_chose_new_style, boxes_agree, has_no_conflict, is_name_in_book, is_renumbered, is_same_box,
+  is_same_story, number_in_book, stories_agree, texts_agree,
 }
 import ./script { word }
 import ./styles { Names, Style, Styles, name_in }
@@ -64,9 +64,10 @@ pub fn for_return(
     base.stories.has(name) or not result.home.stories.has(name)
   }
 
-  var notes = List<Text>()
-  (styles, style_names) =
-    rename_styles(base.styles, master.styles, home.styles, changing_styles, edit notes)
+  (styles, style_names) = rename_styles(base.styles, master.styles, home.styles, changing_styles)
+  var notes = style_names
+    .filter((name, new_name) => new_name != name)
+    .map((name, new_name) => note_on_name("style", name, new_name))
   stories = move_stories(base, master, home.stories, style_names, old_numbers, edit notes)
   pictures = move_pictures(base, master, home.pictures, old_numbers, edit notes)
   next_number = new_number(home.next_number, base.next_number, master.next_number)
@@ -80,7 +81,6 @@ pub fn rename_styles(
   master: Styles,
   home: Styles,
   changing: Set<Text>,
-  edit notes: List<Text>,
   folded: Names = Map(),
 ) -> (Styles, Names) {
   claim every name, new_name in result.1 { new_name == name_in(folded, name) or not base.has(name) }
@@ -99,7 +99,6 @@ pub fn rename_styles(
       and master.get(name) is some(theirs)
       and (theirs != moved or changing.has(name))
     new_name: Text = if is_taken { spare_name(name, taken) } else { name_in(folded, name) }
-    if is_taken { notes.push(renamed("style", name, new_name)) }
     new_names[name] = new_name
     fitted[new_name] = moved
   }
@@ -147,7 +146,7 @@ fn move_stories(
     name = home.key_at(at)
     is_taken = not base.stories.has(name) and master.stories.has(name)
     new_name: Text = if is_taken { spare_name(name, taken) } else { name }
-    if is_taken { notes.push(renamed("story", name, new_name)) }
+    if is_taken { notes.push(note_on_name("story", name, new_name)) }
     taken.add(new_name)
     fitted[new_name] =
       move_boxes(base, master, home.value_at(at), style_names, old_numbers, edit notes)
@@ -225,6 +224,6 @@ pub fn spare_name(name: Str, taken: Set<Text>) -> Text {
   }
 }
 
-fn renamed(kind: Str, name: Str, new_name: Str) -> Text {
+pub fn note_on_name(kind: Str, name: Str, new_name: Str) -> Text {
   "the new {kind} {word(name)} is now {word(new_name)}, since the master has one of that name"
 }

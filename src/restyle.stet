@@ -102,7 +102,7 @@ fn move_to_copies(
 }
 
 // Every style is still there, and only those in `added` may have another parent.
-pub spec fn only_moves(added: Set<Text>, before: Styles, after: Styles) -> Bool {
+pub spec fn only_moves(added: Styles, before: Styles, after: Styles) -> Bool {
   every name, style in before {
     after.has(name) and (added.has(name) or after[name].parent == style.parent)
   }
@@ -113,7 +113,7 @@ data Outcome { styles: Styles, copies: Map<Version, Text> }
 
 // Changes or copies each style that's wished to differ, or whose parent was copied. Those in
 // `protected` are left as they are, and only those in `added` can move to a parent's copy.
-fn grant(before: Styles, wishes: Wishes, protected: Set<Text>, added: Set<Text>) -> Outcome {
+fn grant(before: Styles, wishes: Wishes, protected: Set<Text>, added: Styles) -> Outcome {
   claim every name, style in before {
     if protected.has(name) {
       result.styles.has(name) and identical(result.styles[name], style)

@@ -1,8 +1,8 @@
 // A small book, and helpers, that many tests share.
+import ./catching_up { CaughtUp }
 import ./checkout { Checkout }
 import ./edit_syntax
 import ./edits
-import ./home_styles { CaughtUp }
 import ./layout { Layout }
 
 // The story `season` runs through boxes 2, 3 and 4, on pages 1, 2 and 3. Only page 2 uses
@@ -39,5 +39,5 @@ pub fn chain_numbers(layout: Layout, story: Str) -> List<Int> {
 
 // Gets a checkout ready to merge with a book that has had no copies and no folds.
 pub fn caught_up(book: Layout, checkout: Checkout) -> CaughtUp {
-  home_styles.catch_up(book, Map(), [], checkout) else panic("the book has its styles")
+  catching_up.catch_up(book, Map(), [], checkout) else panic("the book has its styles")
 }

@@ -374,9 +374,9 @@ pub proof fn equal_books_keep_work(base: Layout, master: Layout, home: Layout, b
   }
 }
 
-proof fn parents_are_kept(master: Styles, merged: Styles, after: Styles, added: Set<Text>) {
+proof fn parents_are_kept(master: Styles, merged: Styles, after: Styles, added: Styles) {
   require keeps_parents(master, merged), only_moves(added, merged, after)
-  require every name in added { not master.has(name) }
+  require every name, _ in added { not master.has(name) }
 
   claim keeps_parents(master, after)
 }
