@@ -28,7 +28,11 @@ pub fn by_number(boxes: [TextBox]) -> Map<Int, TextBox> {
   Map.of(boxes, box => (box.number, box))
 }
 
-pub fn Layout.boxes(self) -> List<TextBox> { @stories.values().flat_map(story => story.chain) }
+pub fn Layout.boxes(self) -> List<TextBox> {
+  var boxes = List<TextBox>()
+  for _, story in @stories { boxes.extend(story.chain) }
+  boxes
+}
 
 // Returns the styles of the boxes on these pages, and those of the boxes on other pages.
 pub fn styles_in_use(stories: Map<Text, Story>, pages: Map<Int, Text>) -> (Set<Text>, Set<Text>) {

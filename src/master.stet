@@ -53,7 +53,7 @@ pub fn Master.take_back(edit self, checkout: Checkout) -> Returned {
 
   spec before = old @layout
 
-  // `base` and `work` are the checkout's, with the names that any folds since have given to styles.
+  // `base` and `work` are the checkout's, with the names that their styles have in the book.
   spec renamed = catching_up.catch_up(before, old @style_sources, old @folds, checkout)
   spec base = if renamed is some(it) { it.checkout.base } else { checkout.base }
   spec work = if renamed is some(it) { it.checkout.work } else { checkout.work }
@@ -76,9 +76,15 @@ pub fn Master.take_back(edit self, checkout: Checkout) -> Returned {
   claim @book_id == old @book_id
 
   // Pages with no conflict are accepted.
-  claim if is_expected
-      and has_no_conflict(base, before, work)
-      and not both_chose_new_style(base, before, work) {
+  claim if is_expected and has_no_conflict(base, before, work) { succeeds }
+
+  // With no fold since the checkout, the same goes for the pages just as they are at home.
+  spec has_same_history = checkout.book_id == old @book_id and checkout.folds == old @folds
+  claim if has_same_history { is_known == is_later_state(checkout.base, before) }
+  claim if has_same_history
+      and is_expected
+      and has_no_conflict(checkout.base, before, checkout.work)
+      and not both_chose_new_style(checkout.base, before, checkout.work) {
     succeeds
   }
 
@@ -138,6 +144,10 @@ pub fn Master.take_back(edit self, checkout: Checkout) -> Returned {
   claim identical(self, old self) or @returned.has(checkout.id)
   claim every id, _ in old @returned { @returned.has(id) }
 
+  proof if checkout.folds == @folds and renamed is some(it) {
+    catching_up.renaming_is_harmless(checkout, before, it.checkout)
+  }
+
   caught_up = @admit(checkout)
 
   if @returned.get(checkout.id) is some(earlier) {
@@ -160,7 +170,7 @@ pub fn Master.take_back(edit self, checkout: Checkout) -> Returned {
   @layout = merged.book
   @style_sources = merged.sources
   @returned[checkout.id] = checksum.of(checkout.work)
-  :changed(caught_up.notes + merged.notes)
+  :changed(merged.notes)
 }
 
 pub fn Master.refresh(self, checkout: Checkout, choices: Choices) -> Refreshed {

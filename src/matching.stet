@@ -19,9 +19,14 @@ pub data Matches {
 
 // Returns none if the book never had a style that was checked out.
 pub fn find(book: Styles, sources: Sources, folds: List<Fold>, checkout: Checkout) -> Matches? {
+  claim if result is some(it) {
+    every name, _ in checkout.base.styles { book.has(name_in(it.names_in_book, name)) }
+  }
+
+  // With no fold between them, each style is the book's of that name.
   claim if checkout.folds == folds {
     if result is some(it) {
-      every name, now in it.names_in_book { now == name }
+      it.folded_at_home.is_empty() and every name, now in it.names_in_book { now == name }
     } else {
       any name, _ in checkout.base.styles { not book.has(name) }
     }

@@ -11,8 +11,8 @@ import ./layout {
 }
 import ./new_boxes
 import ./promises {
-  both_chose_new_style, boxes_agree, frame_of, has_no_conflict, is_renumbered, keeps_both,
-  keeps_other_pages, keeps_parents, keeps_texts, keeps_work, stories_agree, text_of, texts_agree,
+  boxes_agree, frame_of, has_no_conflict, is_renumbered, keeps_both, keeps_other_pages,
+  keeps_parents, keeps_texts, keeps_work, stories_agree, text_of, texts_agree,
 }
 import ./renumber { fits_beside }
 import ./restyle { only_moves }
@@ -41,9 +41,7 @@ pub fn fit(
     succeeds and identical(result.book, master)
   }
 
-  claim if has_no_conflict(base, master, work) and not both_chose_new_style(base, master, work) {
-    succeeds
-  }
+  claim if has_no_conflict(base, master, work) { succeeds }
 
   // A story whose two texts don't agree refuses the return, which gives both.
   claim every name, was in base.stories {
@@ -73,11 +71,11 @@ pub fn fit(
     return Merged { book: master, sources, notes: [] }
   }
 
-  renumbered = renumber.for_return(base, master, work, at_home.changing)
+  renumbered = renumber.for_return(base, master, work)
   home = renumbered.home
   proof renumber.renumbered_fits(base, master, work, home)
   proof renumber.hides_no_conflict(base, master, work, home)
-  proof if has_no_conflict(base, master, work) and not both_chose_new_style(base, master, work) {
+  proof if has_no_conflict(base, master, work) {
     renumber.adds_no_conflict(base, master, work, home)
   }
 
@@ -93,7 +91,10 @@ pub fn fit(
   proof other_pages_are_kept(base, master, home, merged, book)
   proof work_is_kept(base, master, home, merged, book)
   proof numbers_stay_unique(base, master, home, merged, book)
-  notes = renumbered.notes + restyled.notes + side_effects.find(master, home, at_home, book)
+  notes = at_home.notes_on_names()
+    + renumbered.notes
+    + restyled.notes
+    + side_effects.find(master, home, at_home, book)
   Merged { book, sources, notes }
 }
 

@@ -209,7 +209,7 @@ pub spec fn is_same_box(base: Layout, before: Layout, box: TextBox, moved: TextB
   moved.number == number_in_book(base, before, box.number)
     and moved.page == box.page
     and moved.capacity == box.capacity
-    and (moved.style == box.style or not base.styles.has(box.style))
+    and moved.style == box.style
 }
 
 // Both places gave one box a style that's new since the checkout. Even under one name, those may be

@@ -37,11 +37,10 @@ pub fn redo(master: Layout, take caught_up: CaughtUp, choices: Choices) -> Refre
   checkout = take caught_up.checkout
   var at_home = take caught_up.at_home
   var settled = copy checkout
-  old_numbers =
-    settle.add_again(edit settled, find_conflicts(master, checkout, at_home.changing), choices)
+  old_numbers = settle.add_again(edit settled, find_conflicts(master, checkout), choices)
 
   // Like any new box, one that was added again conflicts with a story that the master replaced.
-  found = find_conflicts(master, settled, at_home.changing)
+  found = find_conflicts(master, settled)
   settle.apply(edit settled, master, found, choices)
   if settled.flaw() is some(flaw) { panic("settling spoiled the checkout: {flaw}") }
 
@@ -56,7 +55,7 @@ pub fn redo(master: Layout, take caught_up: CaughtUp, choices: Choices) -> Refre
     }
   }
 
-  renumbered = renumber.for_return(base, master, work, at_home.changing, old_numbers)
+  renumbered = renumber.for_return(base, master, work, old_numbers)
   home = renumbered.home
   proof renumber.renumbered_fits(base, master, work, home)
   var book = merge.combine(base, master, home)
@@ -89,7 +88,7 @@ pub fn redo(master: Layout, take caught_up: CaughtUp, choices: Choices) -> Refre
       copies: restyled.copies,
     },
     notes: found.map(conflict => describe(conflict, choices))
-      + caught_up.notes
+      + at_home.notes_on_names()
       + renumbered.notes
       + restyled.notes,
   }
@@ -102,11 +101,7 @@ fn lift_again(book: Layout, pages: Map<Int, Text>, held: Set<Text>) -> Layout {
   lift(book, pages.keys(), held)
 }
 
-fn find_conflicts(
-  master: Layout,
-  checkout: Checkout,
-  changing_styles: Set<Text>,
-) -> List<Conflict> {
+fn find_conflicts(master: Layout, checkout: Checkout) -> List<Conflict> {
   proved require master.next_number >= checkout.base.next_number
 
   claim every name, was in checkout.base.stories {
@@ -115,7 +110,7 @@ fn find_conflicts(
     }
   }
 
-  renumbered = renumber.for_return(checkout.base, master, checkout.work, changing_styles)
+  renumbered = renumber.for_return(checkout.base, master, checkout.work)
   conflicts.find(checkout.base, master, renumbered.home)
 }
 

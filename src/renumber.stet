@@ -1,4 +1,5 @@
-// Gives what was added at home numbers and names that the master hasn't used meanwhile.
+// Gives the boxes, pictures and stories that were added at home numbers and names that the master
+// hasn't used meanwhile. Home's styles already have theirs, from `catch_up`.
 part proofs/renumber
 
 import ./checkout { is_allowed_at_home, is_home_work }
@@ -7,11 +8,10 @@ import ./layout {
   uses_of,
 }
 import ./promises {
-  both_chose_new_style, boxes_agree, has_no_conflict, is_name_in_book, is_renumbered, is_same_box,
-  is_same_story, number_in_book, stories_agree, texts_agree,
+  boxes_agree, has_no_conflict, is_name_in_book, is_renumbered, is_same_box, is_same_story,
+  number_in_book, stories_agree, texts_agree,
 }
 import ./script { word }
-import ./styles { Names, Style, Styles, name_in }
 
 // `notes` tells the user of each new number and name.
 pub data Renumbered { home: Layout, notes: List<Text> }
@@ -41,13 +41,11 @@ pub spec fn fits_beside(base: Layout, master: Layout, home: Layout) -> Bool {
     }
 }
 
-// `changing_styles` names the master's styles that home's changes will be made to. The notes
-// call an object that a refresh added again by its number in `old_numbers`.
+// The notes call an object that a refresh added again by its number in `old_numbers`.
 pub fn for_return(
   base: Layout,
   master: Layout,
   home: Layout,
-  changing_styles: Set<Text>,
   old_numbers: Map<Int, Int> = Map(),
 ) -> Renumbered {
   proved require master.next_number >= base.next_number
@@ -64,60 +62,21 @@ pub fn for_return(
     base.stories.has(name) or not result.home.stories.has(name)
   }
 
-  (styles, style_names) = rename_styles(base.styles, master.styles, home.styles, changing_styles)
-  var notes = style_names
-    .filter((name, new_name) => new_name != name)
-    .map((name, new_name) => note_on_name("style", name, new_name))
-  stories = move_stories(base, master, home.stories, style_names, old_numbers, edit notes)
+  var notes = List<Text>()
+  stories = move_stories(base, master, home.stories, old_numbers, edit notes)
   pictures = move_pictures(base, master, home.pictures, old_numbers, edit notes)
   next_number = new_number(home.next_number, base.next_number, master.next_number)
-  Renumbered { home: Layout { pages: home.pages, styles, stories, pictures, next_number }, notes }
-}
-
-// Returns the styles under their new names, and the new name of each. `folded` has the present
-// names of styles that were checked out.
-pub fn rename_styles(
-  base: Styles,
-  master: Styles,
-  home: Styles,
-  changing: Set<Text>,
-  folded: Names = Map(),
-) -> (Styles, Names) {
-  claim every name, new_name in result.1 { new_name == name_in(folded, name) or not base.has(name) }
-  claim every name: Text { result.1.has(name) == home.has(name) }
-  claim every name, _ in result.0 {
-    any _, new_name in result.1 { new_name == name }
-  }
-
-  taken = Set.of(master.keys() + home.keys())
-  var fitted = Styles(), new_names = Map<Text, Text>()
-  for name, style in home {
-    moved = Style { ..style, parent: style.parent.map(parent => new_names[parent]) }
-
-    // If both places added the very same style, they share it, unless the master's is to change.
-    is_taken = not base.has(name)
-      and master.get(name) is some(theirs)
-      and (theirs != moved or changing.has(name))
-    new_name: Text = if is_taken { spare_name(name, taken) } else { name_in(folded, name) }
-    new_names[name] = new_name
-    fitted[new_name] = moved
-  }
-
-  (fitted, new_names)
+  moved = Layout { pages: home.pages, styles: home.styles, stories, pictures, next_number }
+  Renumbered { home: moved, notes }
 }
 
 fn move_stories(
   base: Layout,
   master: Layout,
   home: Map<Text, Story>,
-  style_names: Map<Text, Text>,
   old_numbers: Map<Int, Int>,
   edit notes: List<Text>,
 ) -> Map<Text, Story> {
-  proved require every name, new_name in style_names {
-    new_name == name or not base.styles.has(name)
-  }
-
   claim result.size == home.size
   claim every at in 0..home.size {
     is_name_in_book(base, master, home.key_at(at), result.key_at(at))
@@ -148,8 +107,7 @@ fn move_stories(
     new_name: Text = if is_taken { spare_name(name, taken) } else { name }
     if is_taken { notes.push(note_on_name("story", name, new_name)) }
     taken.add(new_name)
-    fitted[new_name] =
-      move_boxes(base, master, home.value_at(at), style_names, old_numbers, edit notes)
+    fitted[new_name] = move_boxes(base, master, home.value_at(at), old_numbers, edit notes)
   }
 
   fitted
@@ -159,21 +117,16 @@ fn move_boxes(
   base: Layout,
   master: Layout,
   story: Story,
-  style_names: Map<Text, Text>,
   old_numbers: Map<Int, Int>,
   edit notes: List<Text>,
 ) -> Story {
-  proved require every name, new_name in style_names {
-    new_name == name or not base.styles.has(name)
-  }
-
   claim is_same_story(base, master, story, result)
 
   chain = story.chain.map(box => {
     number = new_number(box.number, base.next_number, master.next_number)
     known_as = old_numbers.get(box.number) else box.number
     if number != known_as { notes.push("box {known_as} is now box {number}") }
-    TextBox { ..box, number, style: style_names[box.style] }
+    TextBox { ..box, number }
   })
 
   Story { text: story.text, chain }

@@ -1,7 +1,14 @@
-import ./samples { chain_numbers, edited, sample }
+import uuid
+import ./checkout { Checkout }
+import ./samples { caught_up, chain_numbers, edited, sample }
 
+// Gives home's styles their names, as a return does first, and then renumbers the rest.
 fn after(in_master: Str, at_home: Str) -> Renumbered {
-  for_return(sample(), edited(sample(), in_master), edited(sample(), at_home), Set())
+  master = edited(sample(), in_master)
+  work = edited(sample(), at_home)
+  ready = caught_up(master, Checkout { id: uuid.nil, book_id: uuid.nil, base: sample(), work })
+  fitted = for_return(ready.checkout.base, master, ready.checkout.work)
+  Renumbered { ..fitted, notes: ready.at_home.notes_on_names() + fitted.notes }
 }
 
 test "nothing moves if the master has added nothing" {
@@ -37,5 +44,5 @@ test "a style that both places added alike is shared" {
 test "a new story doesn't take the name of one that both places removed" {
   base = edited(sample(), "add-story s-2 old")
   changed = edited(base, "remove-story s-2\nadd-story s new")
-  expect for_return(base, changed, changed, Set()).home.stories.keys().last() == "s-3"
+  expect for_return(base, changed, changed).home.stories.keys().last() == "s-3"
 }

@@ -87,6 +87,7 @@ pub fn with_new_styles(master: Styles, home: Styles) -> Styles {
   }
 
   claim every name, style in master { result.has(name) and identical(result[name], style) }
+  claim every name, _ in home { result.has(name) }
   claim if every name, _ in home { master.has(name) } { identical(result, master) }
 
   known = Set.of(master.keys())

@@ -94,7 +94,7 @@ proof fn box_fits(
   same_name(base, master, work, home, name)
   old_number = number_at_home(base, master, number)
   if box_at(base, name, number) is some(was) {
-    prove number < base.next_number and base.styles.has(was.style)
+    prove number < base.next_number
     prove is_allowed_at_home(base, was, box_at(work, name, number))
   }
 
@@ -162,7 +162,7 @@ proof fn one_owner(
 pub proof fn adds_no_conflict(base: Layout, master: Layout, work: Layout, home: Layout) {
   require holds_together(base), master.next_number >= base.next_number
   require is_renumbered(base, master, work, home)
-  require has_no_conflict(base, master, work), not both_chose_new_style(base, master, work)
+  require has_no_conflict(base, master, work)
 
   claim has_no_conflict(base, master, home)
 
@@ -179,9 +179,7 @@ pub proof fn adds_no_conflict(base: Layout, master: Layout, work: Layout, home: 
   } by {
     same_name(base, master, work, home, name)
     if work.stories.get(name) is some(mine) and home.stories.get(name) is some(moved) {
-      prove every box in story.chain {
-        box.number < base.next_number and base.styles.has(box.style)
-      }
+      prove every box in story.chain { box.number < base.next_number }
 
       story_still_agrees(base, master, story, master.stories.get(name), mine, moved)
     }
@@ -211,16 +209,8 @@ proof fn story_still_agrees(
   moved: Story,
 ) {
   require master.next_number >= base.next_number, is_same_story(base, master, mine, moved)
-  require every box in was.chain { box.number < base.next_number and base.styles.has(box.style) }
+  require every box in was.chain { box.number < base.next_number }
   require stories_agree(was, theirs, mine)
-  require if theirs is some(story) {
-    every box in was.chain {
-      if box_in(story.chain, box.number) is some(first)
-          and box_in(mine.chain, box.number) is some(second) {
-        base.styles.has(first.style) or base.styles.has(second.style)
-      }
-    }
-  }
 
   claim stories_agree(was, theirs, moved)
 
