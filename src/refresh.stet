@@ -37,7 +37,8 @@ pub fn redo(master: Layout, take caught_up: CaughtUp, choices: Choices) -> Refre
   checkout = take caught_up.checkout
   var at_home = take caught_up.at_home
   var settled = copy checkout
-  old_numbers = settle.add_again(edit settled, find_conflicts(master, checkout), choices)
+  first_found = find_conflicts(master, checkout)
+  old_numbers = settle.add_again(edit settled, edit at_home, master, first_found, choices)
 
   // Like any new box, one that was added again conflicts with a story that the master replaced.
   found = find_conflicts(master, settled)
@@ -60,13 +61,6 @@ pub fn redo(master: Layout, take caught_up: CaughtUp, choices: Choices) -> Refre
   proof renumber.renumbered_fits(base, master, work, home)
   var book = merge.combine(base, master, home)
   spec merged = book
-
-  // A box that was added again is known by its new number from here on.
-  for number, old_number in old_numbers {
-    style = at_home.box_styles.get(old_number) else continue
-    at_home.box_styles[renumber.new_number(number, base.next_number, master.next_number)] = style
-  }
-
   new_boxes.follow_pages(edit book.stories, base, master, at_home)
   restyled = restyle.keep_pending(edit book, base.pages, at_home)
 

@@ -5,8 +5,10 @@
 import ./checkout { Checkout }
 import ./choices { BadChoice, Choices, Side, subject_of }
 import ./conflicts { Conflict }
+import ./home_styles { HomeStyles }
 import ./layout { Layout, TextBox }
 import ./promises { text_of }
+import ./renumber { new_number }
 import ./script { word }
 import ./stretches
 
@@ -15,7 +17,13 @@ pub data Unsettled { found: List<Conflict>, advice: List<Text> }
 
 // Adds a second of each box and picture that the master removed and a choice keeps, so that all the
 // rules for additions apply to it. The merge drops the first. Returns the old numbers, by the new.
-pub fn add_again(edit checkout: Checkout, found: [Conflict], choices: Choices) -> Map<Int, Int> {
+pub fn add_again(
+  edit checkout: Checkout,
+  edit at_home: HomeStyles,
+  master: Layout,
+  found: [Conflict],
+  choices: Choices,
+) -> Map<Int, Int> {
   claim identical(checkout.base, old checkout.base)
   claim every name: Text {
     text_of(checkout.work, name) == text_of(old checkout.work, name)
@@ -29,6 +37,11 @@ pub fn add_again(edit checkout: Checkout, found: [Conflict], choices: Choices) -
   for number in kept.sorted() {
     new_numbers[number] = work.next_number
     if work.pictures.get(number) is some(picture) { work.pictures[work.next_number] = picture }
+    if at_home.box_styles.get(number) is some(style) {
+      in_book = new_number(work.next_number, checkout.base.next_number, master.next_number)
+      at_home.box_styles[in_book] = style
+    }
+
     work.next_number += 1
   }
 
@@ -66,13 +79,7 @@ pub fn apply(edit checkout: Checkout, master: Layout, found: [Conflict], choices
     choices.has(:story(name)) or has_same_texts(old checkout, checkout, name)
   }
 
-  subjects = Set.of(found.map(subject_of))
-  for subject, _ in choices {
-    if not subjects.has(subject) {
-      fail BadChoice { message: "there's no conflict over {subject.text()}" }
-    }
-  }
-
+  check_choices(found, choices)
   stories = stories_by_box(checkout.base)
   var unsettled = List<Conflict>()
   for at, conflict in found {
@@ -83,41 +90,83 @@ pub fn apply(edit checkout: Checkout, master: Layout, found: [Conflict], choices
       choices.has(:story(name)) or has_same_texts(old checkout, checkout, name)
     }
 
-    side = choices.get(subject_of(conflict)) else {
-      unsettled.push(conflict)
-      continue
+    is_settled = match choices.get(subject_of(conflict)) {
+      some(:master) => {
+        prefer_master(edit checkout, conflict, stories)
+        true
+      }
+      some(:home) => {
+        prefer_home(edit checkout, conflict, master)
+        true
+      }
+      some(:both) => keep_both(edit checkout, conflict)
+      none => false
     }
 
-    match (conflict, side) {
-      (:story(name, some(theirs), _), :both) => {
-        if with_both_changes(checkout.base, conflict) is some(text) {
-          choose_text(edit checkout, name, theirs, text)
-        } else {
-          unsettled.push(conflict)
-        }
-      }
-      (_, :both) => unsettled.push(conflict)
-      (:story(name, _, _), _) => settle_story(edit checkout, master, name, side)
-      (:box(number, some(theirs), _), :master) => prefer_box(edit checkout, stories[number], theirs)
-      // A picture that the master removed goes either way, since home's has been added again.
-      (:picture(number, _, _), :master) | (:picture(number, none, _), :home) => {
-        checkout.work.pictures[number] = checkout.base.pictures[number]
-      }
-      (:title(page, _, _), :master) => checkout.work.pages[page] = checkout.base.pages[page]
-      (:box(_, none, _), _) | (:box(_, _, _) | :picture(_, _, _) | :title(_, _, _), :home) => {}
-    }
+    if not is_settled { unsettled.push(conflict) }
   }
 
-  if not unsettled.is_empty() {
-    advice = unsettled.filter_map(conflict => advice_on(checkout.base, conflict, choices))
-    fail Unsettled { found: unsettled, advice }
+  if not unsettled.is_empty() { fail with_advice(unsettled, checkout.base, choices) }
+}
+
+fn check_choices(found: [Conflict], choices: Choices) {
+  subjects = Set.of(found.map(subject_of))
+  for subject, _ in choices {
+    if not subjects.has(subject) {
+      fail BadChoice { message: "there's no conflict over {subject.text()}" }
+    }
   }
+}
+
+// `stories` has each checked-out box's story, by the box's number.
+fn prefer_master(edit checkout: Checkout, conflict: Conflict, stories: Map<Int, Text>) {
+  match conflict {
+    :story(name, some(theirs), some(_)) => choose_text(edit checkout, name, theirs, theirs)
+    :story(name, some(_), none) => forget_story(edit checkout, name)
+    :story(name, none, _) => checkout.work.stories[name] = checkout.base.stories[name]
+    :box(number, some(theirs), _) => prefer_box(edit checkout, stories[number], theirs)
+    // A merge drops a box that the master removed, whatever home did to it.
+    :box(_, none, _) => {}
+    :picture(number, _, _) => checkout.work.pictures[number] = checkout.base.pictures[number]
+    :title(page, _, _) => checkout.work.pages[page] = checkout.base.pages[page]
+  }
+}
+
+fn prefer_home(edit checkout: Checkout, conflict: Conflict, master: Layout) {
+  match conflict {
+    :story(name, some(theirs), some(mine)) => choose_text(edit checkout, name, theirs, mine)
+    :story(name, some(_), none) => check_removal(name, master, checkout.base.pages)
+    // A story that the master removed is a new one, with just its new boxes.
+    :story(name, none, _) => {
+      forget_story(edit checkout, name)
+      checkout.work.stories[name].chain.retain(box => box.number >= checkout.base.next_number)
+    }
+    // The box has been added again, and a merge drops the first.
+    :box(_, none, _) => {}
+    // So has the picture, but a merge drops the first only if home's change to it is undone.
+    :picture(number, none, _) => checkout.work.pictures[number] = checkout.base.pictures[number]
+    // A merge already gives these what home did, whether that was a change or a removal.
+    :box(_, some(_), _) | :picture(_, some(_), _) | :title(_, _, _) => {}
+  }
+}
+
+// Returns false if both changes can't be made.
+fn keep_both(edit checkout: Checkout, conflict: Conflict) -> Bool {
+  :story(name, some(theirs), _) = conflict else return false
+  text = with_both_changes(checkout.base, conflict) else return false
+  choose_text(edit checkout, name, theirs, text)
+  true
 }
 
 // Returns the text that `both` gives, or none if it can't settle this conflict.
 fn with_both_changes(base: Layout, conflict: Conflict) -> Text? {
   :story(name, some(theirs), some(mine)) = conflict else return none
   stretches.combine(base.stories[name].text, theirs, mine)
+}
+
+fn with_advice(take found: List<Conflict>, base: Layout, choices: Choices) -> Unsettled {
+  advice = found.filter_map(conflict => advice_on(base, conflict, choices))
+  Unsettled { found, advice }
 }
 
 fn advice_on(base: Layout, unsettled: Conflict, choices: Choices) -> Text? {
@@ -141,33 +190,21 @@ fn stories_by_box(layout: Layout) -> Map<Int, Text> {
   stories
 }
 
-fn settle_story(edit checkout: Checkout, master: Layout, name: Text, side: Side) {
-  theirs = master.stories.get(name) else return settle_removed_story(edit checkout, name, side)
-  if checkout.work.stories.get(name) is some(mine) {
-    text = if side == :master { theirs.text } else { mine.text }
-    choose_text(edit checkout, name, theirs.text, text)
-  } else if side == :master {
-    checkout.base.stories.retain((other, _) => other != name)
-  } else if theirs.chain.first_where(box => not checkout.base.pages.has(box.page)) is some(box) {
-    fail BadChoice {
-      message: "story {word(name)} can't be removed, since it now has a box on page {box.page}",
-    }
-  }
-}
-
 // The chosen text has to win even if it's the old one, which the master replaced.
 fn choose_text(edit checkout: Checkout, name: Str, in_master: Str, chosen: Str) {
   checkout.base.stories[name].text = in_master
   checkout.work.stories[name].text = chosen
 }
 
-// A story that the master removed and home keeps is a new one, with just its new boxes.
-fn settle_removed_story(edit checkout: Checkout, name: Text, side: Side) {
-  if side == :master {
-    checkout.work.stories[name] = checkout.base.stories[name]
-  } else {
-    checkout.base.stories.retain((other, _) => other != name)
-    checkout.work.stories[name].chain.retain(box => box.number >= checkout.base.next_number)
+// The story then counts as added by whichever place still has it.
+fn forget_story(edit checkout: Checkout, name: Str) {
+  checkout.base.stories.retain((other, _) => other != name)
+}
+
+fn check_removal(story: Str, master: Layout, pages: Map<Int, Text>) {
+  box = master.stories[story].chain.first_where(box => not pages.has(box.page)) else return
+  fail BadChoice {
+    message: "story {word(story)} can't be removed, since it now has a box on page {box.page}",
   }
 }
 
