@@ -29,6 +29,10 @@ pub fn by_number(boxes: [TextBox]) -> Map<Int, TextBox> {
 }
 
 pub fn Layout.boxes(self) -> List<TextBox> {
+  claim every box: TextBox {
+    result.has(box) == any _, story in @stories { story.chain.has(box) }
+  }
+
   var boxes = List<TextBox>()
   for _, story in @stories { boxes.extend(story.chain) }
   boxes
