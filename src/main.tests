@@ -5,10 +5,22 @@ import server/scenarios {
 }
 import ./samples { sample_script }
 
+// Runs a test's commands on a new machine.
+fn with_no_files(scene: fn()) { scenarios.run(main, autostart: false, () => scene()) }
+
 // Runs a test's commands on a machine where `book` is a master of the sample book.
 fn with_book(scene: fn()) {
-  scenarios.run(main, autostart: false, files: [("script", sample_script)], () => {
+  with_no_files(() => {
+    write_file("script", sample_script)
     expect output_of("build script book") == "built book with pages 1-3"
+    scene()
+  })
+}
+
+// Runs a test's commands once page 2 has been checked out to `home`.
+fn with_checkout(scene: fn()) {
+  with_book(() => {
+    _ = output_of("checkout book 2 home")
     scene()
   })
 }
@@ -20,9 +32,32 @@ fn output_of(arguments: Str, input: Str = "") -> Text {
   result.stdout.trim_suffix("\n")
 }
 
+// Checks pages out to a file with the student's name, and makes these edits there.
+fn take_home(student: Str, pages: Str, script: Str) {
+  _ = output_of("checkout book {pages} {student}")
+  _ = output_of("apply {student} -", script)
+}
+
+fn copy_file(from: Str, to: Str) {
+  write_file(to, read_file_bytes(from) else panic("there's no file {from}"))
+}
+
+// The style and the look of each box on these pages.
+fn looks_in(file: Str, pages: Str) -> List<Text> {
+  output_of("show {file} {pages}").lines().filter_map(line => "{try line.cut_text(", style ").1}")
+}
+
 fn mistake(message: Str) -> CommandResult {
   CommandResult { exit_code: 2, stderr: "yearbook: {message}\n" }
 }
+
+// `action` is "return" or "refresh".
+fn refused(action: Str, reason: Str) -> CommandResult {
+  CommandResult { exit_code: 1, stderr: "yearbook: the {action} is refused: {reason}\n" }
+}
+
+const older_copy = "this master is an older or separate copy of the one that these pages came from"
+const edited_repeat = "these pages were returned before, and edited since. Check them out again"
 
 test "show lists the book that was built" with scenarios {
   with_book(() => {
@@ -131,18 +166,6 @@ test "checkout takes pages that exist from a master, and replaces no file" with 
     expect run_command("edit home add-page 2 Two")
       == mistake("pages can only be added to the master")
   })
-}
-
-// Runs a test's commands once page 2 has been checked out to `home`.
-fn with_checkout(scene: fn()) {
-  with_book(() => {
-    _ = output_of("checkout book 2 home")
-    scene()
-  })
-}
-
-fn refused(reason: Str) -> CommandResult {
-  CommandResult { exit_code: 1, stderr: "yearbook: the return is refused: {reason}\n" }
 }
 
 test "returning untouched pages leaves every byte of the master as it was" with scenarios {
@@ -262,7 +285,7 @@ test "a story that changed in both places is refused, until they agree" with sce
 
 test "a student agrees with the editor's text, and her return reports all that it did"
     with scenarios {
-  scenarios.run(main, autostart: false, () => {
+  with_no_files(() => {
     write_file(
       "book.txt",
       """
@@ -331,17 +354,11 @@ const tigers: [u8] = embed "../examples/tigers.txt"
 
 // Runs a test's commands on a machine where `book` is a master of the example book.
 fn with_tigers(scene: fn()) {
-  scenarios.run(main, autostart: false, () => {
+  with_no_files(() => {
     write_file("script", tigers)
     _ = output_of("build script book")
     scene()
   })
-}
-
-// Checks pages out to a file with the student's name, and makes these edits there.
-fn take_home(student: Str, pages: Str, script: Str) {
-  _ = output_of("checkout book {pages} {student}")
-  _ = output_of("apply {student} -", script)
 }
 
 test "a box that was added to a story doesn't join a new one of that name" with scenarios {
@@ -421,7 +438,7 @@ test "a box can be removed at home from a story that the master removed" with sc
 }
 
 test "one return can remove a box of a story that's gone, and add another" with scenarios {
-  scenarios.run(main, autostart: false, () => {
+  with_no_files(() => {
     _ = output_of(
       "build - book",
       """
@@ -471,8 +488,7 @@ test "a checkout changes the book only once" with scenarios {
     before = read_file_bytes("book")
     expect output_of("return book home") == "already returned page 2, so nothing was done"
     _ = output_of("edit home set-title 2 Football")
-    expect run_command("return book home")
-      == refused("these pages were returned before, and edited since. Check them out again")
+    expect run_command("return book home") == refused("return", edited_repeat)
     expect read_file_bytes("book") == before
   })
 }
@@ -480,15 +496,15 @@ test "a checkout changes the book only once" with scenarios {
 test "pages only go back to the master that they came from" with scenarios {
   with_checkout(() => {
     _ = output_of("build script other")
-    expect run_command("return other home") == refused("these pages are from another book")
+    expect run_command("return other home")
+      == refused("return", "these pages are from another book")
     expect run_command("return home book") == mistake("book: it isn't a checkout")
     expect run_command("return home home") == mistake("home: it isn't a master")
 
-    write_file("backup", read_file_bytes("book") else panic("it was built"))
+    copy_file("book", "backup")
     _ = output_of("edit book add-picture 2 a.jpg")
     _ = output_of("checkout book 2 later")
-    expect run_command("return backup later")
-      == refused("this master is an older or separate copy of the one that these pages came from")
+    expect run_command("return backup later") == refused("return", older_copy)
   })
 }
 
@@ -620,7 +636,7 @@ test "a refused refresh offers both where that would settle a story" with scenar
 }
 
 test "a student takes the offer of both, and her return leaves every parent alone" with scenarios {
-  scenarios.run(main, autostart: false, () => {
+  with_no_files(() => {
     write_file(
       "book.txt",
       """
@@ -735,7 +751,7 @@ test "a box that home keeps follows its page to a copy of its style" with scenar
 }
 
 test "two students who each fixed a word of one story both keep their fix" with scenarios {
-  scenarios.run(main, autostart: false, () => {
+  with_no_files(() => {
     write_file(
       "book.txt",
       """
@@ -828,21 +844,16 @@ test "two students who each fixed a word of one story both keep their fix" with 
   })
 }
 
-fn refresh_refused(reason: Str) -> CommandResult {
-  CommandResult { exit_code: 1, stderr: "yearbook: the refresh is refused: {reason}\n" }
-}
-
 test "pages are only refreshed from the master that they came from" with scenarios {
   with_book(() => {
     _ = output_of("build script other")
-    write_file("backup", read_file_bytes("book") else panic("it was built"))
+    copy_file("book", "backup")
     _ = output_of("edit book add-picture 2 a.jpg")
     take_home("home", "2", "set-title 2 Football")
     before = ["book", "home"].map(name => read_file_bytes(name))
-    expect run_command("refresh other home") == refresh_refused("these pages are from another book")
-    expect run_command("refresh backup home") == refresh_refused(
-      "this master is an older or separate copy of the one that these pages came from"
-    )
+    expect run_command("refresh other home")
+      == refused("refresh", "these pages are from another book")
+    expect run_command("refresh backup home") == refused("refresh", older_copy)
     expect run_command("refresh home book") == mistake("book: it isn't a checkout")
     expect run_command("refresh book book") == mistake("book: it isn't a checkout")
     expect run_command("refresh home home") == mistake("home: it isn't a master")
@@ -854,17 +865,16 @@ test "pages are only refreshed from the master that they came from" with scenari
 test "a refreshed checkout and a copy from before change the book once" with scenarios {
   with_checkout(() => {
     _ = output_of("edit home add-picture 2 goal.jpg")
-    write_file("spare", read_file_bytes("home") else panic("it was saved"))
+    copy_file("home", "spare")
     _ = output_of("edit book add-picture 1 crest.png")
     _ = output_of("refresh book home")
     (first, second) = each(("home", "spare"), ("spare", "home"))
     _ = output_of("return book {first}")
     before = read_file_bytes("book")
-    expect run_command("return book {second}")
-      == refused("these pages were returned before, and edited since. Check them out again")
+    expect run_command("return book {second}") == refused("return", edited_repeat)
     for name in [first, second] {
       expect run_command("refresh book {name}")
-        == refresh_refused("these pages have already changed the book. Check them out again")
+        == refused("refresh", "these pages have already changed the book. Check them out again")
     }
 
     expect read_file_bytes("book") == before
@@ -874,7 +884,7 @@ test "a refreshed checkout and a copy from before change the book once" with sce
 test "a copy from before a refresh is a repeat if it shows the same" with scenarios {
   with_tigers(() => {
     take_home("ann", "1", "set-style heading color=red")
-    write_file("spare", read_file_bytes("ann") else panic("it was saved"))
+    copy_file("ann", "spare")
     _ = output_of("apply book -", each("", "add-picture 3 cup.jpg", "restyle-box 4 caption"))
     _ = output_of("refresh book ann")
     expect output_of("show ann") == output_of("show spare")
@@ -887,7 +897,7 @@ test "a copy from before a refresh is a repeat if it shows the same" with scenar
 }
 
 test "copies are folded once they have become alike" with scenarios {
-  scenarios.run(main, autostart: false, () => {
+  with_no_files(() => {
     write_file(
       "book.txt",
       """
@@ -1013,11 +1023,6 @@ fn with_page_from_before_fold(script: Str, scene: fn()) {
     expect output_of("fold book") == "folded body-2 into body\nfolded caption-2 into caption"
     scene()
   })
-}
-
-// The style and the look of each box on these pages.
-fn looks_in(file: Str, pages: Str) -> List<Text> {
-  output_of("show {file} {pages}").lines().filter_map(line => "{try line.cut_text(", style ").1}")
 }
 
 test "untouched pages from before a fold change nothing, and returned ones are known"
@@ -1199,14 +1204,13 @@ test "a style that reuses a folded name isn't taken for the old one" with scenar
 test "a backup from before a fold takes later pages, unless they know a reused name"
     with scenarios {
   with_like_copy(() => {
-    write_file("backup", read_file_bytes("book") else panic("it was built"))
+    copy_file("book", "backup")
     _ = output_of("fold book")
     take_home("home", "2", "set-title 2 Football")
     _ = output_of("edit book add-style body-2")
     take_home("late", "3", "set-title 3 Scores")
     expect output_of("return backup home") == "returned page 2"
-    expect run_command("return backup late")
-      == refused("this master is an older or separate copy of the one that these pages came from")
+    expect run_command("return backup late") == refused("return", older_copy)
   })
 }
 
@@ -1219,7 +1223,7 @@ fn with_backup_of_two_copies(scene: fn()) {
       _ = output_of("return book {student}")
     }
 
-    write_file("backup", read_file_bytes("book") else panic("it was built"))
+    copy_file("book", "backup")
     expect output_of("fold book") == "folded body-2 into body-3"
     scene()
   })
@@ -1337,7 +1341,7 @@ const old_checkout = """
 
 // Runs a test's commands on a machine where `book` and `home` are these files, given in base64.
 fn with_saved(book: Str, home: Str, scene: fn()) {
-  scenarios.run(main, autostart: false, () => {
+  with_no_files(() => {
     for (name, text) in [("book", book), ("home", home)] {
       write_file(name, codec.from_base64(text.replace("\n", "")) else panic("it's base64"))
     }
