@@ -10,8 +10,7 @@ fn with_no_files(scene: fn()) { scenarios.run(main, autostart: false, () => scen
 
 // Runs a test's commands on a machine where `book` is a master of the sample book.
 fn with_book(scene: fn()) {
-  with_no_files(() => {
-    write_file("script", sample_script)
+  scenarios.run(main, autostart: false, files: [("script", sample_script)], () => {
     expect output_of("build script book") == "built book with pages 1-3"
     scene()
   })
@@ -350,19 +349,8 @@ test "a student agrees with the editor's text, and her return reports all that i
   })
 }
 
-const tigers: [u8] = embed "../examples/tigers.txt"
-
-// Runs a test's commands on a machine where `book` is a master of the example book.
-fn with_tigers(scene: fn()) {
-  with_no_files(() => {
-    write_file("script", tigers)
-    _ = output_of("build script book")
-    scene()
-  })
-}
-
 test "a box that was added to a story doesn't join a new one of that name" with scenarios {
-  with_tigers(() => {
+  with_book(() => {
     take_home("cy", "2", "add-box team 2 10 caption")
     take_home("ann", "2", "remove-story team")
     _ = output_of("return book ann")
@@ -378,26 +366,26 @@ test "a box that was added to a story doesn't join a new one of that name" with 
         home:   "The team"\n
       """
 
-    _ = output_of("edit cy {each("remove-box 7", "set-text team 'Chess team takes state'")}")
+    _ = output_of("edit cy {each("remove-box 8", "set-text team 'Chess team takes state'")}")
     expect output_of("return book cy").starts_with("returned page 2")
   })
 }
 
 test "a new box has the copy of its style that its page has, whoever returns first" with scenarios {
-  with_tigers(() => {
+  with_book(() => {
     take_home("ann", "2", "set-style body size=12")
     take_home("bo", "2", "add-box season 2 10 body after 3")
     (first, second) = each(("ann", "bo"), ("bo", "ann"))
     _ = output_of("return book {first}")
     _ = output_of("return book {second}")
     page = output_of("show book 2")
-    expect page.contains("box 3: story season, 23/23, style body-2 font=Georgia size=12\n")
-    expect page.contains("box 7: story season, 10/10, style body-2 font=Georgia size=12\n")
+    expect page.contains("box 3: story season, 11/11, style body-2 font=Georgia size=12\n")
+    expect page.contains("box 8: story season, 9/10, style body-2 font=Georgia size=12\n")
   })
 }
 
 test "a new box follows its page with no note, and gets home's style changes" with scenarios {
-  with_tigers(() => {
+  with_book(() => {
     take_home("ann", "2", "set-style body size=12")
     take_home("bo", "2", "add-box season 2 1 body")
     take_home("cy", "2", "add-box season 2 1 body\nset-style body color=red")
@@ -407,28 +395,26 @@ test "a new box follows its page with no note, and gets home's style changes" wi
       == "returned page 2\nstyles that changed in the master alter the look of page 2"
     _ = output_of("return book cy")
     expect output_of("show book 2")
-      .contains("box 8: story season, 0/1, style body-2 font=Georgia size=12 color=red\n")
+      .contains("box 9: story season, 0/1, style body-2 font=Georgia size=12 color=red\n")
     expect output_of("show book 1,3") == others
   })
 }
 
 test "one student's color doesn't reach another's page through a parent" with scenarios {
-  with_tigers(() => {
+  with_book(() => {
     take_home("ann", "2", "set-style body color=red")
     take_home("bo", "3", "restyle-box 4 caption")
     (first, second) = each(("ann", "bo"), ("bo", "ann"))
     _ = output_of("return book {first}")
     _ = output_of("return book {second}")
-    expect looks_in("book", "3") == ["caption font=Georgia size=8 slant=italic"]
-    expect looks_in("book", "2") == [
-      "body-2 font=Georgia size=10 color=red",
-      "caption-2 font=Georgia size=8 color=red slant=italic",
-    ]
+    expect looks_in("book", "3") == ["caption font=Georgia size=8"]
+    expect looks_in("book", "2")
+      == ["body-2 font=Georgia size=10 color=red", "caption-2 font=Georgia size=8 color=red"]
   })
 }
 
 test "a box can be removed at home from a story that the master removed" with scenarios {
-  with_tigers(() => {
+  with_book(() => {
     take_home("ann", "2", "remove-box 3")
     _ = output_of("edit book remove-story season")
     before = read_file_bytes("book")
@@ -611,7 +597,7 @@ test "a refresh needs a choice for each conflict, and saves nothing until then" 
 }
 
 test "a refused refresh offers both where that would settle a story" with scenarios {
-  with_tigers(() => {
+  with_book(() => {
     take_home("ann", "2", "set-text team \"The teams\"")
     _ = output_of("edit book set-text team 'Our team'")
     expect run_command("refresh book ann") == CommandResult {
@@ -882,7 +868,7 @@ test "a refreshed checkout and a copy from before change the book once" with sce
 }
 
 test "a copy from before a refresh is a repeat if it shows the same" with scenarios {
-  with_tigers(() => {
+  with_book(() => {
     take_home("ann", "1", "set-style heading color=red")
     copy_file("ann", "spare")
     _ = output_of("apply book -", each("", "add-picture 3 cup.jpg", "restyle-box 4 caption"))
@@ -1090,7 +1076,7 @@ test "the same change to both styles of a fold makes one copy" with scenarios {
 }
 
 test "home's change to a folded style doesn't reach the other's unused child" with scenarios {
-  with_tigers(() => {
+  with_book(() => {
     _ = output_of("apply book -", "add-style credit from caption\nrestyle-box 4 caption")
     take_home("ann", "2", "set-style caption size=7")
     _ = output_of("return book ann")
@@ -1099,10 +1085,8 @@ test "home's change to a folded style doesn't reach the other's unused child" wi
     expect output_of("fold book") == "folded caption-2 into caption"
     report = output_of("return book bo")
     _ = output_of("edit book restyle-box 4 credit")
-    expect looks_in("book", "2-3")[1..] == [
-      "caption-2 font=Georgia size=7 color=red slant=italic",
-      "credit font=Georgia size=7 slant=italic",
-    ]
+    expect looks_in("book", "2-3")[1..]
+      == ["caption-2 font=Georgia size=7 color=red", "credit font=Georgia size=7"]
     expect report == """
       returned page 2
       style caption stays as it is, and the returned pages have their own version, caption-2
@@ -1111,7 +1095,7 @@ test "home's change to a folded style doesn't reach the other's unused child" wi
 }
 
 test "a refresh doesn't spread home's change to the other's unused child" with scenarios {
-  with_tigers(() => {
+  with_book(() => {
     take_home("ann", "2", "set-style body size=12")
     _ = output_of("return book ann")
     _ = output_of("edit book set-style body size=12")
@@ -1217,7 +1201,7 @@ test "a backup from before a fold takes later pages, unless they know a reused n
 // Runs a test's commands once body-2, on page 2, has been folded into page 3's body-3. `backup` is
 // the book from just before that.
 fn with_backup_of_two_copies(scene: fn()) {
-  with_tigers(() => {
+  with_book(() => {
     for (student, page) in [("ann", "2"), ("bo", "3")] {
       take_home(student, page, "set-style body font=Futura")
       _ = output_of("return book {student}")
@@ -1235,7 +1219,7 @@ test "a backup gives a page the changes to the style that it had at home" with s
     others = output_of("show backup 1,3")
     as_at_home: List<Text> = [
       "body-2 font=Futura size=10 color=red",
-      "caption-2 font=Futura size=8 color=red slant=italic",
+      "caption-2 font=Futura size=8 color=red",
     ]
     if each(false, true) {
       _ = output_of("refresh backup cy")
@@ -1494,5 +1478,33 @@ test "a terminal gets all of a story's writing, and nothing that would drive it"
     _ = output_of("apply book -", "set-text team {script.quote(text)}")
     expect run_command("story book team", has_terminal: true).stdout == "{shown}\n"
     expect output_of("story book team") == text
+  })
+}
+
+const tigers: [u8] = embed "../examples/tigers.txt"
+
+test "the examples in README.md run as they're shown" with scenarios {
+  with_no_files(() => {
+    write_file("tigers.txt", tigers)
+    expect output_of("build tigers.txt book.yb") == "built book.yb with pages 1-3"
+    expect output_of("checkout book.yb 2 ann.yb") == "checked out page 2 to ann.yb"
+    expect output_of("edit ann.yb set-style body size=12") == ""
+    expect output_of("edit ann.yb add-box season 2 10 body after 3") == "added box 7 to page 2"
+    expect output_of("edit book.yb add-picture 3 photos/cup.jpg") == "added picture 7 to page 3"
+    expect output_of("edit book.yb append-text season ' What a year it was!'")
+      == "overflow: story season has 15 characters too many"
+    overflow = "overflow: story season has 5 characters too many"
+    expect output_of("return book.yb ann.yb") == """
+      returned page 2
+      box 7 is now box 8
+      style body stays as it is, and the returned pages have their own version, body-2
+      style caption stays as it is, and the returned pages have their own version, caption-2
+      story season also reflows on page 3
+      {overflow}
+      """
+
+    expect output_of("edit book.yb set-style body size=12") == overflow
+    expect output_of("fold book.yb") == "folded body-2 into body\nfolded caption-2 into caption"
+    expect output_of("fold book.yb") == "nothing to fold"
   })
 }
