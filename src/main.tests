@@ -6,10 +6,10 @@ import server/scenarios {
 import ./samples { sample_script }
 
 // Runs a test's commands on a new machine.
-fn with_no_files(scene: fn()) { scenarios.run(main, autostart: false, () => scene()) }
+pub fn with_no_files(scene: fn()) { scenarios.run(main, autostart: false, () => scene()) }
 
 // Runs a test's commands on a machine where `book` is a master of the sample book.
-fn with_book(scene: fn()) {
+pub fn with_book(scene: fn()) {
   scenarios.run(main, autostart: false, files: [("script", sample_script)], () => {
     expect output_of("build script book") == "built book with pages 1-3"
     scene()
@@ -17,7 +17,7 @@ fn with_book(scene: fn()) {
 }
 
 // Runs a test's commands once page 2 has been checked out to `home`.
-fn with_checkout(scene: fn()) {
+pub fn with_checkout(scene: fn()) {
   with_book(() => {
     _ = output_of("checkout book 2 home")
     scene()
@@ -25,147 +25,40 @@ fn with_checkout(scene: fn()) {
 }
 
 // Runs a command that has to succeed, and returns its output without the last line break.
-fn output_of(arguments: Str, input: Str = "") -> Text {
+pub fn output_of(arguments: Str, input: Str = "") -> Text {
   result = run_command(arguments, input)
   expect result.stderr == "" and result.exit_code == 0
   result.stdout.trim_suffix("\n")
 }
 
 // Checks pages out to a file with the student's name, and makes these edits there.
-fn take_home(student: Str, pages: Str, script: Str) {
+pub fn take_home(student: Str, pages: Str, script: Str) {
   _ = output_of("checkout book {pages} {student}")
   _ = output_of("apply {student} -", script)
 }
 
-fn copy_file(from: Str, to: Str) {
+pub fn copy_file(from: Str, to: Str) {
   write_file(to, read_file_bytes(from) else panic("there's no file {from}"))
 }
 
 // The style and the look of each box on these pages.
-fn looks_in(file: Str, pages: Str) -> List<Text> {
+pub fn looks_in(file: Str, pages: Str) -> List<Text> {
   output_of("show {file} {pages}").lines().filter_map(line => "{try line.cut_text(", style ").1}")
 }
 
-fn mistake(message: Str) -> CommandResult {
+pub fn mistake(message: Str) -> CommandResult {
   CommandResult { exit_code: 2, stderr: "yearbook: {message}\n" }
 }
 
 // `action` is "return" or "refresh".
-fn refused(action: Str, reason: Str) -> CommandResult {
+pub fn refused(action: Str, reason: Str) -> CommandResult {
   CommandResult { exit_code: 1, stderr: "yearbook: the {action} is refused: {reason}\n" }
 }
 
-const older_copy = "this master is an older or separate copy of the one that these pages came from"
-const edited_repeat = "these pages were returned before, and edited since. Check them out again"
+pub const older_copy =
+  "this master is an older or separate copy of the one that these pages came from"
 
-test "show lists the book that was built" with scenarios {
-  with_book(() => {
-    expect output_of("show book") == """
-      master with pages 1-3
-      page 1 "Welcome"
-        box 1: story hello, 13/20, style heading font=Georgia size=24 weight=bold
-          "Hello, Tigers"
-        box 2: story season, 7/7, style body font=Georgia size=10
-          "We won "
-      page 2 "Soccer"
-        box 3: story season, 11/11, style body font=Georgia size=10
-          "the cup in "
-        box 5: story team, 8/10, style caption font=Georgia size=8
-          "The team"
-        picture 6: team.jpg
-      page 3 "Results"
-        box 4: story season, 9/12, style body font=Georgia size=10
-          "the rain."
-        picture 7: cup.jpg
-      style body font=Georgia size=10
-      style heading from body size=24 weight=bold
-      style caption from body size=8
-      story hello: box 1 (page 1)
-      story season: box 2 (page 1) > box 3 (page 2) > box 4 (page 3)
-      story team: box 5 (page 2)
-      """
-    expect output_of("show book 3") == """
-      page 3 "Results"
-        box 4: story season, 9/12, style body font=Georgia size=10
-          "the rain."
-        picture 7: cup.jpg
-      """
-  })
-}
-
-test "build reports overflow, and writes nothing after a mistake" with scenarios {
-  with_book(() => {
-    expect output_of("build - other", "add-story a xyz")
-      == "built other with no pages\noverflow: story a has 3 characters too many"
-    expect run_command("build - bad", input: "add-page 1 A\nadd-page 1 B")
-      == mistake("line 2: the next page is 2, not 1")
-    expect read_file_bytes("bad") is none
-  })
-}
-
-test "a wrong file is refused, and none is replaced" with scenarios {
-  with_book(() => {
-    write_file("latin", [0xe9])
-    expect run_command("build latin new") == mistake("latin: it isn't UTF-8 text")
-    expect run_command("build script book") == mistake("book: it already exists")
-    expect run_command("show script") == mistake("script: it isn't a yearbook file")
-    expect run_command("show none") == mistake("none: no such file or folder")
-    expect run_command("show book 4") == mistake("page 4 isn't in this file")
-  })
-}
-
-test "edit makes one change, and reports new numbers and overflow" with scenarios {
-  with_book(() => {
-    expect output_of("edit book append-text team '-- all of us'")
-      == "overflow: story team has 10 characters too many"
-    expect output_of("edit book add-box team 3 10 body") == "added box 8 to page 3"
-    expect output_of("story book team") == "The team-- all of us"
-    expect run_command("story book x") == mistake("there's no story x")
-    expect run_command("edit none remove-box 1") == mistake("none: no such file or folder")
-    expect run_command("edit book").stderr.contains("\n  resize-box BOX CHARACTERS\n")
-  })
-}
-
-test "apply makes all of a script's edits or none" with scenarios {
-  with_book(() => {
-    before = read_file_bytes("book")
-    expect run_command("apply book -", input: "remove-box 1\nremove-box 1")
-      == mistake("line 2: there's no box 1")
-    expect read_file_bytes("book") == before
-    expect output_of("apply book -", "add-picture 1 a.jpg\nadd-box team 1 5 body")
-      == "added picture 8 to page 1\nadded box 9 to page 1"
-  })
-}
-
-test "checkout copies pages to a file that stands alone" with scenarios {
-  with_book(() => {
-    before = read_file_bytes("book")
-    expect output_of("checkout book 2-3 home") == "checked out pages 2-3 to home"
-    expect output_of("show home 2-3") == output_of("show book 2-3")
-    expect output_of("edit home set-text season 'We all won'") == ""
-    expect read_file_bytes("book") == before
-
-    write_file("book", "gone")
-    expect output_of("show home").starts_with("""
-      checkout with pages 2-3
-      page 2 "Soccer"
-        box 3: story season, 3/11, style body font=Georgia size=10
-          "won"
-      """)
-  })
-}
-
-test "checkout takes pages that exist from a master, and replaces no file" with scenarios {
-  with_book(() => {
-    _ = output_of("checkout book 2 home")
-    expect run_command("checkout book 1 home") == mistake("home: it already exists")
-    expect run_command("checkout book 1 book") == mistake("book: it already exists")
-    expect run_command("checkout book 3-4 new") == mistake("page 4 isn't in this file")
-    expect run_command("checkout home 2 new") == mistake("home: it isn't a master")
-    expect run_command("edit home add-page 2 Two")
-      == mistake("pages can only be added to the master")
-  })
-}
+pub const edited_repeat = "these pages were returned before, and edited since. Check them out again"
 
 test "returning untouched pages leaves every byte of the master as it was" with scenarios {
   with_checkout(() => {
@@ -993,7 +886,7 @@ test "fold takes only a master, and reports no overflow" with scenarios {
 
 // Runs a test's commands once boxes 3 and 5 have copies of `body` and `caption` that are just like
 // them. Box 8 is on page 2 too, and has `body` itself.
-fn with_like_copy(scene: fn()) {
+pub fn with_like_copy(scene: fn()) {
   with_book(() => {
     take_home("first", "2", "set-style body font=Futura")
     _ = output_of("return book first")
@@ -1431,80 +1324,4 @@ test "a fold and another command at once act as if one ran after the other" with
 test "whatever fails in a fold, the master is the old one or the new one" with scenarios {
   set_time_limit(120s)
   with_like_copy(() => check_all_or_nothing("fold book", reads: ["show book"]))
-}
-
-test "story gives a pipe the exact text, and a terminal no control characters" with scenarios {
-  with_book(() => {
-    _ = output_of("apply book -", `set-text team "a\u001b[2J\nb"`)
-    expect output_of("story book team") == "a\u{1b}[2J\nb"
-    expect run_command("story book team", has_terminal: true).stdout == "a\u{fffd}[2J\nb\n"
-  })
-}
-
-test "story shows a terminal the tabs and Windows line breaks of a text" with scenarios {
-  with_book(() => {
-    _ = output_of("apply book -", `set-text team "\tWe won.\u000d\n\tAgain."`)
-    expect run_command("story book team", has_terminal: true).stdout == "\tWe won.\n\tAgain.\n"
-  })
-}
-
-// Pieces of a story, each with what a terminal should get for it.
-const shown_pieces: List<(Text, Text)> = [
-  ("a", "a"),
-  (" ", " "),
-  ("\t", "\t"),
-  ("\n", "\n"),
-  ("\r\n", "\n"),
-  ("e\u{301}", "e\u{301}"),
-  ("\u{a0}", "\u{a0}"),
-  ("\u{1f469}\u{200d}\u{1f393}", "\u{1f469}\u{200d}\u{1f393}"),
-  ("\rover", "\u{fffd}over"),
-  ("\u{8}", "\u{fffd}"),
-  ("\u{1b}[2J", "\u{fffd}[2J"),
-  ("\u{9b}2J", "\u{fffd}2J"),
-  ("\u{202e}", "\u{fffd}"),
-]
-
-test "a terminal gets all of a story's writing, and nothing that would drive it" with scenarios {
-  with_book(() => {
-    var text = "", shown = ""
-    for first in shown_pieces {
-      for second in shown_pieces {
-        text += first.0 + second.0
-        shown += first.1 + second.1
-      }
-    }
-
-    _ = output_of("apply book -", "set-text team {script.quote(text)}")
-    expect run_command("story book team", has_terminal: true).stdout == "{shown}\n"
-    expect output_of("story book team") == text
-  })
-}
-
-const tigers: [u8] = embed "../examples/tigers.txt"
-
-test "the examples in README.md run as they're shown" with scenarios {
-  with_no_files(() => {
-    write_file("tigers.txt", tigers)
-    expect output_of("build tigers.txt book.yb") == "built book.yb with pages 1-3"
-    expect output_of("checkout book.yb 2 ann.yb") == "checked out page 2 to ann.yb"
-    expect output_of("edit ann.yb set-style body size=12") == ""
-    expect output_of("edit ann.yb add-box season 2 10 body after 3") == "added box 7 to page 2"
-    expect output_of("edit book.yb add-picture 3 photos/cup.jpg") == "added picture 7 to page 3"
-    expect output_of("edit book.yb append-text season ' What a year it was!'")
-      == "overflow: story season has 15 characters too many"
-    overflow = "overflow: story season has 5 characters too many"
-    expect output_of("return book.yb ann.yb") == """
-      returned page 2
-      box 7 is now box 8
-      style body stays as it is, and the returned pages have their own version, body-2
-      style caption stays as it is, and the returned pages have their own version, caption-2
-      story season also reflows on page 3
-      {overflow}
-      """
-
-    expect output_of("edit book.yb set-style body size=12") == overflow
-    expect output_of("fold book.yb") == "folded body-2 into body\nfolded caption-2 into caption"
-    expect output_of("fold book.yb") == "nothing to fold"
-  })
 }
