@@ -1,10 +1,10 @@
 import uuid
 import ./choices { Choices, Side, subject_of }
 import ./listing
-import ./samples { edited, sample }
+import ./samples { master_of, sample, taken_home }
 import ./settle { Unsettled }
 
-fn sample_master() -> Document { :master(Master { book_id: uuid.nil, layout: sample() }) }
+fn sample_master() -> Document { :master(master_of(sample())) }
 
 test "a master reads back as it was written" {
   expect decode(encode(sample_master())) == sample_master()
@@ -69,8 +69,8 @@ fn expect_savable_refresh(master: Master, checkout: Checkout) {
 }
 
 test "any files that pass the checks can be shown, refreshed and returned, and the result can be saved" {
-  var home = Checkout.new(uuid.nil, uuid.nil, sample(), [2])
-  home.work = edited(home.work, "set-style body size=7\nadd-style a from body\nadd-box team 2 1 a")
+  script = "set-style body size=7\nadd-style a from body\nadd-box team 2 1 a"
+  home = taken_home(sample(), 0, [2], script)
   pairs = mutants(sample_master()).map(book => (book, Document.checkout(home)))
     + mutants(:checkout(home)).map(pages => (sample_master(), pages))
   expect pairs.size > 100

@@ -7,7 +7,7 @@ import ./edits
 import ./listing
 import ./merge { Conflicts }
 import ./model { Model }
-import ./samples { edited, sample }
+import ./samples { edited, master_of, sample, taken_home }
 import ./settle { Unsettled }
 import ./styles { Settings, Styles, look }
 
@@ -74,10 +74,15 @@ fn try_edit(edit layout: Layout, line: Str) {
   edit_syntax.each_edit(line, change => edits.apply(edit layout, change)) catch _ {}
 }
 
+// Returns untouched pages that know of the master's folds.
+fn checked_out(master: Master, student: Int, pages: [Int]) -> Checkout {
+  Checkout { ..taken_home(master.layout, student, pages, ""), folds: master.folds }
+}
+
 fn some_checkout(master: Master, step: Int) -> Checkout {
   choice = 1 + Sim.below(7)
   pages = [1, 2, 3].filter(page => ((choice >> (page - 1)) & 1) == 1)
-  Checkout.new(Uuid { high: 0, low: u64(step) }, master.book_id, master.layout, pages, master.folds)
+  checked_out(master, step, pages)
 }
 
 fn return_and_judge(edit master: Master, checkout: Checkout) {
@@ -171,7 +176,7 @@ fn style_conflicts(outcome: Returned) -> List<Text> {
 }
 
 fn play_rounds(next_edit: fn(Layout, Int) -> Text, has_refreshes: Bool = false) {
-  var master = Master { book_id: uuid.nil, layout: sample() }
+  var master = master_of(sample())
   var students = [some_checkout(master, 0), some_checkout(master, 1)]
   for step in 2..60 {
     edit checkout = students[Sim.below(2)]
@@ -211,16 +216,13 @@ test "refreshes agree with the model when everybody wants the same story names" 
 }
 
 test "a style that was added at home isn't taken for the master's copy of its name" {
-  var master = Master { book_id: uuid.nil, layout: sample() }
+  var master = master_of(sample())
   scripts = [
     "set-style body size=7",
     "add-style body-2 font=Georgia size=7\nadd-box team 2 1 body-2\nset-style body color=red",
   ]
-  var checkouts =
-    [0, 1].map(id => Checkout.new(Uuid { high: 0, low: u64(id) }, uuid.nil, sample(), [2]))
-  for at, edit checkout in checkouts {
-    checkout.work = edited(checkout.work, scripts[at])
-    return_and_judge(edit master, checkout)
+  for student, script in scripts {
+    return_and_judge(edit master, taken_home(sample(), student, [2], script))
   }
 
   its_own = master.layout.stories["team"].chain[1].style
@@ -228,12 +230,11 @@ test "a style that was added at home isn't taken for the master's copy of its na
 }
 
 test "a box that both places moved to the same copy is no conflict" {
-  var master = Master { book_id: uuid.nil, layout: sample() }
+  var master = master_of(sample())
   scripts = ["set-style body size=7", "add-style body-2 font=Georgia size=7\nrestyle-box 3 body-2"]
-  for at, script in scripts {
-    var checkout = Checkout.new(Uuid { high: 0, low: u64(at) }, uuid.nil, sample(), [2])
-    checkout.work = edited(checkout.work, script)
-    expect (master.take_back(checkout) is :changed(_)) == (at == 0)
+  for student, script in scripts {
+    checkout = taken_home(sample(), student, [2], script)
+    expect (master.take_back(checkout) is :changed(_)) == (student == 0)
   }
 }
 
@@ -251,13 +252,10 @@ test "returns agree with the model when home adds the very styles that the maste
   book = edited(sample(), each("", "restyle-box 4 caption"))
   for first in style_changes {
     for second in style_changes {
-      var master = Master { book_id: uuid.nil, layout: book }
-      var ann = Checkout.new(Uuid { high: 0, low: 1 }, uuid.nil, book, [2])
-      var bo = Checkout { ..ann, id: Uuid { high: 0, low: 2 } }
-      ann.work = edited(ann.work, first)
-      return_and_judge(edit master, ann)
+      var master = master_of(book)
+      return_and_judge(edit master, taken_home(book, 1, [2], first))
 
-      bo.work = edited(bo.work, second)
+      var bo = taken_home(book, 2, [2], second)
       for name, style in master.layout.styles {
         if bo.work.styles.has(name) { continue }
         bo.work.styles[name] = style
@@ -269,12 +267,6 @@ test "returns agree with the model when home adds the very styles that the maste
   }
 }
 
-// Checks these pages out of the book, and makes a script's edits to them.
-fn taken_home(book: Layout, student: Int, pages: [Int], script: Str) -> Checkout {
-  checkout = Checkout.new(Uuid { high: 0, low: u64(student) }, uuid.nil, book, pages)
-  Checkout { ..checkout, work: edited(checkout.work, script) }
-}
-
 test "a new box keeps the style of the box that it was added beside, in any order of returns" {
   book = edited(sample(), each("", "restyle-box 4 caption"))
   adder = each(0..3)
@@ -282,7 +274,7 @@ test "a new box keeps the style of the box that it was added beside, in any orde
   for first in style_changes {
     for second in style_changes {
       for third in style_changes {
-        var master = Master { book_id: uuid.nil, layout: book }
+        var master = master_of(book)
         for student, script in [first, second, third] {
           all_edits = if student == adder { "{script}\n{additions}" } else { script }
           _ = master.take_back(taken_home(book, student, [2], all_edits))
@@ -301,7 +293,7 @@ test "style changes stay pending through a refresh before or after each of two o
   at_home = "{style_changes[each(0..style_changes.size)]}\nadd-box season 2 1 body"
   for first in style_changes {
     for second in style_changes {
-      var master = Master { book_id: uuid.nil, layout: book }
+      var master = master_of(book)
       var checkout = taken_home(book, 2, [2], at_home)
       for student, script in [first, second] {
         _ = master.take_back(taken_home(book, student, [2], script))
@@ -330,7 +322,7 @@ const meanwhile: List<(Int?, Text)> = [
 ]
 
 test "new boxes agree with the model, whatever has become of the boxes on their pages" (_run: u32) {
-  var master = Master { book_id: uuid.nil, layout: edited(sample(), "add-box team 2 1 body") }
+  var master = master_of(edited(sample(), "add-box team 2 1 body"))
   var books: List<Layout> = [master.layout]
   for step in 0..6 {
     (page, script) = meanwhile[Sim.below(meanwhile.size)]
@@ -393,10 +385,8 @@ test "each pair of changes, one in each place, agrees with the model" {
   pages: List<Int> = each([2], [1, 2, 3])
   for in_master in changes {
     for at_home in changes {
-      var checkout = Checkout.new(uuid.nil, uuid.nil, sample(), pages)
-      checkout.work = edited(checkout.work, at_home)
-      var master = Master { book_id: uuid.nil, layout: edited(sample(), in_master) }
-      return_and_judge(edit master, checkout)
+      var master = master_of(edited(sample(), in_master))
+      return_and_judge(edit master, taken_home(sample(), 0, pages, at_home))
     }
   }
 }
@@ -404,7 +394,7 @@ test "each pair of changes, one in each place, agrees with the model" {
 test "each pair of changes can be refreshed, whichever side is chosen" {
   side: Side = each(:master, :home)
   in_master = edited(sample(), changes[each(0..changes.size)])
-  master = Master { book_id: uuid.nil, layout: in_master }
+  master = master_of(in_master)
   for at_home in changes {
     _ = refresh_and_judge(master, taken_home(sample(), 0, [2], at_home), () => side)
   }
@@ -430,16 +420,14 @@ test "each pair of things that can become of a story, one in each place, agrees 
   fates = fates_of_season()
   in_master = edited(sample(), fates[each(0..fates.size)])
   for at_home in fates {
-    var checkout = Checkout.new(uuid.nil, uuid.nil, sample(), [1, 2, 3])
-    checkout.work = edited(checkout.work, at_home)
-    var master = Master { book_id: uuid.nil, layout: in_master }
-    return_and_judge(edit master, checkout)
+    var master = master_of(in_master)
+    return_and_judge(edit master, taken_home(sample(), 0, [1, 2, 3], at_home))
   }
 }
 
 test "each pair of things that can become of a story can be refreshed" {
   fates = fates_of_season()
-  master = Master { book_id: uuid.nil, layout: edited(sample(), fates[each(0..fates.size)]) }
+  master = master_of(edited(sample(), fates[each(0..fates.size)]))
   pages: List<Int> = each([2], [1, 2, 3])
   for at_home in fates {
     var checkout = taken_home(sample(), 0, pages, "")
@@ -458,7 +446,7 @@ fn remove_some(edit layout: Layout) {
 }
 
 test "a return is never refused if both places only removed things" (_run: u32) {
-  var master = Master { book_id: uuid.nil, layout: sample() }
+  var master = master_of(sample())
   var checkout = some_checkout(master, 0)
   remove_some(edit master.layout)
   remove_some(edit checkout.work)
@@ -483,7 +471,7 @@ fn some_alike_edit(layout: Layout, has_restyles: Bool) -> Text {
 // Plays rounds in which the editor often makes styles alike and folds them. Before each return, and
 // after each fold, `judge` gets a checkout, the master, and the master without any fold just made.
 fn play_with_folds(has_restyles: Bool, judge: fn(Checkout, Master, Master)) {
-  var master = Master { book_id: uuid.nil, layout: edited(sample(), "restyle-box 4 caption") }
+  var master = master_of(edited(sample(), "restyle-box 4 caption"))
   var students = [0, 1, 2].map(id => some_checkout(master, id))
   for step in 3..70 {
     student = Sim.below(3)
@@ -596,8 +584,7 @@ fn after_each_fold(judge: fn(Master, Master, [Int])) {
 // Takes pages home, and gives a few styles their own names as colors, so that a color shows whose
 // change it is.
 fn with_dyed_styles(master: Master, pages: [Int]) -> Checkout {
-  id = Uuid { high: 1, low: 0 }
-  var checkout = Checkout.new(id, master.book_id, master.layout, pages, master.folds)
+  var checkout = checked_out(master, 1000, pages)  // No student in the rounds has this number.
   for _ in 0..=Sim.below(3) {
     style = one_of(master.layout.styles.keys())
     checkout.work = edited(checkout.work, "set-style {style} color={style}")
@@ -666,7 +653,7 @@ fn some_edits(edit layout: Layout, most: Int) {
 
 test "a second return is a repeat just if the two files show the same" (_run: u32) {
   for _ in 0..20 {
-    var master = Master { book_id: uuid.nil, layout: sample() }
+    var master = master_of(sample())
     var spare = some_checkout(master, 0)
     some_edits(edit spare.work, most: 4)
     some_edits(edit master.layout, most: 1)

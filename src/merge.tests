@@ -1,11 +1,8 @@
-import uuid
-import ./checkout { Checkout }
-import ./samples { chain_numbers, edited, sample }
+import ./samples { chain_numbers, edited, sample, taken_home }
 
 // Checks out page 2, applies a script in each place, and fits the page back in.
 fn after(in_master: Str, at_home: Str) -> Merged {
-  var checkout = Checkout.new(uuid.nil, uuid.nil, sample(), [2])
-  checkout.work = edited(checkout.work, at_home)
+  checkout = taken_home(sample(), 0, [2], at_home)
   master = edited(sample(), in_master)
   fit(master, Sources(), checkout.base, checkout.work, samples.caught_up(master, checkout).at_home)
 }

@@ -1,12 +1,10 @@
-import uuid
 import ./choices { BadChoice }
-import ./samples { chain_numbers, edited, sample }
+import ./samples { chain_numbers, edited, sample, taken_home }
 import ./settle { Unsettled }
 
 // Checks out page 2, applies a script in each place, and refreshes with these choices.
 fn after(in_master: Str, at_home: Str, chosen: Str) -> Refreshed {
-  var checkout = Checkout.new(uuid.nil, uuid.nil, sample(), [2])
-  checkout.work = edited(checkout.work, at_home)
+  checkout = taken_home(sample(), 0, [2], at_home)
   words: List<Text> = chosen.words().map(part => "{part}")
   master = edited(sample(), in_master)
   redo(master, samples.caught_up(master, checkout), choices.parse(words))

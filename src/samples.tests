@@ -1,9 +1,11 @@
 // A small book, and helpers, that many tests share.
+import uuid { Uuid }
 import ./catching_up { CaughtUp }
 import ./checkout { Checkout }
 import ./edit_syntax
 import ./edits
 import ./layout { Layout }
+import ./master { Master }
 
 // The story `season` runs through boxes 2, 3 and 4, on pages 1, 2 and 3. Only page 2 uses
 // `caption`.
@@ -32,6 +34,15 @@ pub fn edited(take layout: Layout, script: Str) -> Layout {
 }
 
 pub fn sample() -> Layout { edited(Layout {}, sample_script) }
+
+pub fn master_of(take layout: Layout) -> Master { Master { book_id: uuid.nil, layout } }
+
+// Checks these pages out of the book, and makes a script's edits to them. Each student's checkout
+// has an id of its own.
+pub fn taken_home(book: Layout, student: Int, pages: [Int], script: Str) -> Checkout {
+  checkout = Checkout.new(Uuid { high: 0, low: u64(student) }, uuid.nil, book, pages)
+  Checkout { ..checkout, work: edited(checkout.work, script) }
+}
 
 pub fn chain_numbers(layout: Layout, story: Str) -> List<Int> {
   layout.stories[story].chain.map(box => box.number)
