@@ -1,8 +1,7 @@
 import uuid
-import ./choices { Choices, Side, subject_of }
+import ./choices { Side }
 import ./listing
-import ./samples { master_of, sample, taken_home }
-import ./settle { Unsettled }
+import ./samples { choices_for, master_of, refresh_choosing, sample, taken_home }
 
 fn sample_master() -> Document { :master(master_of(sample())) }
 
@@ -56,14 +55,14 @@ fn mutants(document: Document) -> List<Document> {
 
 fn expect_savable_refresh(master: Master, checkout: Checkout) {
   for side in [Side.master, Side.home] {
-    var chosen = Choices()
-    _ = master.refresh(checkout, chosen) catch e {
-      if e is Unsettled(unsettled) {
-        for conflict in unsettled.found { chosen[subject_of(conflict)] = side }
-      }
+    refreshed = refresh_choosing(
+      master,
+      checkout,
+      found => choices_for(found, () => side),
+    ) catch _ {
+      continue
     }
 
-    refreshed = master.refresh(checkout, chosen) catch _ { continue }
     expect encode(:checkout(refreshed.checkout)) succeeds
   }
 }

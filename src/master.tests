@@ -1,5 +1,7 @@
 // Several students check pages out, edit them and return them in any order, while the master is
-// edited too. Each return is judged by the plain model in model.tests.
+// edited too. The plain model in model.tests judges what goes through `return_and_judge` and
+// `refresh_and_judge`. It knows nothing of folds, so the rounds in `play_with_folds` are checked
+// against the rules instead, and against the same return without the fold or after a refresh.
 import sim
 import ./choices { BadChoice, Side }
 import ./edit_syntax
@@ -7,8 +9,7 @@ import ./edits
 import ./listing
 import ./merge { Conflicts }
 import ./model { Model }
-import ./samples { edited, master_of, sample, taken_home }
-import ./settle { Unsettled }
+import ./samples { choices_for, edited, master_of, refresh_choosing, sample, taken_home }
 import ./styles { Settings, Styles, look }
 
 // Returns a random edit. It picks among the things that exist, so that most edits are accepted, and
@@ -105,35 +106,25 @@ fn return_and_judge(edit master: Master, checkout: Checkout) {
 // Refreshes the checkout, with the side that `choose` gives for each conflict that's shown. Returns
 // the old checkout if that asks for what's impossible.
 fn refresh_and_judge(master: Master, checkout: Checkout, choose: fn() -> Side) -> Checkout {
-  var model = Model.new(master, checkout), chosen = Choices()
-  loop {
-    refreshed = master.refresh(checkout, chosen) catch e {
-      match e {
-        Unsettled(unsettled) => {
-          expect not model.has_impossible_choice()
-          model.judge_refused(Conflicts { found: unsettled.found })
-        }
-        BadChoice(_) => {
-          expect model.has_impossible_choice()
-          return checkout
-        }
-        Refusal(refusal) => fail refusal
-      }
-
-      subject = model.unsettled()[0]
-      model.sides[subject] = choose()
-      words: List<Text> = subject.replace("page", "title").words().map(part => "{part}")
-      for key, side in choices.parse(words + ["{model.sides[subject].name}"]) { chosen[key] = side }
-      continue
-    }
-
-    fresh = refreshed.checkout
-    model.judge_refreshed(fresh)
-    expect master.refresh(fresh, Choices()) == Refreshed { checkout: fresh, notes: [] }
-    if chosen.is_empty() { expect_same_return(master, checkout, refreshed) }
-    expect_return_as_shown(master, fresh)
-    return fresh
+  var model = Model.new(master, checkout)
+  refreshed = refresh_choosing(master, checkout, found => {
+    expect not model.has_impossible_choice()
+    model.judge_refused(Conflicts { found })
+    subject = model.unsettled()[0]
+    model.sides[subject] = choose()
+    words: List<Text> = subject.replace("page", "title").words().map(part => "{part}")
+    choices.parse(words + ["{model.sides[subject].name}"]) catch _ { panic("it's a valid choice") }
+  }) catch BadChoice(_) {
+    expect model.has_impossible_choice()
+    return checkout
   }
+
+  fresh = refreshed.checkout
+  model.judge_refreshed(fresh)
+  expect master.refresh(fresh, Choices()) == Refreshed { checkout: fresh, notes: [] }
+  if model.sides.is_empty() { expect_same_return(master, checkout, refreshed) }
+  expect_return_as_shown(master, fresh)
+  fresh
 }
 
 // Every page ends up as it would have without the refresh, and the same things are reported.
@@ -505,16 +496,9 @@ fn play_with_folds(has_restyles: Bool, judge: fn(Checkout, Master, Master)) {
 }
 
 fn refreshed_somehow(master: Master, checkout: Checkout) -> Checkout {
-  var chosen = Choices()
-  loop {
-    fresh = (master.refresh(checkout, chosen).checkout) catch Unsettled(unsettled) {
-      for conflict in unsettled.found { chosen[choices.subject_of(conflict)] = some_side() }
-      continue
-    }
-
-    expect fresh.flaw() is none
-    return fresh
-  }
+  fresh = refresh_choosing(master, checkout, found => choices_for(found, some_side)).checkout
+  expect fresh.flaw() is none
+  fresh
 }
 
 // Returns the book after the return, or none if there's a conflict.

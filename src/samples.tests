@@ -2,10 +2,14 @@
 import uuid { Uuid }
 import ./catching_up { CaughtUp }
 import ./checkout { Checkout }
+import ./choices { Choices, Side, subject_of }
+import ./conflicts { Conflict }
 import ./edit_syntax
 import ./edits
 import ./layout { Layout }
 import ./master { Master }
+import ./refresh { Refreshed }
+import ./settle { Unsettled }
 
 // The story `season` runs through boxes 2, 3 and 4, on pages 1, 2 and 3. Only page 2 uses
 // `caption`.
@@ -51,4 +55,25 @@ pub fn chain_numbers(layout: Layout, story: Str) -> List<Int> {
 // Gets a checkout ready to merge with a book that has had no copies and no folds.
 pub fn caught_up(book: Layout, checkout: Checkout) -> CaughtUp {
   catching_up.catch_up(book, Map(), [], checkout) else panic("the book has its styles")
+}
+
+// Refreshes the checkout until that succeeds. After each refusal, `choose` gets the conflicts that
+// are left, and returns more choices. Any other failure is passed on.
+pub fn refresh_choosing(
+  master: Master,
+  checkout: Checkout,
+  choose: fn([Conflict]) -> Choices,
+) -> Refreshed {
+  var chosen = Choices()
+  loop {
+    return master.refresh(checkout, chosen) catch Unsettled(unsettled) {
+      for subject, side in choose(unsettled.found) { chosen[subject] = side }
+      continue
+    }
+  }
+}
+
+// Returns a choice for every one of the conflicts.
+pub fn choices_for(found: [Conflict], side: fn() -> Side) -> Choices {
+  Map.of(found, conflict => (subject_of(conflict), side()))
 }
