@@ -1,6 +1,6 @@
 // Tests of `build`, `edit` and `apply`.
 import server/scenarios { read_file_bytes, run_command, write_file }
-import /src/main { mistake, output_of, refused, with_book }
+import /src/main { mistake, output_of, with_book }
 
 test "build reports overflow, and writes nothing after a mistake" with scenarios {
   with_book(() => {

@@ -5,8 +5,7 @@ import server/scenarios {
   check_all_or_nothing, check_concurrent, read_file_bytes, run_command, write_file,
 }
 import /src/main {
-  looks_in, mistake, output_of, refused, take_home, with_book, with_checkout, with_like_copy,
-  with_no_files,
+  looks_in, mistake, output_of, take_home, with_book, with_checkout, with_like_copy, with_no_files,
 }
 
 // Saved before there was a `fold`. Page 1 has style a, and page 2 has its copy, a-2, with size=9.
