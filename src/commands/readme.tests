@@ -24,6 +24,19 @@ test "the examples in README.md run as they're shown" with scenarios {
       {overflow}
       """
 
+    expect output_of("build tigers.txt draft.yb") == "built draft.yb with pages 1-3"
+    expect output_of("checkout draft.yb 2 bo.yb") == "checked out page 2 to bo.yb"
+    expect output_of("edit bo.yb set-text team 'The teams'") == ""
+    expect output_of("edit draft.yb set-text team 'Our team'") == ""
+    expect output_of("refresh draft.yb bo.yb story team both") == """
+      refreshed page 2
+      conflict: story team changed in both places
+        master: "Our team"
+        home:   "The teams"
+        kept:   both
+      """
+    expect output_of("story bo.yb team") == "Our teams"
+
     expect output_of("edit book.yb set-style body size=12") == overflow
     expect output_of("fold book.yb") == "folded body-2 into body\nfolded caption-2 into caption"
     expect output_of("fold book.yb") == "nothing to fold"
