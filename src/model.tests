@@ -1,5 +1,5 @@
-// A plain model of a return and a refresh, written from NOTES.md. It calls none of the code that
-// merges.
+// A plain model of a return and a refresh, written from README.md and NOTES.md. It calls none of
+// the code that merges.
 import bytes
 import ./checkout { Checkout, Disputed }
 import ./choices { Side }
