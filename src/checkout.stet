@@ -2,8 +2,7 @@
 import uuid { Uuid }
 import ./folding { Fold }
 import ./layout {
-  Layout, TextBox, box_at, box_in, chain_of, found_by_number, holds_together, numbers_are_unique,
-  uses_of,
+  Layout, TextBox, box_at, box_in, chain_of, holds_together, numbers_are_unique, uses_of,
 }
 import ./styles { Property, Sources }
 
@@ -242,8 +241,6 @@ fn boxes_elsewhere(layout: Layout) -> List<TextBox> {
     every box in story.chain {
       uses_of(story.chain, box.number) > 1 or box_in(story.chain, box.number) == box
     }
-  } by {
-    found_by_number(story.chain)
   }
 
   layout.boxes().filter(box => not layout.pages.has(box.page))
